@@ -1,0 +1,24 @@
+# Notes
+
+## Open questions
+- **What is a step?** SPEC.md doesn't say. Here it's one node whose header a lookup reads, whether
+  the node is on the path or in the way. A jump by a length or by a table adds no step of its own.
+- **One tree or several?** SPEC.md speaks of "trees back to back", and then of "one tightly packed
+  tree". Here the trees that lie back to back are a node's children, and a pack has one root. To
+  store several stories, make them the children of an empty root.
+- **May a sample lookup name a node that isn't there?** Here it may, as it can on the device. It
+  counts for the steps that it takes before it finds that out.
+
+## Rules that must always hold
+1. Every path gives the same value with or without shortcuts, and it's the value that I stored. A
+   path that isn't in my tree gives nothing.
+2. The shortcuts never make my bytes longer by more than my budget, counting any growth in the
+   lengths and tables around them.
+3. Every shortcut that I pay for helps. Without any one of them, my sample lookups would take more
+   steps.
+4. No lookup takes more steps because of a shortcut, even if it wasn't among my samples.
+5. The bytes and steps that I'm told about are the ones that I get.
+6. Damaged bytes can't crash or hang my device.
+
+## Other rules
+- The same tree, samples and budget always give the same bytes.
