@@ -2,3 +2,13 @@
 // the most scanning.
 
 pub module
+
+import ./cursor
+import ./format
+
+pub type Cursor = cursor.Cursor
+pub type Damaged = format.Damaged
+
+// Returns a cursor at the root of a packed tree. It borrows the bytes, and reads only the root's
+// header, so damage elsewhere is found when a cursor reaches it.
+pub fn open(bytes: [u8]) -> Cursor fails Damaged { cursor.open(bytes) }

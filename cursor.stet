@@ -1,0 +1,89 @@
+// Reads a packed tree in place, using whatever shortcuts it has.
+import ./format { Damaged, Header, read_header, read_table }
+
+must not panic
+
+// A position at one node of a packed tree. Moving returns a new cursor, so keep an old one to go
+// back.
+pub type Cursor {
+  bytes: [u8],
+  node: Header,
+  // The headers that were read to get here, starting with the root's.
+  pub readonly steps: Size,
+}
+  where node.value_start <= node.value_end <= node.header_end <= bytes.size,
+    steps <= node.header_end
+
+// Returns a cursor at the root. Only the root's header is read.
+pub fn open(bytes: [u8]) -> Cursor fails Damaged {
+  claim never allocates
+
+  Cursor { bytes, node: read_header(bytes, 0), steps: 1 }
+}
+
+pub fn Cursor.value(self) -> [u8] {
+  claim never allocates
+
+  @bytes[@node.value_start..@node.value_end]
+}
+
+pub fn Cursor.child_count(self) -> Size { @node.child_count }
+
+// Returns a cursor at a child, counting from 0, or none if there's no such child.
+pub fn Cursor.child(self, index: Int) -> Cursor? fails Damaged {
+  claim never allocates
+  claim terminates
+  claim if succeeds { (result is not none) == (0 <= index < @child_count()) }
+
+  if not 0 <= index < @node.child_count { return none }
+
+  var steps = @steps
+  start = if index > 0 and @node.table_width > 0 {
+    read_table(@bytes, @node, index)
+  } else {
+    skip_nodes(@bytes, @node.header_end, index, edit steps)
+  }
+
+  Cursor { bytes: @bytes, node: read_header(@bytes, start), steps: steps + 1 }
+}
+
+// Follows a path of child indexes from this node. Returns none if it leads to no node.
+pub fn Cursor.find(self, path: [Int]) -> Cursor? fails Damaged {
+  claim never allocates
+  claim terminates
+
+  var cursor = self
+  for index in path { cursor = try cursor.child(index) }
+  cursor
+}
+
+// Passes over `count` nodes and their descendants, and returns where the last of them ends. It only
+// counts the nodes that are still to come, so it needs no stack however deep the tree is.
+fn skip_nodes(bytes: [u8], start: Size, count: Size, edit steps: Size) -> Size fails Damaged {
+  require steps <= start <= bytes.size
+
+  claim if succeeds { steps <= result <= bytes.size }
+
+  var at = start, pending: Int = count
+  while pending > 0 {
+    invariant steps <= at <= bytes.size
+    decreases bytes.size - at
+
+    // Each node takes at least a byte.
+    if pending > bytes.size - at { fail Damaged { offset: at } }
+    node = read_header(bytes, at)
+    steps += 1
+    if node.node_end is some(end) {
+      at = end
+      pending -= 1
+    } else if node.table_width > 0 and node.child_count > 1 {
+      // A node ends where its last child does.
+      at = read_table(bytes, node, node.child_count - 1)
+    } else {
+      at = node.header_end
+      pending += node.child_count - 1
+    }
+  }
+
+  at
+}

@@ -1,0 +1,52 @@
+// These trees are all the same one, packed by hand with different shortcuts:
+//
+//   r ─ a ─ x
+//     │   └ y
+//     ├ b
+//     └ c
+const plain: List<u8> = [3, 'r', 32, 3, 'a', 16, 2, 'x', 2, 'y', 2, 'b', 2, 'c']
+const length_on_a: List<u8> = [3, 'r', 32, 3, 'a', 17, 4, 2, 'x', 2, 'y', 2, 'b', 2, 'c']
+const table_on_a: List<u8> = [3, 'r', 32, 3, 'a', 18, 2, 2, 'x', 2, 'y', 2, 'b', 2, 'c']
+const table_on_r: List<u8> = [3, 'r', 34, 7, 9, 3, 'a', 16, 2, 'x', 2, 'y', 2, 'b', 2, 'c']
+
+const everything: List<u8> = [
+  3, 'r', 37, 13, 9, 0, 11, 0, 3, 'a', 19, 4, 2, 2, 'x', 2, 'y', 2, 'b', 2, 'c',
+]
+
+fn value_at(bytes: [u8], path: [Int]) -> Text? { (try open(bytes).find(path)).value().utf8_lossy() }
+fn steps_to(bytes: [u8], path: [Int]) -> Size? { (try open(bytes).find(path)).steps }
+
+test "each path gives its value, whichever shortcuts there are" {
+  bytes = each(plain, length_on_a, table_on_a, table_on_r, everything)
+  expect value_at(bytes, []) == "r" and open(bytes).child_count() == 3
+  expect value_at(bytes, [0]) == "a"
+  expect value_at(bytes, [0, 0]) == "x"
+  expect value_at(bytes, [0, 1]) == "y"
+  expect value_at(bytes, [1]) == "b"
+  expect value_at(bytes, [2]) == "c"
+  for path in [[3], [-1], [Int.max_value()], [Int.min_value()]] {
+    expect value_at(bytes, path) is none
+  }
+
+  expect value_at(bytes, [1, 0]) is none and value_at(bytes, [0, 2]) is none
+}
+
+test "a step is a header that's read" {
+  expect steps_to(plain, [2]) == 6          // r a x y b c
+  expect steps_to(length_on_a, [2]) == 4    // r a b c
+  expect steps_to(table_on_a, [2]) == 5     // r a y b c
+  expect steps_to(table_on_r, [2]) == 2     // r c
+  expect steps_to(table_on_a, [0, 1]) == 3  // r a y
+}
+
+test "a tree that's cut short anywhere fails on the way to its last node" {
+  bytes = each(plain, length_on_a, table_on_a, table_on_r, everything)
+  for size in 0..bytes.size { expect value_at(bytes[..size], [2]) fails Damaged { .. } }
+}
+
+test "a number that points outside the bytes is refused" {
+  expect value_at([4, 'r'], []) fails Damaged { offset: 0 }  // The value's size.
+  expect value_at([1, 32, 0, 0], []) fails Damaged { offset: 0 }  // The number of children.
+  expect value_at([1, 16, 1, 1, 9, 0, 0], [1]) fails Damaged { offset: 2 }  // A length.
+  expect value_at([1, 18, 9, 0, 0], [1]) fails Damaged { offset: 2 }  // A table's entry.
+}
