@@ -24,6 +24,9 @@ pub Damaged is Shown {
 // The bytes in each entry of a table. Seven are enough for any Size.
 pub type Width = Int where 0 <= it <= 7
 
+// The shortcuts that one node stores.
+pub data Shortcuts { has_length: Bool = false, has_table: Bool = false }
+
 // The positions are offsets in the packed bytes.
 pub data Header {
   value_start: Size,

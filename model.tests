@@ -1,0 +1,113 @@
+// A slow, plain version of a tree, its bytes and its steps, for the other tests to compare with. It
+// calls none of the package's code, except to hand its tree over in `Model.tree`.
+import random
+import ./format { Shortcuts }
+import ./tree { Tree }
+
+pub data ModelNode { value: List<u8>, path: List<Int> = [], children: List<Int> = [] }
+
+// The nodes are in the order in which they were added, and so is each list of Shortcuts here.
+pub data Model { nodes: List<ModelNode> }
+
+pub fn Model.new(root_value: [u8]) -> Model { Model { nodes: [ModelNode { value: root_value }] } }
+
+pub fn Model.add(edit self, parent: Int, value: [u8]) -> ignorable Int {
+  path = @nodes[parent].path + [@nodes[parent].children.size]
+  @nodes[parent].children.push(@nodes.size)
+  @nodes.push(ModelNode { value, path })
+  @nodes.size - 1
+}
+
+// Returns a tree that may be deep or wide, with enough long values that its lengths and offsets
+// often lie near the points where they need another byte.
+pub fn random_model(edit rng: random.Rng, node_count: Int) -> Model {
+  reach = rng.between(1, node_count + 1)
+  hub_chance = rng.float() / 2.0
+  longest = [3, 12, 40, 140][rng.below(4)]
+  var model = Model(rng.bytes(rng.below(longest)))
+  for id in 1..node_count {
+    parent = if rng.chance(hub_chance) {
+      rng.below(min(id, 2))
+    } else {
+      id - 1 - rng.below(min(id, reach))
+    }
+
+    model.add(parent, rng.bytes(rng.below(longest)))
+  }
+
+  model
+}
+
+// Gives some of the branches a length, a table or both.
+pub fn Model.random_shortcuts(self, edit rng: random.Rng) -> List<Shortcuts> {
+  chance = rng.float()
+  @nodes.map(node => Shortcuts {
+    has_length: node.children.size > 0 and rng.chance(chance),
+    has_table: node.children.size > 1 and rng.chance(chance),
+  })
+}
+
+pub fn Model.no_shortcuts(self) -> List<Shortcuts> { List.filled(@nodes.size, Shortcuts {}) }
+
+pub fn Model.tree(self) -> Tree {
+  var parents = List.filled(@nodes.size, 0)
+  for id, node in @nodes {
+    for child in node.children { parents[child] = id }
+  }
+
+  var built = Tree(@nodes[0].value)
+  var ids = List.filled(1, built.root())
+  for id in 1..@nodes.size { ids.push(built.add(ids[parents[id]], @nodes[id].value)) }
+  built
+}
+
+fn varint(n: Int) -> List<u8> {
+  if n < 128 { [u8(n)] } else { [u8(n % 128 + 128)] + varint(n / 128) }
+}
+
+pub fn Model.bytes(self, shortcuts: [Shortcuts], id: Int = 0) -> List<u8> {
+  node = @nodes[id]
+  if node.children.is_empty() { return varint(node.value.size * 2) + node.value }
+
+  var children = List<u8>(), offsets = List<Int>()
+  for child in node.children {
+    if not children.is_empty() and shortcuts[id].has_table { offsets.push(children.size) }
+    children += @bytes(shortcuts, child)
+  }
+
+  var width = 0
+  while offsets.any(offset => offset >= 256.pow(width)) { width += 1 }
+
+  var out = varint(node.value.size * 2 + 1) + node.value
+  out += varint((node.children.size - 1) * 16 + width * 2 + Int(shortcuts[id].has_length))
+  if shortcuts[id].has_length { out += varint(children.size) }
+  for offset in offsets {
+    for place in 0..width { out.push(u8(offset / 256.pow(place) % 256)) }
+  }
+
+  out + children
+}
+
+// The headers that a lookup reads, up to its node or to the index that's missing.
+pub fn Model.steps(self, shortcuts: [Shortcuts], path: [Int]) -> Int {
+  var id = 0, steps = 1
+  for index in path {
+    children = @nodes[id].children
+    if not 0 <= index < children.size { break }
+    if not shortcuts[id].has_table {
+      for earlier in children[..index] { steps += @steps_to_skip(shortcuts, earlier) }
+    }
+
+    id = children[index]
+    steps += 1
+  }
+
+  steps
+}
+
+fn Model.steps_to_skip(self, shortcuts: [Shortcuts], id: Int) -> Int {
+  last = @nodes[id].children.last() else return 1
+  if shortcuts[id].has_length { return 1 }
+  if shortcuts[id].has_table { return 1 + @steps_to_skip(shortcuts, last) }
+  1 + @nodes[id].children.sum(child => @steps_to_skip(shortcuts, child))
+}
