@@ -24,8 +24,19 @@ pub Damaged is Shown {
 // The bytes in each entry of a table. Seven are enough for any Size.
 pub type Width = Int where 0 <= it <= 7
 
+// A length lets a lookup pass over a node in one step. A table lets it go straight to any of the
+// node's children, and so also pass over the node by way of its last child.
+pub type ShortcutKind = length | table
+
 // The shortcuts that one node stores.
 pub data Shortcuts { has_length: Bool = false, has_table: Bool = false }
+
+pub fn Shortcuts.including(self, kind: ShortcutKind) -> Shortcuts {
+  match kind {
+    :length => Shortcuts { ..self, has_length: true }
+    :table => Shortcuts { ..self, has_table: true }
+  }
+}
 
 // The positions are offsets in the packed bytes.
 pub data Header {

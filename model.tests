@@ -2,7 +2,7 @@
 // calls none of the package's code, except to hand its tree over in `Model.tree`.
 import random
 import ./format { Shortcuts }
-import ./tree { Tree }
+import ./tree { Node, Tree }
 
 pub data ModelNode { value: List<u8>, path: List<Int> = [], children: List<Int> = [] }
 
@@ -59,6 +59,13 @@ pub fn Model.tree(self) -> Tree {
   var ids = List.filled(1, built.root())
   for id in 1..@nodes.size { ids.push(built.add(ids[parents[id]], @nodes[id].value)) }
   built
+}
+
+// Puts shortcuts that are in an outline's order into the model's.
+pub fn in_model_order(outline: [Node], shortcuts: [Shortcuts]) -> List<Shortcuts> {
+  var reordered = copy shortcuts
+  for at, node in outline { reordered[Int(node.id)] = shortcuts[at] }
+  reordered
 }
 
 fn varint(n: Int) -> List<u8> {

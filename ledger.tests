@@ -1,0 +1,61 @@
+import random
+import ./model { Model, in_model_order, random_model }
+
+test "one byte can widen a length, which widens a table" {
+  var model = Model("")
+  outer = model.add(0, "")
+  model.add(0, "")
+  model.add(0, List.filled(9, u8(0)))
+  middle = model.add(outer, "")
+  inner = model.add(middle, "")
+  model.add(inner, List.filled(123, u8(0)))
+  model.add(outer, List.filled(120, u8(0)))
+  built = model.tree()
+  outline = built.outline()
+  (at_middle, at_inner) = (4, 6)
+  expect Int(outline[at_middle].id) == middle and Int(outline[at_inner].id) == inner
+
+  // The middle node's length is now 127, and the root's last child is at 255.
+  var ledger = Ledger(built, outline)
+  ledger.set(0, Shortcuts { has_table: true })
+  ledger.set(at_middle, Shortcuts { has_length: true })
+  expect ledger.added_bytes == 3
+
+  // It pays for itself, for a byte of that length, and for a byte in each of the table's entries.
+  expect ledger.own_price(at_inner, :length) == 1 and ledger.full_price(at_inner, 1) == 4
+  ledger.set(at_inner, Shortcuts { has_length: true })
+  expect ledger.added_bytes == 7
+  ledger.set(at_inner, Shortcuts {})
+  expect ledger.added_bytes == 3
+}
+
+test "prices and totals are those of the model's bytes" (seed: u32) {
+  var rng = random.new(seed)
+  model = random_model(edit rng, rng.between(2, 40))
+  built = model.tree()
+  outline = built.outline()
+  plain_size = model.bytes(model.no_shortcuts()).size
+  var ledger = Ledger(built, outline)
+  for _ in 0..40 {
+    at = rng.below(outline.size)
+    node = outline[at]
+    if node.child_count == 0 { continue }
+    if rng.chance(0.2) {
+      ledger.set(at, Shortcuts {})
+    } else {
+      kind: ShortcutKind = if node.child_count > 1 and rng.chance(0.4) { :table } else { :length }
+      quoted = ledger.added_bytes + ledger.full_price(at, ledger.own_price(at, kind))
+      ledger.set(at, ledger.shortcuts[at].including(kind))
+      if kind == :table {
+        for child in node.first_child..node.children_end() - 1 {
+          ledger.set(child, Shortcuts { ..ledger.shortcuts[child], has_length: false })
+        }
+      }
+
+      expect ledger.added_bytes == quoted
+    }
+
+    size = model.bytes(in_model_order(outline, ledger.shortcuts)).size
+    expect ledger.added_bytes == size - plain_size
+  }
+}
