@@ -47,6 +47,18 @@ pub fn Model.random_shortcuts(self, edit rng: random.Rng) -> List<Shortcuts> {
   })
 }
 
+// Returns paths, of which some repeat and a few lead to no node.
+pub fn Model.random_lookups(self, edit rng: random.Rng, count: Int) -> List<List<Int>> {
+  var lookups = List<List<Int>>()
+  while lookups.size < count {
+    var path = copy @nodes[rng.below(@nodes.size)].path
+    if rng.chance(0.1) { path.insert(rng.below(path.size + 1), rng.between(-1, 5)) }
+    for _ in 0..rng.between(1, 3) { lookups.push(path) }
+  }
+
+  lookups
+}
+
 pub fn Model.no_shortcuts(self) -> List<Shortcuts> { List.filled(@nodes.size, Shortcuts {}) }
 
 pub fn Model.tree(self) -> Tree {
@@ -112,9 +124,28 @@ pub fn Model.steps(self, shortcuts: [Shortcuts], path: [Int]) -> Int {
   steps
 }
 
+pub fn Model.total_steps(self, shortcuts: [Shortcuts], lookups: [List<Int>]) -> Int {
+  lookups.sum(path => @steps(shortcuts, path))
+}
+
 fn Model.steps_to_skip(self, shortcuts: [Shortcuts], id: Int) -> Int {
   last = @nodes[id].children.last() else return 1
   if shortcuts[id].has_length { return 1 }
   if shortcuts[id].has_table { return 1 + @steps_to_skip(shortcuts, last) }
   1 + @nodes[id].children.sum(child => @steps_to_skip(shortcuts, child))
+}
+
+// Whether the lookups would take more steps without any one of the shortcuts.
+pub fn Model.needs_each(self, shortcuts: [Shortcuts], lookups: [List<Int>]) -> Bool {
+  steps = @total_steps(shortcuts, lookups)
+  for id, kept in shortcuts {
+    for fewer in [Shortcuts { ..kept, has_length: false }, Shortcuts { ..kept, has_table: false }] {
+      if fewer == kept { continue }
+      var without = copy shortcuts
+      without[id] = fewer
+      if @total_steps(without, lookups) <= steps { return false }
+    }
+  }
+
+  true
 }

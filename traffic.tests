@@ -1,0 +1,43 @@
+import random
+import ./model { Model, in_model_order, random_model }
+
+test "savings, worked by hand" {
+  var model = Model("r")
+  a = model.add(0, "a")
+  model.add(0, "b")
+  model.add(0, "c")
+  model.add(a, "x")
+  model.add(a, "y")
+  outline = model.tree().outline()
+  traffic = Traffic(outline, [[2], [1], [0, 1]])
+  expect traffic.steps == 6 + 5 + 4
+  expect traffic.saving(a, :length) == 4  // Two lookups no longer read x and y.
+  expect traffic.saving(a, :table) == 3   // None of them reads x.
+  expect traffic.saving(0, :table) == 7   // Two no longer read a, x and y, and one b.
+  expect traffic.saving(0, :length) == 0
+}
+
+test "steps and usefulness are the model's, as shortcuts are added and dropped" (seed: u32) {
+  var rng = random.new(seed)
+  model = random_model(edit rng, rng.between(2, 30))
+  lookups = model.random_lookups(edit rng, rng.below(8))
+  outline = model.tree().outline()
+  var traffic = Traffic(outline, lookups), shortcuts = model.no_shortcuts()
+  for _ in 0..20 {
+    expect traffic.steps == model.total_steps(in_model_order(outline, shortcuts), lookups)
+    at = rng.below(outline.size)
+    kind: ShortcutKind = if rng.chance(0.5) { :table } else { :length }
+    var with_it = copy shortcuts
+    with_it[at] = shortcuts[at].including(kind)
+    saving = traffic.steps - model.total_steps(in_model_order(outline, with_it), lookups)
+    expect traffic.saving(at, kind) == saving
+    if saving == 0 { continue }
+
+    shortcuts = with_it
+    for affected in traffic.add(shortcuts, at, kind) {
+      shortcuts[affected] = traffic.still_useful(affected, shortcuts[affected])
+    }
+
+    expect model.needs_each(in_model_order(outline, shortcuts), lookups)
+  }
+}
