@@ -11,6 +11,8 @@ pub type Ledger {
   outline: [Node],
   extents: List<Extent>,
   pub readonly shortcuts: List<Shortcuts>,
+  // The tree's size with no shortcuts.
+  pub readonly plain_size: Int,
   pub readonly added_bytes: Int = 0,
 }
 
@@ -19,7 +21,9 @@ pub fn Ledger.new(tree: Tree, outline: [Node]) -> Ledger {
   from outline
 
   shortcuts = List.filled(outline.size, Shortcuts {})
-  Ledger { outline, extents: writer.measure(tree, outline, shortcuts), shortcuts }
+  extents = writer.measure(tree, outline, shortcuts)
+  plain_size = writer.packed_size(tree, outline[0], Shortcuts {}, extents[0])
+  Ledger { outline, extents, shortcuts, plain_size }
 }
 
 // How much a node would grow with one more shortcut. A table leaves nothing for the lengths of the

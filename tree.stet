@@ -40,7 +40,7 @@ pub fn is_last_child(outline: [Node], at: Int) -> Bool {
   at + 1 == outline[outline[at].parent].children_end()
 }
 
-pub fn Tree.outline(self) -> List<Node> {
+internal fn Tree.outline(self) -> List<Node> {
   // Links each entry to its first child and its next sibling. The root is neither, so 0 means none.
   var first_child = List.filled(@entries.size, 0), next_sibling = List.filled(@entries.size, 0)
   for entry in reverse 1..@entries.size {

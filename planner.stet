@@ -1,0 +1,111 @@
+// Chooses shortcuts within a budget. It keeps buying the one that saves the most steps for each
+// byte, and takes back the bytes of any that a later one leaves with nothing to do.
+import ./format { ShortcutKind, Shortcuts }
+import ./ledger { Ledger }
+import ./traffic { Traffic }
+import ./tree { Node, Tree }
+
+pub data Plan {
+  // In the outline's order.
+  shortcuts: List<Shortcuts>,
+  plain_size: Int,
+  added_bytes: Int,
+  plain_steps: Int,
+  steps: Int,
+}
+
+// A shortcut that could be bought, and the steps that it saved for each byte when last priced.
+type Offer { rate: F64, at: Int, kind: ShortcutKind }
+
+type Planner { ledger: Ledger, traffic: Traffic, budget: Size }
+
+pub fn plan(tree: Tree, outline: [Node], lookups: [List<Int>], budget: Size) -> Plan {
+  var planner = Planner {
+    ledger: Ledger(tree, outline),
+    traffic: Traffic(outline, lookups),
+    budget,
+  }
+
+  plain_steps = planner.traffic.steps
+  planner.spend()
+  Plan {
+    shortcuts: planner.ledger.shortcuts,
+    plain_size: planner.ledger.plain_size,
+    added_bytes: planner.ledger.added_bytes,
+    plain_steps,
+    steps: planner.traffic.steps,
+  }
+}
+
+fn rate(saving: Int, price: Int) -> F64 {
+  if price <= 0 { F64.infinity() } else { F64(saving) / F64(price) }
+}
+
+// Ties go to the node nearer the root, whose shortcut is likelier to help other lookups too.
+fn is_better(a: Offer, b: Offer) -> Bool {
+  if a.rate != b.rate { a.rate > b.rate } else { (a.at, Int(a.kind)) < (b.at, Int(b.kind)) }
+}
+
+fn Planner.spare_bytes(self) -> Int { @budget - @ledger.added_bytes }
+
+// Buys until nothing that fits would save a step. Bytes that are taken back can make room for an
+// offer that was turned down, so it goes round again after any purchase.
+fn Planner.spend(edit self) {
+  loop {
+    steps_before = @traffic.steps
+    @buy_best_first(@offers())
+    if @traffic.steps == steps_before { break }
+  }
+}
+
+// Every shortcut that would save a step and might fit.
+fn Planner.offers(self) -> List<Offer> {
+  var offers = List<Offer>()
+  for at in 0..@ledger.shortcuts.size {
+    for kind in ShortcutKind.all {
+      saving = @traffic.saving(at, kind)
+      if saving == 0 { continue }
+      price = @ledger.own_price(at, kind)
+      if price <= @spare_bytes() { offers.push(Offer { rate: rate(saving, price), at, kind }) }
+    }
+  }
+
+  offers
+}
+
+// A purchase tends to lower the other offers' rates, so only the offer on top is priced again. If
+// its rate has held it's bought, and otherwise it goes back in the queue.
+fn Planner.buy_best_first(edit self, take offers: List<Offer>) {
+  var queue = Heap.of(offers, is_better)
+  while queue.pop(is_better) is some(offer) {
+    rate_now = @current_rate(offer) else continue
+    if rate_now < offer.rate {
+      queue.push(Offer { ..offer, rate: rate_now }, is_better)
+    } else {
+      @buy(offer.at, offer.kind)
+      if @spare_bytes() == 0 { break }
+    }
+  }
+}
+
+// Returns none if the offer saves nothing or doesn't fit. The full price takes a walk to the root,
+// so that's put off if the rate has fallen even without it.
+fn Planner.current_rate(self, offer: Offer) -> F64? {
+  saving = @traffic.saving(offer.at, offer.kind)
+  if saving == 0 { return none }
+
+  var price = @ledger.own_price(offer.at, offer.kind)
+  if price <= @spare_bytes() and rate(saving, price) >= offer.rate {
+    price = @ledger.full_price(offer.at, price)
+  }
+
+  if price <= @spare_bytes() { rate(saving, price) } else { none }
+}
+
+fn Planner.buy(edit self, at: Int, kind: ShortcutKind) {
+  @ledger.set(at, @ledger.shortcuts[at].including(kind))
+  for affected in @traffic.add(@ledger.shortcuts, at, kind) {
+    useful = @traffic.still_useful(affected, @ledger.shortcuts[affected])
+    if useful != @ledger.shortcuts[affected] { @ledger.set(affected, useful) }
+  }
+}
