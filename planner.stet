@@ -20,21 +20,41 @@ type Offer { rate: F64, at: Int, kind: ShortcutKind }
 type Planner { ledger: Ledger, traffic: Traffic, budget: Size }
 
 pub fn plan(tree: Tree, outline: [Node], lookups: [List<Int>], budget: Size) -> Plan {
-  var planner = Planner {
+  var by_rate = Planner {
     ledger: Ledger(tree, outline),
     traffic: Traffic(outline, lookups),
     budget,
   }
 
-  plain_steps = planner.traffic.steps
-  planner.spend()
+  plain_steps = by_rate.traffic.steps
+
+  // Going by rate alone, one cheap shortcut can leave no room for a table that saves far more. So a
+  // second plan starts with the largest saving that fits.
+  var largest_first = copy by_rate
+  largest_first.buy_largest_saving()
+  largest_first.spend()
+  by_rate.spend()
+
+  best = if largest_first.outcome() < by_rate.outcome() { largest_first } else { by_rate }
   Plan {
-    shortcuts: planner.ledger.shortcuts,
-    plain_size: planner.ledger.plain_size,
-    added_bytes: planner.ledger.added_bytes,
+    shortcuts: best.ledger.shortcuts,
+    plain_size: best.ledger.plain_size,
+    added_bytes: best.ledger.added_bytes,
     plain_steps,
-    steps: planner.traffic.steps,
+    steps: best.traffic.steps,
   }
+}
+
+// The lower the better.
+fn Planner.outcome(self) -> (Int, Int) { (@traffic.steps, @ledger.added_bytes) }
+
+// This has to be the first purchase, since only then is an offer's own price its full price.
+fn Planner.buy_largest_saving(edit self) {
+  require @ledger.added_bytes == 0
+
+  offers = @offers()
+  largest = offers.max_by(offer => @traffic.saving(offer.at, offer.kind)) else return
+  @buy(largest.at, largest.kind)
 }
 
 fn rate(saving: Int, price: Int) -> F64 {
