@@ -5,6 +5,10 @@ import ./ledger { Ledger }
 import ./traffic { Traffic }
 import ./tree { Node, Tree }
 
+// One shortcut can make thousands of offers stale. Pricing the whole queue again costs about as
+// much as popping one offer in this many.
+const sweep_ratio = 32
+
 pub data Plan {
   // In the outline's order.
   shortcuts: List<Shortcuts>,
@@ -78,34 +82,52 @@ fn Planner.spend(edit self) {
   }
 }
 
-// Every shortcut that would save a step and might fit.
 fn Planner.offers(self) -> List<Offer> {
   var offers = List<Offer>()
   for at in 0..@ledger.shortcuts.size {
     for kind in ShortcutKind.all {
-      saving = @traffic.saving(at, kind)
-      if saving == 0 { continue }
-      price = @ledger.own_price(at, kind)
-      if price <= @spare_bytes() { offers.push(Offer { rate: rate(saving, price), at, kind }) }
+      if @offer(at, kind) is some(offer) { offers.push(offer) }
     }
   }
 
   offers
 }
 
+// Returns an offer for a shortcut if it would save a step and might fit.
+fn Planner.offer(self, at: Int, kind: ShortcutKind) -> Offer? {
+  saving = @traffic.saving(at, kind)
+  if saving == 0 { return none }
+  price = @ledger.own_price(at, kind)
+  if price <= @spare_bytes() { Offer { rate: rate(saving, price), at, kind } } else { none }
+}
+
 // A purchase tends to lower the other offers' rates, so only the offer on top is priced again. If
 // its rate has held it's bought, and otherwise it goes back in the queue.
 fn Planner.buy_best_first(edit self, take offers: List<Offer>) {
-  var queue = Heap.of(offers, is_better)
+  var queue = Heap.of(offers, is_better), stale_count = 0
   while queue.pop(is_better) is some(offer) {
-    rate_now = @current_rate(offer) else continue
-    if rate_now < offer.rate {
+    if @current_rate(offer) is some(rate_now) {
+      if rate_now >= offer.rate {
+        @buy(offer.at, offer.kind)
+        continue
+      }
+
       queue.push(Offer { ..offer, rate: rate_now }, is_better)
-    } else {
-      @buy(offer.at, offer.kind)
-      if @spare_bytes() == 0 { break }
+    }
+
+    stale_count += 1
+    if stale_count > queue.size / sweep_ratio {
+      queue = Heap.of(queue.unordered().filter_map(waiting => @refreshed(waiting)), is_better)
+      stale_count = 0
     }
   }
+}
+
+// The rate is never raised, since the old one may have come from the full price. Otherwise an offer
+// could go back to the top of the queue forever.
+fn Planner.refreshed(self, stale: Offer) -> Offer? {
+  fresh = try @offer(stale.at, stale.kind)
+  Offer { ..stale, rate: min(stale.rate, fresh.rate) }
 }
 
 // Returns none if the offer saves nothing or doesn't fit. The full price takes a walk to the root,
