@@ -59,3 +59,28 @@ test "prices and totals are those of the model's bytes" (seed: u32) {
     expect ledger.added_bytes == size - plain_size
   }
 }
+
+// Random trees are too small to reach these edges.
+test "growth reaches each ancestor that a deep tree has near a wider number" {
+  edge = each(256, 16_384, 65_536)
+  var model = Model(""), corridor: List<Int> = [0]
+  for depth in 0..40 {
+    corridor.push(model.add(corridor[depth], ""))
+    model.add(corridor[depth], "")
+  }
+
+  model.add(corridor[40], List.filled(edge - 100, u8(0)))
+  built = model.tree()
+  outline = built.outline()
+  var ledger = Ledger(built, outline)
+  for shortcuts in [Shortcuts { has_length: true, has_table: true }, Shortcuts {}] {
+    for at, node in outline {
+      if node.child_count < 2 { continue }
+      ledger.set(at, shortcuts)
+      size = model.bytes(in_model_order(outline, ledger.shortcuts)).size
+      expect ledger.added_bytes == size - ledger.plain_size
+    }
+  }
+
+  expect ledger.added_bytes == 0
+}

@@ -130,7 +130,7 @@ fn Planner.refreshed(self, stale: Offer) -> Offer? {
   Offer { ..stale, rate: min(stale.rate, fresh.rate) }
 }
 
-// Returns none if the offer saves nothing or doesn't fit. The full price takes a walk to the root,
+// Returns none if the offer saves nothing or doesn't fit. The full price takes a walk up the tree,
 // so that's put off if the rate has fallen even without it.
 fn Planner.current_rate(self, offer: Offer) -> F64? {
   saving = @traffic.saving(offer.at, offer.kind)
