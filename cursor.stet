@@ -47,6 +47,26 @@ pub fn Cursor.child(self, index: Int) -> Cursor? fails Damaged {
   Cursor { bytes: @bytes, node: read_header(@bytes, start), steps: steps + 1 }
 }
 
+// Calls `visit` with each child's index, and the cursor that `child` would return for it. This
+// takes one pass, where calling `child` for each index may start from the first child every time.
+pub fn Cursor.each_child<E>(self, visit: fn(Int, Cursor) fails E) fails Damaged | E {
+  var start = @node.header_end, steps = @steps
+  for index in 0..@node.child_count {
+    invariant steps <= start <= @bytes.size
+    invariant @node.table_width == 0 or steps == @steps
+
+    if index > 0 {
+      start = if @node.table_width > 0 {
+        read_table(@bytes, @node, index)
+      } else {
+        skip_nodes(@bytes, start, 1, edit steps)
+      }
+    }
+
+    visit(index, Cursor { bytes: @bytes, node: read_header(@bytes, start), steps: steps + 1 })
+  }
+}
+
 // Follows a path of child indexes from this node. Returns none if it leads to no node.
 pub fn Cursor.find(self, path: [Int]) -> Cursor? fails Damaged {
   claim never allocates

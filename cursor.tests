@@ -50,3 +50,35 @@ test "a number that points outside the bytes is refused" {
   expect value_at([1, 16, 1, 1, 9, 0, 0], [1]) fails Damaged { offset: 2 }  // A length.
   expect value_at([1, 18, 9, 0, 0], [1]) fails Damaged { offset: 2 }  // A table's entry.
 }
+
+fn count_nodes(bytes: [u8]) -> Int { count_from(open(bytes)) }
+
+// Returns how many nodes there are from this one down, to a depth that a stack can hold.
+fn count_from(from_node: Cursor, depth: Int = 8) -> Int {
+  var count = 1
+  if depth > 0 {
+    from_node.each_child((_, child) => count += count_from(child, depth - 1))
+  }
+
+  count
+}
+
+test "each_child reaches every node, and passes a failure on" {
+  bytes = each(plain, length_on_a, table_on_a, table_on_r, everything)
+  expect count_nodes(bytes) == 6
+  expect count_nodes(bytes[..bytes.size - 1]) fails Damaged { .. }
+  expect open(bytes).each_child((_, _) => fail NoAnswer {}) fails NoAnswer {}
+}
+
+test "with any one byte changed, a lookup takes no more steps than there are bytes" {
+  intact = each(plain, length_on_a, table_on_a, table_on_r, everything)
+  for at in 0..intact.size {
+    for byte in 0..256 {
+      var bytes = copy intact
+      bytes[at] = u8(byte)
+      _ = count_nodes(bytes) catch Damaged(_) { 0 }
+      steps = steps_to(bytes, [2]) catch Damaged(_) { none }
+      expect (steps else 0) <= bytes.size
+    }
+  }
+}

@@ -37,6 +37,14 @@ test "with any shortcuts, every path gives its value in the model's steps" (seed
     expect found.steps == model.steps(shortcuts, node.path)
     expect found.steps <= model.steps(model.no_shortcuts(), node.path)
     expect found.child(node.children.size) is none
+
+    var listed = List<(Int, List<u8>, Int)>()
+    found.each_child((index, child) => listed.push((index, copy child.value(), child.steps)))
+    expect listed.size == node.children.size
+    for index, id in node.children {
+      expect listed[index]
+        == (index, model.nodes[id].value, model.steps(shortcuts, model.nodes[id].path))
+    }
   }
 }
 
