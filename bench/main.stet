@@ -99,7 +99,7 @@ fn report(work: Workload, budget: Size) {
 }
 
 fn main() {
-  for work in [story(1_000_000, 100_000), wide(1_000_000, 100_000), deep(100_000, 100)] {
+  for work in [story(1_000_000, 100_000), wide(1_000_000, 100_000), deep(1_000_000, 20)] {
     for budget in [0, 1000, 10_000, 100_000, 2_000_000] { report(work, budget) }
   }
 }
