@@ -21,9 +21,9 @@ pub data Plan {
 // A shortcut that could be bought, and the steps that it saved for each byte when last priced.
 type Offer { rate: F64, at: Int, kind: ShortcutKind }
 
-type Planner { ledger: Ledger, traffic: Traffic, budget: Size }
+type Planner { ledger: Ledger, traffic: Traffic, budget: Int }
 
-pub fn plan(tree: Tree, outline: [Node], lookups: [List<Int>], budget: Size) -> Plan {
+pub fn plan(tree: Tree, outline: [Node], lookups: [List<Int>], budget: Int) -> Plan {
   var by_rate = Planner {
     ledger: Ledger(tree, outline),
     traffic: Traffic(outline, lookups),

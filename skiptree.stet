@@ -34,7 +34,9 @@ pub data Packed {
 
 // Packs a tree, adding at most `budget` bytes of shortcuts that speed up the sample lookups. Each
 // lookup is a path from the root. Repeat one to give it more weight.
-pub fn pack(source: Tree, lookups: [List<Int>], budget: Size) -> Packed {
+pub fn pack(source: Tree, lookups: [List<Int>], budget: Int) -> Packed {
+  require budget >= 0
+
   claim result.added_bytes <= budget
 
   outline = source.outline()

@@ -23,7 +23,7 @@ fn add_fan(edit model: Model, parent: Int, leaves: Int) -> ignorable Int {
 }
 
 // Packs the model's tree, and checks the result against each rule in NOTES.md.
-fn pack_and_check(model: Model, lookups: [List<Int>], budget: Size) -> ignorable Packed {
+fn pack_and_check(model: Model, lookups: [List<Int>], budget: Int) -> ignorable Packed {
   packed = pack(model.tree(), lookups, budget)
   plain = pack(model.tree(), lookups, 0)
   shortcuts = chosen(model, packed)
@@ -50,7 +50,7 @@ test "every rule holds for any tree, lookups and budget" (seed: u32) {
   var rng = random.new(seed)
   model = random_model(edit rng, rng.between(1, 50))
   lookups = model.random_lookups(edit rng, rng.below(12))
-  for budget in [rng.between(1, 5), rng.between(6, 30), 1 << 56] {
+  for budget in [rng.between(1, 5), rng.between(6, 30), Int.max_value()] {
     pack_and_check(model, lookups, budget)
   }
 }
