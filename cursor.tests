@@ -49,6 +49,12 @@ test "a number that points outside the bytes is refused" {
   expect value_at([1, 32, 0, 0], []) fails Damaged { offset: 0 }  // The number of children.
   expect value_at([1, 16, 1, 1, 9, 0, 0], [1]) fails Damaged { offset: 2 }  // A length.
   expect value_at([1, 18, 9, 0, 0], [1]) fails Damaged { offset: 2 }  // A table's entry.
+
+  largest: List<u8> = List.filled(9, u8(0xff)) + [1]
+  expect value_at(largest, []) fails Damaged { offset: 0 }
+  expect value_at([1] + largest, []) fails Damaged { offset: 0 }
+  expect value_at([1, 1] + largest + [0], []) fails Damaged { offset: 0 }
+  expect "{Damaged { offset: 2 }}" == "the packed tree is damaged or cut short at byte 2"
 }
 
 fn count_nodes(bytes: [u8]) -> Int { count_from(open(bytes)) }

@@ -51,7 +51,7 @@ pub data Header {
   node_end: Size?,
 }
 
-// Whether all that the header points to is inside the bytes.
+// Whether the value and the header are inside bytes of this size.
 pub spec fn Header.fits(self, size: Int) -> Bool {
   @value_start <= @value_end <= @header_end <= size
 }

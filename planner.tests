@@ -30,6 +30,10 @@ fn fewest_steps(
   fewest
 }
 
+test "a shortcut that costs nothing, or frees bytes, comes before any other" {
+  expect rate(1, each(0, -3)) > rate(Int.max_value(), 1)
+}
+
 test "a cheap length doesn't crowd out a table that saves far more" {
   var model = Model("")
   branch = model.add(0, "")
