@@ -22,3 +22,8 @@
 
 ## Other rules
 - The same tree, samples and budget always give the same bytes.
+- If two shortcuts save the same steps for each byte, the one nearer the root is tried first.
+- Budget that can't save a sample lookup a step is left unspent.
+- A negative budget is the caller's bug, and panics. A NodeId from another tree may panic, or name
+  some other node.
+- Bytes after the root's last descendant are ignored.
