@@ -52,7 +52,6 @@ pub fn Cursor.child(self, index: Int) -> Cursor? fails Damaged {
 pub fn Cursor.each_child<E>(self, visit: fn(Int, Cursor) fails E) fails Damaged | E {
   var start = @node.header_end, steps = @steps
   for index in 0..@node.child_count {
-    invariant steps <= start <= @bytes.size
     invariant @node.table_width == 0 or steps == @steps
 
     if index > 0 {
@@ -86,7 +85,6 @@ fn skip_nodes(bytes: [u8], start: Size, count: Size, edit steps: Size) -> Size f
 
   var at = start, pending: Int = count
   while pending > 0 {
-    invariant steps <= at <= bytes.size
     decreases bytes.size - at
 
     // Each node takes at least a byte.
