@@ -3,6 +3,9 @@ import ./format { Damaged, Header, read_header, read_table }
 
 must not panic
 
+// How many bytes ahead of a scan to ask for memory.
+const read_ahead = 3072
+
 // A position at one node of a packed tree. Moving returns a new cursor, so keep an old one to go
 // back.
 pub type Cursor {
@@ -87,6 +90,9 @@ fn skip_nodes(bytes: [u8], start: Size, count: Size, edit steps: Size) -> Size f
   while pending > 0 {
     decreases bytes.size - at
 
+    skip_ordinary_nodes(bytes, edit at, edit pending, edit steps)
+    if pending == 0 { break }
+
     // Each node takes at least a byte.
     if pending > bytes.size - at { fail Damaged { offset: at } }
     node = read_header(bytes, at)
@@ -104,4 +110,27 @@ fn skip_nodes(bytes: [u8], start: Size, count: Size, edit steps: Size) -> Size f
   }
 
   at
+}
+
+// Passes over nodes until none is pending, or one comes that isn't ordinary or is near the end of
+// the bytes. An ordinary node has no shortcut, a head of one or two bytes and a shape of one.
+//
+// A scan spends nearly all its time here, and each header's place depends on the last. So nothing
+// branches on a node's size or kind, which can't be predicted, and the bytes are fetched early.
+inline fn skip_ordinary_nodes(bytes: [u8], edit at: Size, edit pending: Int, edit steps: Size) {
+  require steps <= at <= bytes.size, 0 <= pending <= 1 << 57
+
+  while pending > 0 and at + 2 <= bytes.size {
+    for line in 0..3 { bytes.prefetch(at + read_ahead + 64 * line) }
+
+    // `low + 3` counts the head's first byte and any shape, along with the value's low bits.
+    (low, high) = (Int(bytes[at]), Int(bytes[at + 1]))
+    next = ((2 * at + low + 3) >> 1) + (if low >= 128 { high * 64 - 63 } else { 0 })
+    if next + pending + 8 > bytes.size or low & high >= 128 { break }
+    shape = Int(bytes[next - 1]) & -(low & 1)
+    if shape & 0x8f != 0 { break }
+    pending += (shape >> 4) + (low & 1) - 1
+    steps += 1
+    at = next
+  }
 }

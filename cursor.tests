@@ -1,3 +1,7 @@
+import random
+import ./model { random_model }
+import ./tests/plain_cursor
+
 // These trees are all the same one, packed by hand with different shortcuts:
 //
 //   r ─ a ─ x
@@ -85,6 +89,71 @@ test "with any one byte changed, a lookup takes no more steps than there are byt
       _ = count_nodes(bytes) catch Damaged(_) { 0 }
       steps = steps_to(bytes, [2]) catch Damaged(_) { none }
       expect (steps else 0) <= bytes.size
+    }
+  }
+}
+
+// A node's value, child count and steps, or else the offset at which damage was noticed.
+type Sight = node(List<u8>, Size, Size) | nothing | damage(Size)
+
+// What the node at the end of a path looks like, and then each of its children.
+fn sights(bytes: [u8], path: [Int]) -> List<Sight> {
+  var seen = List<Sight>()
+  {
+    found = open(bytes).find(path) else return [:nothing]
+    seen.push(:node(found.value(), found.child_count(), found.steps))
+    found.each_child((_, next) => seen.push(:node(next.value(), next.child_count(), next.steps)))
+  } catch Damaged(damage) {
+    seen.push(:damage(damage.offset))
+  }
+
+  seen
+}
+
+fn plain_sights(bytes: [u8], path: [Int]) -> List<Sight> {
+  var seen = List<Sight>()
+  {
+    found = plain_cursor.open(bytes).find(path) else return [:nothing]
+    seen.push(:node(found.value(), found.child_count(), found.steps))
+    found.each_child((_, next) => seen.push(:node(next.value(), next.child_count(), next.steps)))
+  } catch Damaged(damage) {
+    seen.push(:damage(damage.offset))
+  }
+
+  seen
+}
+
+test "whole, cut or damaged, a tree reads as it does with the plain cursor" (seed: u32) {
+  var rng = random.new(seed)
+  model = random_model(edit rng, rng.between(1, 60))
+  var bytes = model.bytes(
+    if rng.chance(0.5) { model.no_shortcuts() } else { model.random_shortcuts(edit rng) }
+  )
+  for _ in 0..12 {
+    for node in model.nodes {
+      expect sights(bytes, node.path) == plain_sights(bytes, node.path)
+    }
+
+    if bytes.is_empty() { break }
+    if rng.chance(0.2) {
+      bytes.truncate(bytes.size - 1 - rng.below(min(bytes.size, 12)))
+    } else {
+      bytes[rng.below(bytes.size)] = u8(rng.below(256))
+    }
+  }
+}
+
+test "every short header is passed over as the plain cursor does, however near the end it is" {
+  set_time_limit(120s)
+  second = each(0, 1, 2, 16, 17, 18, 112, 127, 128, 129, 255)
+  for first in 0..256 {
+    for filler in [0, 1, 16, 112, 128] {
+      value_size = if first < 128 { first / 2 } else { (first - 128) / 2 + second % 128 * 64 }
+      for spare in [0, 1, 2, 3, 8, 9, 10, 11, 12, 40] {
+        bytes: List<u8> =
+          [1, 16, u8(first), u8(second)] + List.filled(value_size + spare, u8(filler))
+        expect sights(bytes, [1]) == plain_sights(bytes, [1])
+      }
     }
   }
 }
