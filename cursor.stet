@@ -18,7 +18,7 @@ pub type Cursor {
     steps <= node.header_end
 
 // Returns a cursor at the root. Only the root's header is read.
-pub fn open(bytes: [u8]) -> Cursor fails Damaged {
+pub inline fn open(bytes: [u8]) -> Cursor fails Damaged {
   claim never allocates
 
   Cursor { bytes, node: read_header(bytes, 0), steps: 1 }
@@ -33,7 +33,7 @@ pub fn Cursor.value(self) -> [u8] {
 pub fn Cursor.child_count(self) -> Size { @node.child_count }
 
 // Returns a cursor at a child, counting from 0, or none if there's no such child.
-pub fn Cursor.child(self, index: Int) -> Cursor? fails Damaged {
+pub inline fn Cursor.child(self, index: Int) -> Cursor? fails Damaged {
   claim never allocates
   claim terminates
   claim if succeeds { (result is not none) == (0 <= index < @child_count()) }
@@ -41,7 +41,9 @@ pub fn Cursor.child(self, index: Int) -> Cursor? fails Damaged {
   if not 0 <= index < @node.child_count { return none }
 
   var steps = @steps
-  start = if index > 0 and @node.table_width > 0 {
+  start = if index == 0 {
+    @node.header_end
+  } else if @node.table_width > 0 {
     read_table(@bytes, @node, index)
   } else {
     skip_nodes(@bytes, @node.header_end, index, edit steps)

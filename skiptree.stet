@@ -63,4 +63,4 @@ pub fn pack(source: Tree, lookups: [List<Int>], budget: Int) -> Packed {
 
 // Returns a cursor at the root of a packed tree. It borrows the bytes, and reads only the root's
 // header, so damage elsewhere is found when a cursor reaches it.
-pub fn open(bytes: [u8]) -> Cursor fails Damaged { cursor.open(bytes) }
+pub inline fn open(bytes: [u8]) -> Cursor fails Damaged { cursor.open(bytes) }
