@@ -1,6 +1,7 @@
 import random
 import ./format { Shortcuts }
 import ./model { Model, random_model }
+import ./tests/plain_planner
 
 fn chosen(model: Model, packed: Packed) -> List<Shortcuts> {
   var shortcuts = model.no_shortcuts()
@@ -22,13 +23,22 @@ fn add_fan(edit model: Model, parent: Int, leaves: Int) -> ignorable Int {
   fan
 }
 
+// Packs the model's tree, and expects just what the plain planner and the model's writer give.
+fn pack_and_compare(model: Model, lookups: [List<Int>], budget: Int) -> ignorable Packed {
+  packed = pack(model.tree(), lookups, budget)
+  plain = plain_planner.plan(model, lookups, budget)
+  expect listed(packed) == plain.shortcuts and packed.added_bytes == plain.added_bytes
+  expect packed.steps == plain.steps and packed.plain_steps == plain.plain_steps
+  expect packed.bytes == model.bytes(chosen(model, packed))
+  packed
+}
+
 // Packs the model's tree, and checks the result against each rule in NOTES.md.
 fn pack_and_check(model: Model, lookups: [List<Int>], budget: Int) -> ignorable Packed {
-  packed = pack(model.tree(), lookups, budget)
+  packed = pack_and_compare(model, lookups, budget)
   plain = pack(model.tree(), lookups, 0)
   shortcuts = chosen(model, packed)
   expect plain.bytes == model.bytes(model.no_shortcuts())
-  expect packed.bytes == model.bytes(shortcuts)
   expect packed.added_bytes == packed.bytes.size - plain.bytes.size
   expect packed.added_bytes <= budget
 
@@ -52,6 +62,17 @@ test "every rule holds for any tree, lookups and budget" (seed: u32) {
   lookups = model.random_lookups(edit rng, rng.below(12))
   for budget in [rng.between(1, 5), rng.between(6, 30), Int.max_value()] {
     pack_and_check(model, lookups, budget)
+  }
+}
+
+// These have enough offers that many go stale between one repricing of the queue and the next.
+test "larger trees get the plain planner's shortcuts" (seed: u32) {
+  set_time_limit(120s)
+  var rng = random.new(seed)
+  model = random_model(edit rng, rng.between(50, [200, 2500][rng.below(2)]))
+  lookups = model.random_lookups(edit rng, rng.between(1, 300))
+  for budget in [rng.between(1, 20), rng.between(20, 400), Int.max_value()] {
+    pack_and_compare(model, lookups, budget)
   }
 }
 

@@ -1,11 +1,14 @@
-// Packs the benchmark's largest trees, and checks the budget, the values and the steps.
+// Packs the benchmark's largest trees, and checks the budget, the values and the steps. Each digest
+// is of the bytes that the package wrote before it was tuned.
 import skiptree
 import ../bench/main as bench
+import ../bench/story/main as story
 
-fn check(work: bench.Workload, budget: Size) {
+fn check(work: bench.Workload, budget: Size, digest: u64) {
   plain = skiptree.pack(work.tree, [], 0)
   packed = skiptree.pack(work.tree, work.lookups, budget)
   if packed.bytes.size > plain.bytes.size + budget { panic("over the budget") }
+  if story.digest_of(packed.bytes) != digest { panic("the bytes have changed") }
 
   var steps = 0
   for sample in 0..work.lookups.size { steps += bench.look_up(work, packed.bytes, sample) }
@@ -15,7 +18,7 @@ fn check(work: bench.Workload, budget: Size) {
 }
 
 fn main() {
-  check(bench.story(1_000_000, 100_000), 1000)
-  check(bench.wide(1_000_000, 100_000), 2_000_000)
-  check(bench.deep(1_000_000, 20), 200_000)
+  check(bench.story(1_000_000, 100_000), 1000, 6083040882734635709)
+  check(bench.wide(1_000_000, 100_000), 2_000_000, 3352796803955661250)
+  check(bench.deep(1_000_000, 20), 200_000, 5630832853962236478)
 }

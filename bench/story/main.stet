@@ -101,7 +101,7 @@ fn play(bytes: [u8], paths: [List<Int>]) -> u64 {
   digest
 }
 
-fn digest_of(bytes: [u8]) -> u64 {
+pub fn digest_of(bytes: [u8]) -> u64 {
   var digest: u64 = 0
   for at in 0..bytes.size - 7 by 8 { digest = digest.rotate_left(1) +% bytes.load_le64(at) }
   digest
