@@ -10,13 +10,12 @@ test "one byte can widen a length, which widens a table" {
   inner = model.add(middle, "")
   model.add(inner, List.filled(123, u8(0)))
   model.add(outer, List.filled(120, u8(0)))
-  built = model.tree()
-  outline = built.outline()
-  (at_middle, at_inner) = (4, 6)
-  expect Int(outline[at_middle].id) == middle and Int(outline[at_inner].id) == inner
+  (outline, extents) = model.tree().outline()
+  (at_middle, at_inner) = (2, 3)
+  expect Int(outline.id_of(at_middle)) == middle and Int(outline.id_of(at_inner)) == inner
 
   // The middle node's length is now 127, and the root's last child is at 255.
-  var ledger = Ledger(built, outline)
+  var ledger = Ledger(outline.branches, extents)
   ledger.set(0, Shortcuts { has_table: true })
   ledger.set(at_middle, Shortcuts { has_length: true })
   expect ledger.added_bytes == 3
@@ -32,14 +31,12 @@ test "one byte can widen a length, which widens a table" {
 test "prices and totals are those of the model's bytes" (seed: u32) {
   var rng = random.new(seed)
   model = random_model(edit rng, rng.between(2, 40))
-  built = model.tree()
-  outline = built.outline()
+  (outline, extents) = model.tree().outline()
   plain_size = model.bytes(model.no_shortcuts()).size
-  var ledger = Ledger(built, outline)
+  var ledger = Ledger(outline.branches, extents)
   for _ in 0..40 {
-    at = rng.below(outline.size)
-    node = outline[at]
-    if node.child_count == 0 { continue }
+    at = rng.below(outline.branches.size)
+    node = outline.branches[at]
     if rng.chance(0.2) {
       ledger.set(at, Shortcuts {})
     } else {
@@ -47,7 +44,8 @@ test "prices and totals are those of the model's bytes" (seed: u32) {
       quoted = ledger.added_bytes + ledger.full_price(at, ledger.own_price(at, kind))
       ledger.set(at, ledger.shortcuts[at].including(kind))
       if kind == :table {
-        for child in node.first_child..node.children_end() - 1 {
+        for child in node.first_branch..node.branches_end {
+          if is_last_child(outline.branches, child) { continue }
           ledger.set(child, Shortcuts { ..ledger.shortcuts[child], has_length: false })
         }
       }
@@ -70,15 +68,15 @@ test "growth reaches each ancestor that a deep tree has near a wider number" {
   }
 
   model.add(corridor[40], List.filled(edge - 100, u8(0)))
-  built = model.tree()
-  outline = built.outline()
-  var ledger = Ledger(built, outline)
+  (outline, extents) = model.tree().outline()
+  var ledger = Ledger(outline.branches, extents)
+  plain_size = model.bytes(model.no_shortcuts()).size
   for shortcuts in [Shortcuts { has_length: true, has_table: true }, Shortcuts {}] {
-    for at, node in outline {
+    for at, node in outline.branches {
       if node.child_count < 2 { continue }
       ledger.set(at, shortcuts)
       size = model.bytes(in_model_order(outline, ledger.shortcuts)).size
-      expect ledger.added_bytes == size - ledger.plain_size
+      expect ledger.added_bytes == size - plain_size
     }
   }
 

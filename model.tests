@@ -2,7 +2,7 @@
 // calls none of the package's code, except to hand its tree over in `Model.tree`.
 import random
 import ./format { Shortcuts }
-import ./tree { Node, Tree }
+import ./tree { Outline, Tree }
 
 pub data ModelNode { value: List<u8>, path: List<Int> = [], children: List<Int> = [] }
 
@@ -73,10 +73,10 @@ pub fn Model.tree(self) -> Tree {
   built
 }
 
-// Puts shortcuts that are in an outline's order into the model's.
-pub fn in_model_order(outline: [Node], shortcuts: [Shortcuts]) -> List<Shortcuts> {
-  var reordered = copy shortcuts
-  for at, node in outline { reordered[Int(node.id)] = shortcuts[at] }
+// Puts the shortcuts of an outline's branches into the model's order.
+pub fn in_model_order(outline: Outline, shortcuts: [Shortcuts]) -> List<Shortcuts> {
+  var reordered = List.filled(outline.nodes.size, Shortcuts {})
+  for at, chosen in shortcuts { reordered[Int(outline.id_of(at))] = chosen }
   reordered
 }
 

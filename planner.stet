@@ -2,17 +2,17 @@
 // byte, and takes back the bytes of any that a later one leaves with nothing to do.
 import ./format { ShortcutKind, Shortcuts }
 import ./ledger { Ledger }
+import ./sizes { Extent }
 import ./traffic { Traffic }
-import ./tree { Node, Tree }
+import ./tree { Outline }
 
 // One shortcut can make thousands of offers stale. Pricing the whole queue again costs about as
 // much as popping one offer in this many.
 const sweep_ratio = 32
 
 pub data Plan {
-  // In the outline's order.
+  // One for each branch.
   shortcuts: List<Shortcuts>,
-  plain_size: Int,
   added_bytes: Int,
   plain_steps: Int,
   steps: Int,
@@ -23,9 +23,10 @@ type Offer { rate: F64, at: Int, kind: ShortcutKind }
 
 type Planner { ledger: Ledger, traffic: Traffic, budget: Int }
 
-pub fn plan(tree: Tree, outline: [Node], lookups: [List<Int>], budget: Int) -> Plan {
+// The extents are those with no shortcuts.
+pub fn plan(outline: Outline, extents: [Extent], lookups: [List<Int>], budget: Int) -> Plan {
   var by_rate = Planner {
-    ledger: Ledger(tree, outline),
+    ledger: Ledger(outline.branches, extents),
     traffic: Traffic(outline, lookups),
     budget,
   }
@@ -42,7 +43,6 @@ pub fn plan(tree: Tree, outline: [Node], lookups: [List<Int>], budget: Int) -> P
   best = if largest_first.outcome() < by_rate.outcome() { largest_first } else { by_rate }
   Plan {
     shortcuts: best.ledger.shortcuts,
-    plain_size: best.ledger.plain_size,
     added_bytes: best.ledger.added_bytes,
     plain_steps,
     steps: best.traffic.steps,

@@ -2,8 +2,8 @@ import random
 import ./model { Model, random_model }
 
 fn planned_steps(model: Model, lookups: [List<Int>], budget: Size) -> Int {
-  built = model.tree()
-  plan(built, built.outline(), lookups, budget).steps
+  (outline, extents) = model.tree().outline()
+  plan(outline, extents, lookups, budget).steps
 }
 
 // Returns the fewest steps that up to `most` more shortcuts can give within a size, by trying them

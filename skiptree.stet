@@ -7,7 +7,7 @@
 pub module
 
 import ./cursor
-import ./format
+import ./format { Shortcuts }
 import ./planner
 import ./tree
 import ./writer
@@ -39,10 +39,11 @@ pub fn pack(source: Tree, lookups: [List<Int>], budget: Int) -> Packed {
 
   claim result.added_bytes <= budget
 
-  outline = source.outline()
-  plan = planner.plan(source, outline, lookups, budget)
-  bytes = writer.write(source, outline, plan.shortcuts)
-  added_bytes = bytes.size - plan.plain_size
+  (outline, extents) = source.outline()
+  plain_size = writer.tree_size(source, outline, Shortcuts {}, extents[0])
+  plan = planner.plan(outline, extents, lookups, budget)
+  bytes = writer.write(source, outline, extents, plan.shortcuts)
+  added_bytes = bytes.size - plain_size
   if added_bytes != plan.added_bytes or added_bytes > budget {
     panic("the planner miscounted its bytes")
   }
@@ -50,11 +51,11 @@ pub fn pack(source: Tree, lookups: [List<Int>], budget: Int) -> Packed {
   var shortcuts = List<Shortcut>()
   for at, chosen in plan.shortcuts {
     if chosen.has_length {
-      shortcuts.push(Shortcut { node: outline[at].id, kind: :length })
+      shortcuts.push(Shortcut { node: outline.id_of(at), kind: :length })
     }
 
     if chosen.has_table {
-      shortcuts.push(Shortcut { node: outline[at].id, kind: :table })
+      shortcuts.push(Shortcut { node: outline.id_of(at), kind: :table })
     }
   }
 

@@ -1,7 +1,7 @@
 // Follows how the sample lookups move through a tree as it gains shortcuts, without running them
 // again. A lookup takes a step at each node on its path, and at each node that it scans on the way.
 import ./format { ShortcutKind, Shortcuts }
-import ./tree { Node, is_last_child }
+import ./tree { Branch, Outline, is_last_child }
 
 type Load {
   // The lookups that go to one of this node's later siblings.
@@ -9,47 +9,79 @@ type Load {
   // The lookups that have to read this node's header just to get past it. It never rises.
   scans: Int = 0,
   // The steps that it takes to get past this node. It's only kept up to date while `scans` isn't 0.
-  scan_cost: Int = 1,
+  scan_cost: Int = 0,
+  // The steps that a scan of this node spends on the children before the last. It's only kept up to
+  // date while scans go into them, and a table makes it 0.
+  early_cost: Int = 0,
+  // The steps that it takes to pass the children, for all the lookups that go to a later one. A
+  // table makes it 0.
+  passing_cost: Int = 0,
+  // Whether any lookup goes to a child but the first.
+  has_passing: Bool = false,
+  has_length: Bool = false,
 }
 
-// `loads`, and each list of Shortcuts that's passed in, are in the outline's order.
+// `loads`, and each list of Shortcuts that's passed in, have an item for each branch.
 pub type Traffic {
-  outline: [Node],
+  branches: [Branch],
   loads: List<Load>,
   // The steps that all the lookups take together.
   pub readonly steps: Int,
 }
 
 // Starts with no shortcuts.
-pub fn Traffic.new(outline: [Node], lookups: [List<Int>]) -> Traffic {
+pub fn Traffic.new(outline: Outline, lookups: [List<Int>]) -> Traffic {
   from outline
 
+  branches = outline.branches[..]
+  var loads = List.filled(branches.size, Load {})
   visits = count_visits(outline, lookups)
-  var loads = List.filled(outline.size, Load {})
-  for at in reverse 1..outline.size {
-    loads[outline[at].parent].scan_cost += loads[at].scan_cost
-    if not is_last_child(outline, at) { loads[at].passes = visits[at + 1] + loads[at + 1].passes }
+  var steps = lookups.size
+  for at in reverse 0..branches.size {
+    branch = branches[at]
+    if visits[branch.node] > 0 {
+      var passes = 0, passing_cost = 0
+      for child in reverse Int(branch.first_child)..branch.children_end() {
+        below = outline.nodes[child].branch
+        if below != 0 { loads[below].passes = passes }
+        passing_cost += passes * (if below != 0 { loads[below].scan_cost } else { 1 })
+        passes += visits[child]
+      }
+
+      loads[at].passing_cost = passing_cost
+      loads[at].has_passing = passing_cost > 0
+      steps += passes + passing_cost
+    }
+
+    if at == 0 { break }
+
+    // The costs already have the nodes below the children.
+    descendants = loads[at].scan_cost + branch.child_count
+    loads[at].scan_cost = descendants + 1
+    loads[at].early_cost += Int(branch.child_count) - 1
+    loads[branch.parent].scan_cost += descendants
+    loads[branch.parent].early_cost += if is_last_child(branches, at) { 0 } else { descendants }
   }
 
-  var steps = visits[0]
-  for at in 1..outline.size {
-    loads[at].scans = loads[at].passes + loads[outline[at].parent].scans
-    steps += visits[at] + loads[at].scans
+  for at in 1..branches.size {
+    loads[at].scans = loads[at].passes + loads[branches[at].parent].scans
   }
 
-  Traffic { outline, loads, steps }
+  Traffic { branches, loads, steps }
 }
 
 // Returns how many lookups have each node on their path.
-fn count_visits(outline: [Node], lookups: [List<Int>]) -> List<Int> {
-  var visits = List.filled(outline.size, 0)
+fn count_visits(outline: Outline, lookups: [List<Int>]) -> List<Int> {
+  var visits = List.filled(outline.nodes.size, 0)
   visits[0] = lookups.size
   for path in lookups {
-    var at = 0
+    var at: u32 = 0
     for index in path {
-      if not 0 <= index < outline[at].child_count { break }
-      at = outline[at].first_child + index
-      visits[at] += 1
+      if not 0 <= index < outline.branches[at].child_count { break }
+      child = outline.branches[at].first_child + index
+      visits[child] += 1
+      at = outline.nodes[child].branch
+      if at == 0 { break }
     }
   }
 
@@ -57,26 +89,20 @@ fn count_visits(outline: [Node], lookups: [List<Int>]) -> List<Int> {
 }
 
 // The steps that one more shortcut would save. It never rises as other shortcuts are added.
-pub fn Traffic.saving(self, at: Int, kind: ShortcutKind) -> Int {
+pub inline fn Traffic.saving(self, at: Int, kind: ShortcutKind) -> Int {
+  load = @loads[at]
   match kind {
-    :length => @loads[at].scans * (@loads[at].scan_cost - 1)
-    :table => {
-      var saved = 0
-      for child in @outline[at].first_child..@outline[at].children_end() - 1 {
-        saved += @loads[child].scans * @loads[child].scan_cost
-      }
-
-      saved
-    }
+    :length => load.scans * (load.scan_cost - 1)
+    :table => load.passing_cost + load.scans_inside() * load.early_cost
   }
 }
 
 // Those of a node's shortcuts that save any steps. Dropping the others changes nothing here.
 pub fn Traffic.still_useful(self, at: Int, shortcuts: Shortcuts) -> Shortcuts {
+  load = @loads[at]
   Shortcuts {
-    has_length: shortcuts.has_length and @loads[at].scans > 0,
-    has_table: shortcuts.has_table
-      and @loads[@outline[at].first_child].passes + @scans_inside(at, shortcuts) > 0,
+    has_length: shortcuts.has_length and load.scans > 0,
+    has_table: shortcuts.has_table and (load.has_passing or load.scans_inside() > 0),
   }
 }
 
@@ -84,42 +110,74 @@ pub fn Traffic.still_useful(self, at: Int, shortcuts: Shortcuts) -> Shortcuts {
 // have stopped being useful.
 pub fn Traffic.add(edit self, shortcuts: [Shortcuts], at: Int, kind: ShortcutKind) -> List<Int> {
   @steps -= @saving(at, kind)
-  @lower_scan_costs(shortcuts, at)
-
-  var affected: List<Int> = [at], done = 0
-  while affected.get(done) is some(parent) {
-    done += 1
-    node = @outline[parent]
-    inside = @scans_inside(parent, shortcuts[parent])
-    for child in node.first_child..node.children_end() {
-      is_jumped = shortcuts[parent].has_table and child + 1 < node.children_end()
-      scans = if is_jumped { 0 } else { @loads[child].passes + inside }
-      if scans == @loads[child].scans { continue }
-      @loads[child].scans = scans
-      if @outline[child].child_count > 0 { affected.push(child) }
-    }
+  edit load = @loads[at]
+  fall = if kind == :length or load.has_length { load.scan_cost - 1 } else { load.early_cost }
+  match kind {
+    :length => load.has_length = true
+    :table => (load.early_cost, load.passing_cost) = (0, 0)
   }
 
-  affected
+  @lower_scan_costs(at, fall)
+  @lower_scans(shortcuts, at)
 }
 
 // Makes a node with a new shortcut cheaper to get past, and each ancestor whose scan goes by it.
-fn Traffic.lower_scan_costs(edit self, shortcuts: [Shortcuts], at: Int) {
-  last_child = @outline[at].children_end() - 1
-  cost = if shortcuts[at].has_length { 1 } else { 1 + @loads[last_child].scan_cost }
-  fall = @loads[at].scan_cost - cost
+fn Traffic.lower_scan_costs(edit self, at: Int, fall: Int) {
   var child = at
 
   // Nothing scans the root, or a child that its parent's table jumps over.
   while @loads[child].scans > 0 {
     @loads[child].scan_cost -= fall
-    parent = @outline[child].parent
-    if shortcuts[parent].has_length { break }
+    passes = @loads[child].passes
+    parent = Int(@branches[child].parent)
+    edit around = @loads[parent]
+    if not is_last_child(@branches, child) {
+      around.early_cost -= fall
+      around.passing_cost -= passes * fall
+    }
+
+    if around.has_length { break }
     child = parent
   }
 }
 
+// Counts the scans again below a node with a new shortcut, as far down as they change. Returns that
+// node, and those below it that have shortcuts and fewer scans than before.
+fn Traffic.lower_scans(edit self, shortcuts: [Shortcuts], at: Int) -> List<Int> {
+  var affected: List<Int> = [at]
+
+  // The children of neighbors are side by side, so most of a level is one run of branches.
+  var runs = Deque<(u32, u32)>()
+  runs.push_back((@branches[at].first_branch, @branches[at].branches_end))
+  while runs.pop_front() is some((start, end)) {
+    var next_start: u32 = 0, next_end: u32 = 0
+    for child in start..end {
+      branch = @branches[child]
+      is_jumped = shortcuts[branch.parent].has_table and not is_last_child(@branches, child)
+      scans = if is_jumped {
+        0
+      } else {
+        @loads[child].passes + @loads[branch.parent].scans_inside()
+      }
+
+      if scans == @loads[child].scans { continue }
+      @loads[child].scans = scans
+      if shortcuts[child] != Shortcuts {} { affected.push(child) }
+      if branch.first_branch != next_end {
+        if next_start < next_end { runs.push_back((next_start, next_end)) }
+        next_start = branch.first_branch
+      }
+
+      next_end = branch.branches_end
+    }
+
+    if next_start < next_end { runs.push_back((next_start, next_end)) }
+  }
+
+  affected
+}
+
 // The scans of a node that have to go on into its children.
-fn Traffic.scans_inside(self, at: Int, shortcuts: Shortcuts) -> Int {
-  if shortcuts.has_length { 0 } else { @loads[at].scans }
+fn Load.scans_inside(self) -> Int {
+  if @has_length { 0 } else { @scans }
 }

@@ -8,7 +8,7 @@ test "savings, worked by hand" {
   model.add(0, "c")
   model.add(a, "x")
   model.add(a, "y")
-  outline = model.tree().outline()
+  (outline, _) = model.tree().outline()
   traffic = Traffic(outline, [[2], [1], [0, 1]])
   expect traffic.steps == 6 + 5 + 4
   expect traffic.saving(a, :length) == 4  // Two lookups no longer read x and y.
@@ -21,11 +21,12 @@ test "steps and usefulness are the model's, as shortcuts are added and dropped" 
   var rng = random.new(seed)
   model = random_model(edit rng, rng.between(2, 30))
   lookups = model.random_lookups(edit rng, rng.below(8))
-  outline = model.tree().outline()
-  var traffic = Traffic(outline, lookups), shortcuts = model.no_shortcuts()
+  (outline, _) = model.tree().outline()
+  var traffic = Traffic(outline, lookups)
+  var shortcuts = List.filled(outline.branches.size, Shortcuts {})
   for _ in 0..20 {
     expect traffic.steps == model.total_steps(in_model_order(outline, shortcuts), lookups)
-    at = rng.below(outline.size)
+    at = rng.below(outline.branches.size)
     kind: ShortcutKind = if rng.chance(0.5) { :table } else { :length }
     var with_it = copy shortcuts
     with_it[at] = shortcuts[at].including(kind)

@@ -1,16 +1,20 @@
 // The tree that a caller builds, and the outline of it that packing works on. Both are flat lists,
 // so nothing recurses, and a tree can be as deep as memory allows.
+import ./sizes { Extent, leaf_size, shape_size }
 
 // Names a node. Use it only with the tree that it came from.
 pub type NodeId = index of Tree.entries
 
-// A node's value starts where the one before it ends. The root is its own parent.
-type Entry { parent: Size, value_end: Size }
+// A node's value starts where the one before it ends. Siblings are linked in a ring, so the one
+// after the last is the first. The root is nobody's child, so 0 means none.
+type Entry { value_end: Size, last_child: u32 = 0, next_sibling: u32 = 0 }
 
-pub type Tree { entries: List<Entry>, values: List<u8> } where entries.size > 0
+// `branch_count` counts the root, and each other node that has children.
+pub type Tree { entries: List<Entry>, values: List<u8>, branch_count: Size = 1 }
+  where entries.size > 0
 
 pub fn Tree.new(root_value: [u8]) -> Tree {
-  Tree { entries: [Entry { parent: 0, value_end: root_value.size }], values: copy root_value }
+  Tree { entries: [Entry { value_end: root_value.size }], values: copy root_value }
 }
 
 pub fn Tree.root(self) -> NodeId { NodeId.at(@entries, 0) }
@@ -19,47 +23,112 @@ pub fn Tree.root(self) -> NodeId { NodeId.at(@entries, 0) }
 pub fn Tree.add(edit self, parent: NodeId, value: [u8]) -> ignorable NodeId {
   require Int(parent) < @entries.size
 
+  added = u32(@entries.size)
   @values.extend(value)
-  @entries.push(Entry { parent: Int(parent), value_end: @values.size })
-  NodeId.at(@entries, @entries.size - 1)
+  @entries.push(Entry { value_end: @values.size, next_sibling: added })
+  elder = replace(edit @entries[parent].last_child, added)
+  if elder != 0 {
+    @entries[added].next_sibling = replace(edit @entries[elder].next_sibling, added)
+  } else if Int(parent) != 0 {
+    @branch_count += 1
+  }
+
+  NodeId.at(@entries, added)
 }
 
 pub fn Tree.value(self, node: NodeId) -> [u8] {
-  start = if Int(node) == 0 { 0 } else { @entries[Int(node) - 1].value_end }
-  @values[start..@entries[node].value_end]
+  @values[@value_start(Int(node))..@entries[node].value_end]
 }
 
-// A node in an outline, which lists a tree level by level. So the root is at 0, a parent comes
-// before its children, and siblings are side by side. The numbers are positions in the outline.
-pub data Node { id: NodeId, parent: Size, first_child: Size, child_count: Size }
-
-pub fn Node.children_end(self) -> Int { @first_child + @child_count }
-
-// Whether the node at this position, which isn't the root, is the last of its siblings.
-pub fn is_last_child(outline: [Node], at: Int) -> Bool {
-  at + 1 == outline[outline[at].parent].children_end()
+fn Tree.value_start(self, entry: Int) -> Size {
+  if entry == 0 { 0 } else { @entries[entry - 1].value_end }
 }
 
-internal fn Tree.outline(self) -> List<Node> {
-  // Links each entry to its first child and its next sibling. The root is neither, so 0 means none.
-  var first_child = List.filled(@entries.size, 0), next_sibling = List.filled(@entries.size, 0)
-  for entry in reverse 1..@entries.size {
-    next_sibling[entry] = replace(edit first_child[@entries[entry].parent], entry)
-  }
+// `branch` is the node's position among the branches. It's 0 for a leaf, as well as for the root.
+pub data Node { id: NodeId, branch: u32 }
 
-  var outline: List<Node> = [Node { id: @root(), parent: 0, first_child: 0, child_count: 0 }]
-  outline.reserve(@entries.size - 1)
-  for parent in 0..@entries.size {
-    start = outline.size
-    var child = first_child[Int(outline[parent].id)]
-    while child != 0 {
-      outline.push(Node { id: NodeId.at(@entries, child), parent, first_child: 0, child_count: 0 })
-      child = next_sibling[child]
+// A node that has children, or the root. Only these can have shortcuts.
+pub data Branch {
+  // Positions among the nodes.
+  node: u32,
+  first_child: u32 = 0,
+  child_count: u32 = 0,
+  // Positions among the branches. The children that are branches run from `first_branch` up to
+  // `branches_end`. The root is its own parent.
+  parent: u32,
+  first_branch: u32 = 0,
+  branches_end: u32 = 0,
+}
+
+pub fn Branch.children_end(self) -> Int { Int(@first_child) + @child_count }
+
+// Lists a tree's nodes level by level, and its branches likewise. So the root is at 0, a parent
+// comes before its children, and siblings are side by side. Most nodes are leaves, which planning
+// never has to visit.
+pub data Outline { nodes: List<Node>, branches: List<Branch> }
+
+pub fn Outline.id_of(self, branch: Int) -> NodeId { @nodes[@branches[branch].node].id }
+
+// Whether a branch, which isn't the root, is the last of all its siblings.
+pub fn is_last_child(branches: [Branch], at: Int) -> Bool {
+  Int(branches[at].node) + 1 == branches[branches[at].parent].children_end()
+}
+
+// How many branches ahead the outline asks for the entries of their children.
+const read_ahead = 16
+
+// Returns the outline, and each branch's extent with no shortcuts.
+internal fn Tree.outline(self) -> (Outline, List<Extent>) {
+  // Every child is stored as the next branch, and only kept if it is one, since that's too hard to
+  // predict. So there's a spare place at the end.
+  var nodes = List.filled(@entries.size, Node { id: @root(), branch: 0 })
+  var branches = List.filled(@branch_count + 1, Branch { node: 0, parent: 0 })
+  var last_children = List.filled(@branch_count + 1, u32(0))
+  var extents = List.filled(@branch_count, Extent {})
+  var node_count = 1, branch_count = 1
+  last_children[0] = @entries[0].last_child
+  for parent in 0..@branch_count {
+    if last_children.get(parent + read_ahead) is some(later) {
+      // Siblings are often added one after another.
+      for back in 0..3 { @entries.prefetch(Int(later) - 3 * back) }
     }
 
-    outline[parent].first_child = start
-    outline[parent].child_count = outline.size - start
+    last = last_children[parent]
+    if last == 0 { break }
+    (first_child, first_branch) = (node_count, branch_count)
+    var child = last, extent = Extent {}
+    loop {
+      child = @entries[child].next_sibling
+      entry = @entries[child]
+      is_branch = entry.last_child != 0
+      nodes[node_count] = Node {
+        id: NodeId.at(@entries, child),
+        branch: u32(branch_count * Int(is_branch)),
+      }
+
+      branches[branch_count].node = u32(node_count)
+      branches[branch_count].parent = u32(parent)
+      last_children[branch_count] = entry.last_child
+      node_count += 1
+      branch_count += Int(is_branch)
+      extent.last_offset = extent.children_size
+      extent.children_size += leaf_size(entry.value_end - @entries[child - 1].value_end)
+      if child == last { break }
+    }
+
+    branches[parent].first_child = u32(first_child)
+    branches[parent].child_count = u32(node_count - first_child)
+    branches[parent].first_branch = u32(first_branch)
+    branches[parent].branches_end = u32(branch_count)
+    extents[parent] = extent
   }
 
-  outline
+  // So far each child has been measured as if it were a leaf.
+  branches.pop()
+  for at in reverse 1..branches.size {
+    growth = shape_size(branches[at].child_count) + extents[at].children_size
+    extents[branches[at].parent].grow(growth, is_last_child(branches, at))
+  }
+
+  (Outline { nodes, branches }, extents)
 }

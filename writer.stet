@@ -1,84 +1,114 @@
 // Measures and writes a tree with given shortcuts, in the format that format.stet describes.
 import leb128
-import ./format { Shortcuts, Width }
-import ./tree { Node, Tree, is_last_child }
+import ./format { Shortcuts }
+import ./sizes { Extent, leaf_size, shape_size }
+import ./tree { Branch, Outline, Tree, is_last_child }
 
-// The numbers that a node's shortcuts would hold.
-pub data Extent {
-  // The size of all its children, which is its length.
-  children_size: Int = 0,
-  // Where its last child starts, which is the largest entry of its table.
-  last_offset: Int = 0,
+// All that a tree's bytes depend on. The lists have an item for each branch.
+type Layout {
+  tree: read Tree,
+  outline: read Outline,
+  shortcuts: [Shortcuts],
+  extents: List<Extent>,
 }
 
-pub fn Extent.length_size(self) -> Int { varint_size(@children_size) }
-pub fn Extent.table_width(self) -> Width { (@last_offset.bit_width() + 7) / 8 }
+// A node's position in the outline, and its parent's among the branches.
+type Place { node: Int, parent: Int }
 
-// The bytes that these shortcuts take in the node's own header.
-pub fn Extent.shortcuts_size(self, child_count: Size, shortcuts: Shortcuts) -> Int {
-  length = if shortcuts.has_length { @length_size() } else { 0 }
-  table = if shortcuts.has_table { (child_count - 1) * @table_width() } else { 0 }
-  length + table
-}
-
-// Accounts for a child that has grown, or shrunk if `growth` is negative.
-pub fn Extent.grow(edit self, growth: Int, is_last: Bool) {
-  @children_size += growth
-  if not is_last { @last_offset += growth }
-}
-
-fn varint_size(n: Int) -> Int { ((n | 1).bit_width() + 6) / 7 }
-
-fn head(value: [u8], node: Node) -> Int { value.size * 2 + Int(node.child_count > 0) }
-
-// The packed size of a node and its descendants.
-pub fn packed_size(tree: Tree, node: Node, shortcuts: Shortcuts, extent: Extent) -> Int {
-  value = tree.value(node.id)
-  leaf_size = varint_size(head(value, node)) + value.size
-  if node.child_count == 0 { return leaf_size }
-
-  leaf_size
-    + varint_size((node.child_count - 1) * 16)
-    + extent.shortcuts_size(node.child_count, shortcuts)
+// The packed size of a branch and its descendants, apart from its own head and value.
+fn size_after_value(branch: Branch, shortcuts: Shortcuts, extent: Extent) -> Int {
+  shape_size(branch.child_count)
+    + extent.shortcuts_size(branch.child_count, shortcuts)
     + extent.children_size
 }
 
-// Returns each node's extent. It and `shortcuts` are in the outline's order.
-pub fn measure(tree: Tree, outline: [Node], shortcuts: [Shortcuts]) -> List<Extent> {
-  var extents = List.filled(outline.size, Extent {})
-  for at in reverse 1..outline.size {
-    size = packed_size(tree, outline[at], shortcuts[at], extents[at])
-    extents[outline[at].parent].grow(size, is_last_child(outline, at))
-  }
-
-  extents
+// The packed size of a whole tree, given its root's shortcuts and extent.
+pub fn tree_size(tree: Tree, outline: Outline, shortcuts: Shortcuts, extent: Extent) -> Int {
+  leaf_size(tree.value(tree.root()).size) + size_after_value(outline.branches[0], shortcuts, extent)
 }
 
-pub fn write(tree: Tree, outline: [Node], shortcuts: [Shortcuts]) -> List<u8> {
-  extents = measure(tree, outline, shortcuts)
-  var bytes = List<u8>(), stack: List<Int> = [0]
-  bytes.reserve(packed_size(tree, outline[0], shortcuts[0], extents[0]))
-  while stack.pop() is some(at) {
-    node = outline[at]
-    value = tree.value(node.id)
-    leb128.put(edit bytes, u64(head(value, node)))
-    bytes.extend(value)
-    if node.child_count == 0 { continue }
-
-    Shortcuts { has_length, has_table } = shortcuts[at]
-    width = if has_table { extents[at].table_width() } else { 0 }
-    leb128.put(edit bytes, u64((node.child_count - 1) * 16 + width * 2 + Int(has_length)))
-    if has_length { leb128.put(edit bytes, u64(extents[at].children_size)) }
-    if has_table {
-      var offset = 0
-      for child in node.first_child..node.children_end() - 1 {
-        offset += packed_size(tree, outline[child], shortcuts[child], extents[child])
-        bytes.extend(u64(offset).le_bytes()[..width])
-      }
+// Grows extents that were measured with no shortcuts.
+fn make_room(branches: [Branch], shortcuts: [Shortcuts], edit extents: [Extent]) {
+  // Children come up in the same order as their parents, so few growths wait at a time.
+  var waiting = Deque<(Int, Int)>()
+  for at in reverse 0..branches.size {
+    var growth = 0
+    while waiting.first() is some((child, child_growth)) and branches[child].parent == at {
+      extents[at].grow(child_growth, is_last_child(branches, child))
+      growth += child_growth
+      waiting.pop_front()
     }
 
-    for child in reverse node.first_child..node.children_end() { stack.push(child) }
+    growth += extents[at].shortcuts_size(branches[at].child_count, shortcuts[at])
+    if growth > 0 { waiting.push_back((at, growth)) }
+  }
+}
+
+// The extents are those with no shortcuts.
+pub fn write(
+  tree: Tree,
+  outline: Outline,
+  take extents: List<Extent>,
+  shortcuts: [Shortcuts],
+) -> List<u8> {
+  make_room(outline.branches, shortcuts, edit extents)
+  var bytes = List<u8>()
+  bytes.reserve(tree_size(tree, outline, shortcuts[0], extents[0]))
+  layout = Layout { tree, outline, shortcuts, extents }
+  layout.write_header(edit bytes, 0)
+  var place = Place { node: 1, parent: 0 }
+  for _ in 1..outline.nodes.size {
+    layout.write_header(edit bytes, place.node)
+    place = layout.next(place)
   }
 
   bytes
+}
+
+// The node whose header comes next in the bytes. After the last, it's the root.
+inline fn Layout.next(self, place: Place) -> Place {
+  branch = @outline.nodes[place.node].branch
+  if branch == 0 { return @after(place) }
+  Place { node: @outline.branches[branch].first_child, parent: branch }
+}
+
+// The node that comes after this one's descendants, or else the root.
+inline fn Layout.after(self, place: Place) -> Place {
+  var node = place.node, parent = place.parent
+  while node + 1 == @outline.branches[parent].children_end() {
+    if parent == 0 { return Place { node: 0, parent: 0 } }
+    (node, parent) = (@outline.branches[parent].node, @outline.branches[parent].parent)
+  }
+
+  Place { node: node + 1, parent }
+}
+
+// The packed size of a node, which isn't the root, and its descendants.
+fn Layout.size_of(self, node: Int) -> Int {
+  at = @outline.nodes[node].branch
+  size = leaf_size(@tree.value(@outline.nodes[node].id).size)
+  if at == 0 { return size }
+  size + size_after_value(@outline.branches[at], @shortcuts[at], @extents[at])
+}
+
+fn Layout.write_header(self, edit bytes: List<u8>, node: Int) {
+  at = @outline.nodes[node].branch
+  branch = @outline.branches[at]
+  has_children = branch.node == node and branch.child_count > 0
+  value = @tree.value(@outline.nodes[node].id)
+  leb128.put(edit bytes, u64(value.size * 2 + Int(has_children)))
+  bytes.extend(value)
+  if not has_children { return }
+
+  Shortcuts { has_length, has_table } = @shortcuts[at]
+  width = if has_table { @extents[at].table_width() } else { 0 }
+  leb128.put(edit bytes, u64((Int(branch.child_count) - 1) * 16 + width * 2 + Int(has_length)))
+  if has_length { leb128.put(edit bytes, u64(@extents[at].children_size)) }
+  if has_table {
+    var offset = 0
+    for child in Int(branch.first_child)..branch.children_end() - 1 {
+      offset += @size_of(child)
+      bytes.extend(u64(offset).le_bytes()[..width])
+    }
+  }
 }

@@ -4,8 +4,9 @@ import ./model { Model, random_model }
 
 fn written(model: Model, shortcuts: [Shortcuts]) -> List<u8> {
   built = model.tree()
-  outline = built.outline()
-  write(built, outline, outline.map(node => shortcuts[Int(node.id)]))
+  (outline, extents) = built.outline()
+  chosen = List.filled_by(outline.branches.size, at => shortcuts[Int(outline.id_of(at))])
+  write(built, outline, extents, chosen)
 }
 
 test "the format, worked by hand" {
