@@ -2,6 +2,7 @@
 // byte, and takes back the bytes of any that a later one leaves with nothing to do.
 import ./format { ShortcutKind, Shortcuts }
 import ./ledger { Ledger }
+import ./queue { Offer, Queue }
 import ./sizes { Extent }
 import ./traffic { Traffic }
 import ./tree { Outline }
@@ -17,9 +18,6 @@ pub data Plan {
   plain_steps: Int,
   steps: Int,
 }
-
-// A shortcut that could be bought, and the steps that it saved for each byte when last priced.
-type Offer { rate: F64, at: Int, kind: ShortcutKind }
 
 type Planner { ledger: Ledger, traffic: Traffic, budget: Int }
 
@@ -56,18 +54,19 @@ fn Planner.outcome(self) -> (Int, Int) { (@traffic.steps, @ledger.added_bytes) }
 fn Planner.buy_largest_saving(edit self) {
   require @ledger.added_bytes == 0
 
-  offers = @offers()
-  largest = offers.max_by(offer => @traffic.saving(offer.at, offer.kind)) else return
-  @buy(largest.at, largest.kind)
+  var largest: Offer? = none, most = 0
+  for at in 0..@ledger.shortcuts.size {
+    for kind in ShortcutKind.all {
+      saving = @traffic.saving(at, kind)
+      if saving > most and @offer(at, kind) is some(offer) { (largest, most) = (offer, saving) }
+    }
+  }
+
+  if largest is some(offer) { @buy(offer.at, offer.kind) }
 }
 
 fn rate(saving: Int, price: Int) -> F64 {
   if price <= 0 { F64.infinity() } else { F64(saving) / F64(price) }
-}
-
-// Ties go to the node nearer the root, whose shortcut is likelier to help other lookups too.
-fn is_better(a: Offer, b: Offer) -> Bool {
-  if a.rate != b.rate { a.rate > b.rate } else { (a.at, Int(a.kind)) < (b.at, Int(b.kind)) }
 }
 
 fn Planner.spare_bytes(self) -> Int { @budget - @ledger.added_bytes }
@@ -84,6 +83,7 @@ fn Planner.spend(edit self) {
 
 fn Planner.offers(self) -> List<Offer> {
   var offers = List<Offer>()
+  offers.reserve(2 * @ledger.shortcuts.size)
   for at in 0..@ledger.shortcuts.size {
     for kind in ShortcutKind.all {
       if @offer(at, kind) is some(offer) { offers.push(offer) }
@@ -94,30 +94,34 @@ fn Planner.offers(self) -> List<Offer> {
 }
 
 // Returns an offer for a shortcut if it would save a step and might fit.
-fn Planner.offer(self, at: Int, kind: ShortcutKind) -> Offer? {
+inline fn Planner.offer(self, at: Int, kind: ShortcutKind) -> Offer? {
   saving = @traffic.saving(at, kind)
   if saving == 0 { return none }
   price = @ledger.own_price(at, kind)
-  if price <= @spare_bytes() { Offer { rate: rate(saving, price), at, kind } } else { none }
+  if price <= @spare_bytes() {
+    Offer { rate: rate(saving, price), at: u32(at), kind }
+  } else {
+    none
+  }
 }
 
 // A purchase tends to lower the other offers' rates, so only the offer on top is priced again. If
 // its rate has held it's bought, and otherwise it goes back in the queue.
 fn Planner.buy_best_first(edit self, take offers: List<Offer>) {
-  var queue = Heap.of(offers, is_better), stale_count = 0
-  while queue.pop(is_better) is some(offer) {
+  var queue = Queue(offers), stale_count = 0
+  while queue.pop() is some(offer) {
     if @current_rate(offer) is some(rate_now) {
       if rate_now >= offer.rate {
         @buy(offer.at, offer.kind)
         continue
       }
 
-      queue.push(Offer { ..offer, rate: rate_now }, is_better)
+      queue.push(Offer { ..offer, rate: rate_now })
     }
 
     stale_count += 1
-    if stale_count > queue.size / sweep_ratio {
-      queue = Heap.of(queue.unordered().filter_map(waiting => @refreshed(waiting)), is_better)
+    if stale_count > queue.size() / sweep_ratio {
+      queue.reprice(waiting => @refreshed(waiting))
       stale_count = 0
     }
   }
@@ -125,7 +129,7 @@ fn Planner.buy_best_first(edit self, take offers: List<Offer>) {
 
 // The rate is never raised, since the old one may have come from the full price. Otherwise an offer
 // could go back to the top of the queue forever.
-fn Planner.refreshed(self, stale: Offer) -> Offer? {
+inline fn Planner.refreshed(self, stale: Offer) -> Offer? {
   fresh = try @offer(stale.at, stale.kind)
   Offer { ..stale, rate: min(stale.rate, fresh.rate) }
 }
