@@ -44,6 +44,17 @@ fn Tree.value_start(self, entry: Int) -> Size {
   if entry == 0 { 0 } else { @entries[entry - 1].value_end }
 }
 
+internal inline fn Tree.prefetch_entry(self, node: NodeId) {
+  @entries.prefetch(Int(node) - 1)
+  @entries.prefetch(Int(node))
+}
+
+// Asks for the start of a value. The processor finds the rest of a long one by itself.
+internal inline fn Tree.prefetch_value(self, node: NodeId) {
+  start = @value_start(Int(node))
+  for line in 0..4 { @values.prefetch(start + 64 * line) }
+}
+
 // `branch` is the node's position among the branches. It's 0 for a leaf, as well as for the root.
 pub data Node { id: NodeId, branch: u32 }
 

@@ -1,8 +1,16 @@
 // Measures and writes a tree with given shortcuts, in the format that format.stet describes.
-import leb128
+import parallel
 import ./format { Shortcuts }
 import ./sizes { Extent, leaf_size, shape_size }
-import ./tree { Branch, Outline, Tree, is_last_child }
+import ./tree { Branch, Node, Outline, Tree, is_last_child }
+
+// Roughly how many bytes make a part, which one core writes.
+const usual_part_size = 4 << 20
+
+// The values lie wherever they were added, so the time goes to waiting for memory. The writer lists
+// a batch of nodes, and then asks for each one's value some nodes before it's needed.
+const batch_size = 1024
+const read_ahead = 12
 
 // All that a tree's bytes depend on. The lists have an item for each branch.
 type Layout {
@@ -50,19 +58,72 @@ pub fn write(
   outline: Outline,
   take extents: List<Extent>,
   shortcuts: [Shortcuts],
+  part_size: Int = usual_part_size,
 ) -> List<u8> {
   make_room(outline.branches, shortcuts, edit extents)
-  var bytes = List<u8>()
-  bytes.reserve(tree_size(tree, outline, shortcuts[0], extents[0]))
+  var bytes = List.filled(tree_size(tree, outline, shortcuts[0], extents[0]), u8(0))
   layout = Layout { tree, outline, shortcuts, extents }
-  layout.write_header(edit bytes, 0)
-  var place = Place { node: 1, parent: 0 }
-  for _ in 1..outline.nodes.size {
-    layout.write_header(edit bytes, place.node)
-    place = layout.next(place)
-  }
+  var at = 0
+  write_value(edit bytes, edit at, tree.value(tree.root()), outline.nodes.size > 1)
+  if outline.nodes.size == 1 { return bytes }
+
+  layout.write_shape(edit bytes, edit at, 0)
+  (bounds, starts) = layout.divide(at, bytes.size, part_size)
+  parallel.parts(edit bytes, bounds, (k, edit part) => {
+    layout.write_part(edit part, starts[k], starts[k + 1].node)
+  })
 
   bytes
+}
+
+// Cuts the bytes of the root's descendants into parts, between nodes. Returns the offset and the
+// node at which each part starts, and last those at which the bytes end.
+fn Layout.divide(self, start: Int, end: Int, part_size: Int) -> (List<Int>, List<Place>) {
+  var at = start, place = Place { node: 1, parent: 0 }
+  var bounds: List<Int> = [at], starts: List<Place> = [place]
+  var target = at + part_size
+  while target < end and place.node != 0 {
+    size = @size_of(place.node)
+    branch = @outline.nodes[place.node].branch
+    if at >= target {
+      bounds.push(at)
+      starts.push(place)
+      target = at + part_size
+    } else if at + size <= target or branch == 0 {
+      at += size
+      place = @after(place)
+    } else {
+      at += size - @extents[branch].children_size
+      place = @next(place)
+    }
+  }
+
+  bounds.push(end)
+  starts.push(Place { node: 0, parent: 0 })
+  (bounds, starts)
+}
+
+// Writes the nodes from `start` until `end_node`, which have to fill the part exactly.
+fn Layout.write_part(self, edit part: [u8], start: Place, end_node: Int) {
+  var batch = List<Node>(), place = start, at = 0
+  batch.reserve(min(batch_size, @outline.nodes.size))
+  while place.node != end_node {
+    batch.clear()
+    while place.node != end_node and batch.size < batch_size {
+      node = @outline.nodes[place.node]
+      @tree.prefetch_entry(node.id)
+      batch.push(node)
+      place = @next(place)
+    }
+
+    for k, node in batch {
+      if batch.get(k + read_ahead) is some(later) { @tree.prefetch_value(later.id) }
+      write_value(edit part, edit at, @tree.value(node.id), node.branch != 0)
+      if node.branch != 0 { @write_shape(edit part, edit at, node.branch) }
+    }
+  }
+
+  if at != part.size { panic("the writer mismeasured its bytes") }
 }
 
 // The node whose header comes next in the bytes. After the last, it's the root.
@@ -91,24 +152,55 @@ fn Layout.size_of(self, node: Int) -> Int {
   size + size_after_value(@outline.branches[at], @shortcuts[at], @extents[at])
 }
 
-fn Layout.write_header(self, edit bytes: List<u8>, node: Int) {
-  at = @outline.nodes[node].branch
-  branch = @outline.branches[at]
-  has_children = branch.node == node and branch.child_count > 0
-  value = @tree.value(@outline.nodes[node].id)
-  leb128.put(edit bytes, u64(value.size * 2 + Int(has_children)))
-  bytes.extend(value)
-  if not has_children { return }
+// Writes a node's head and value.
+inline fn write_value(edit bytes: [u8], edit at: Int, value: [u8], has_children: Bool) {
+  write_varint(edit bytes, edit at, value.size * 2 + Int(has_children))
+  bytes[at..at + value.size].copy_from(value)
+  at += value.size
+}
 
-  Shortcuts { has_length, has_table } = @shortcuts[at]
-  width = if has_table { @extents[at].table_width() } else { 0 }
-  leb128.put(edit bytes, u64((Int(branch.child_count) - 1) * 16 + width * 2 + Int(has_length)))
-  if has_length { leb128.put(edit bytes, u64(@extents[at].children_size)) }
+// Writes the rest of a branch's header.
+inline fn Layout.write_shape(self, edit bytes: [u8], edit at: Int, position: Int) {
+  branch = @outline.branches[position]
+  Shortcuts { has_length, has_table } = @shortcuts[position]
+  width = if has_table { @extents[position].table_width() } else { 0 }
+  write_varint(
+    edit bytes,
+    edit at,
+    (Int(branch.child_count) - 1) * 16 + width * 2 + Int(has_length),
+  )
+  if has_length {
+    write_varint(edit bytes, edit at, @extents[position].children_size)
+  }
+
   if has_table {
     var offset = 0
     for child in Int(branch.first_child)..branch.children_end() - 1 {
       offset += @size_of(child)
-      bytes.extend(u64(offset).le_bytes()[..width])
+      bytes[at..at + width].copy_from(u64(offset).le_bytes()[..width])
+      at += width
     }
   }
+}
+
+// Whether a number takes one byte or two is hard to predict, so both are stored as two. What's
+// written next replaces a spare one.
+inline fn write_varint(edit bytes: [u8], edit at: Int, n: Int) {
+  if n < 1 << 14 and at + 2 <= bytes.size {
+    is_long = Int(n >= 128)
+    bytes[at] = u8((n & 127) | (is_long << 7))
+    bytes[at + 1] = u8(n >> 7)
+    at += 1 + is_long
+    return
+  }
+
+  var rest = n
+  while rest >= 128 {
+    bytes[at] = u8((rest & 127) | 128)
+    at += 1
+    rest >>= 7
+  }
+
+  bytes[at] = u8(rest)
+  at += 1
 }

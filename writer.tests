@@ -2,11 +2,11 @@ import random
 import ./cursor
 import ./model { Model, random_model }
 
-fn written(model: Model, shortcuts: [Shortcuts]) -> List<u8> {
+fn written(model: Model, shortcuts: [Shortcuts], part_size: Int = usual_part_size) -> List<u8> {
   built = model.tree()
   (outline, extents) = built.outline()
   chosen = List.filled_by(outline.branches.size, at => shortcuts[Int(outline.id_of(at))])
-  write(built, outline, extents, chosen)
+  write(built, outline, extents, chosen, part_size)
 }
 
 test "the format, worked by hand" {
@@ -46,6 +46,16 @@ test "with any shortcuts, every path gives its value in the model's steps" (seed
       expect listed[index]
         == (index, model.nodes[id].value, model.steps(shortcuts, model.nodes[id].path))
     }
+  }
+}
+
+test "the bytes are the same however they're cut into parts and batches" (seed: u32) {
+  var rng = random.new(seed)
+  model = random_model(edit rng, rng.between(1, if rng.chance(0.1) { 3 * batch_size } else { 60 }))
+  shortcuts = model.random_shortcuts(edit rng)
+  bytes = model.bytes(shortcuts)
+  for part_size in [1, 2, rng.between(3, 300), bytes.size / 2 + 1, usual_part_size] {
+    expect written(model, shortcuts, part_size) == bytes
   }
 }
 
