@@ -57,7 +57,7 @@ fn Planner.buy_largest_saving(edit self) {
   var largest: Offer? = none, most = 0
   for at in 0..@ledger.shortcuts.size {
     for kind in ShortcutKind.all {
-      saving = @traffic.saving(at, kind)
+      saving = @saving(at, kind)
       if saving > most and @offer(at, kind) is some(offer) { (largest, most) = (offer, saving) }
     }
   }
@@ -67,6 +67,10 @@ fn Planner.buy_largest_saving(edit self) {
 
 fn rate(saving: Int, price: Int) -> F64 {
   if price <= 0 { F64.infinity() } else { F64(saving) / F64(price) }
+}
+
+inline fn Planner.saving(self, at: Int, kind: ShortcutKind) -> Int {
+  @traffic.saving(at, @ledger.shortcuts[at], kind)
 }
 
 fn Planner.spare_bytes(self) -> Int { @budget - @ledger.added_bytes }
@@ -95,7 +99,7 @@ fn Planner.offers(self) -> List<Offer> {
 
 // Returns an offer for a shortcut if it would save a step and might fit.
 inline fn Planner.offer(self, at: Int, kind: ShortcutKind) -> Offer? {
-  saving = @traffic.saving(at, kind)
+  saving = @saving(at, kind)
   if saving == 0 { return none }
   price = @ledger.own_price(at, kind)
   if price <= @spare_bytes() {
@@ -137,7 +141,7 @@ inline fn Planner.refreshed(self, stale: Offer) -> Offer? {
 // Returns none if the offer saves nothing or doesn't fit. The full price takes a walk up the tree,
 // so that's put off if the rate has fallen even without it.
 fn Planner.current_rate(self, offer: Offer) -> F64? {
-  saving = @traffic.saving(offer.at, offer.kind)
+  saving = @saving(offer.at, offer.kind)
   if saving == 0 { return none }
 
   var price = @ledger.own_price(offer.at, offer.kind)
@@ -149,8 +153,9 @@ fn Planner.current_rate(self, offer: Offer) -> F64? {
 }
 
 fn Planner.buy(edit self, at: Int, kind: ShortcutKind) {
+  all_affected = @traffic.add(@ledger.shortcuts, at, kind)
   @ledger.set(at, @ledger.shortcuts[at].including(kind))
-  for affected in @traffic.add(@ledger.shortcuts, at, kind) {
+  for affected in all_affected {
     useful = @traffic.still_useful(affected, @ledger.shortcuts[affected])
     if useful != @ledger.shortcuts[affected] { @ledger.set(affected, useful) }
   }

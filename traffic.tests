@@ -11,10 +11,10 @@ test "savings, worked by hand" {
   (outline, _) = model.tree().outline()
   traffic = Traffic(outline, [[2], [1], [0, 1]])
   expect traffic.steps == 6 + 5 + 4
-  expect traffic.saving(a, :length) == 4  // Two lookups no longer read x and y.
-  expect traffic.saving(a, :table) == 3   // None of them reads x.
-  expect traffic.saving(0, :table) == 7   // Two no longer read a, x and y, and one b.
-  expect traffic.saving(0, :length) == 0
+  expect traffic.saving(a, Shortcuts {}, :length) == 4  // Two lookups no longer read x and y.
+  expect traffic.saving(a, Shortcuts {}, :table) == 3   // None of them reads x.
+  expect traffic.saving(0, Shortcuts {}, :table) == 7   // Two no longer read a, x and y, and one b.
+  expect traffic.saving(0, Shortcuts {}, :length) == 0
 }
 
 test "steps and usefulness are the model's, as shortcuts are added and dropped" (seed: u32) {
@@ -31,11 +31,12 @@ test "steps and usefulness are the model's, as shortcuts are added and dropped" 
     var with_it = copy shortcuts
     with_it[at] = shortcuts[at].including(kind)
     saving = traffic.steps - model.total_steps(in_model_order(outline, with_it), lookups)
-    expect traffic.saving(at, kind) == saving
+    expect traffic.saving(at, shortcuts[at], kind) == saving
     if saving == 0 { continue }
 
+    all_affected = traffic.add(shortcuts, at, kind)
     shortcuts = with_it
-    for affected in traffic.add(shortcuts, at, kind) {
+    for affected in all_affected {
       shortcuts[affected] = traffic.still_useful(affected, shortcuts[affected])
     }
 
