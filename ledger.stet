@@ -7,24 +7,29 @@
 // wide with no shortcuts in the tree as with all of them. Growth passes over the settled nodes, so
 // that a deep tree doesn't take quadratic time.
 import ./format { ShortcutKind, Shortcuts }
-import ./sizes { Extent }
+import ./sizes { Extent, Widths }
 import ./tree { Branch, is_last_child }
 
+// The planner prices every branch several times, so all that a price needs is kept small and in one
+// place.
 type Account {
-  // A settled node keeps its first extent, which always gives the right widths.
-  extent: Extent,
-  is_settled: Bool,
+  child_count: u32,
+  widths: Widths,
   // Whether any child has ever had a length.
   had_lengths_below: Bool = false,
+  // Where the node's extent is in `unsettled`, or 0 if it's settled.
+  extent: u32 = 0,
   // The nearest node, among this one and its ancestors, whose parent isn't settled. It's the root
   // if there's none.
-  next_stop: u32,
+  next_stop: u32 = 0,
 }
 
-// The lists have an item for each branch.
+// `accounts` and `shortcuts` have an item for each branch.
 pub type Ledger {
   branches: [Branch],
   accounts: List<Account>,
+  // The first isn't used.
+  unsettled: List<Extent>,
   pub readonly shortcuts: List<Shortcuts>,
   pub readonly added_bytes: Int = 0,
 }
@@ -33,58 +38,72 @@ pub type Ledger {
 pub fn Ledger.new(branches: [Branch], extents: [Extent]) -> Ledger {
   from branches
 
-  // Each account starts by adding up how much its extent would grow with every shortcut.
+  var accounts = List.filled_by(branches.size, at => Account {
+    child_count: branches[at].child_count,
+    widths: extents[at].widths(),
+  })
+
+  // How much each extent would grow if every node had both shortcuts.
+  var growths = List.filled(branches.size, Extent {})
+  var unsettled: List<Extent> = [Extent {}]
   every_shortcut = Shortcuts { has_length: true, has_table: true }
-  var accounts =
-    List.filled(branches.size, Account { extent: Extent {}, is_settled: false, next_stop: 0 })
   for at in reverse 0..branches.size {
-    (smallest, growth) = (extents[at], accounts[at].extent)
-    largest = Extent {
-      children_size: smallest.children_size + growth.children_size,
-      last_offset: smallest.last_offset + growth.last_offset,
+    growth = growths[at]
+    widest = Extent {
+      children_size: extents[at].children_size + growth.children_size,
+      last_offset: extents[at].last_offset + growth.last_offset,
+    }.widths()
+
+    if widest != accounts[at].widths {
+      accounts[at].extent = u32(unsettled.size)
+      unsettled.push(extents[at])
     }
 
-    accounts[at].extent = smallest
-    accounts[at].is_settled = (smallest.length_size() == largest.length_size())
-      & (smallest.table_width() == largest.table_width())
-    if at > 0 {
-      own_growth = largest.shortcuts_size(branches[at].child_count, every_shortcut)
-      edit around = accounts[branches[at].parent].extent
-      around.grow(growth.children_size + own_growth, is_last_child(branches, at))
-    }
+    if at == 0 { break }
+    own_growth = widest.shortcuts_size(branches[at].child_count, every_shortcut)
+    edit around = growths[branches[at].parent]
+    around.grow(growth.children_size + own_growth, is_last_child(branches, at))
   }
 
   for at in 1..branches.size {
     parent = accounts[branches[at].parent]
-    accounts[at].next_stop = if parent.is_settled { parent.next_stop } else { u32(at) }
+    accounts[at].next_stop = if parent.extent == 0 { parent.next_stop } else { u32(at) }
   }
 
-  Ledger { branches, accounts, shortcuts: List.filled(branches.size, Shortcuts {}) }
+  Ledger { branches, accounts, unsettled, shortcuts: List.filled(branches.size, Shortcuts {}) }
 }
 
 // How much a node would grow with one more shortcut. A table leaves nothing for the lengths of the
 // children before the last to do, so its price is net of those, and may be negative.
 pub inline fn Ledger.own_price(self, at: Int, kind: ShortcutKind) -> Int {
-  var extent = @accounts[at].extent, freed = 0
-  if kind == :table and @accounts[at].had_lengths_below {
-    freed = @lengths_before_last(at)
-    if not @accounts[at].is_settled { extent.grow(-freed, is_last: false) }
+  account = @accounts[at]
+  if kind == :table and account.had_lengths_below { return @net_table_price(at) }
+
+  missing = Shortcuts {
+    has_length: (kind == :length) & (not @shortcuts[at].has_length),
+    has_table: (kind == :table) & (not @shortcuts[at].has_table),
   }
 
-  with_it = @shortcuts[at].including(kind)
-  extent.shortcuts_size(@branches[at].child_count, with_it) - @spent_on(at) - freed
+  account.widths.shortcuts_size(account.child_count, missing)
 }
 
-// The bytes in the lengths of a node's children, apart from its last.
-fn Ledger.lengths_before_last(self, at: Int) -> Int {
-  var size = 0
+fn Ledger.net_table_price(self, at: Int) -> Int {
+  var freed = 0
   for child in @branches[at].first_branch..@branches[at].branches_end {
     if @shortcuts[child].has_length and not is_last_child(@branches, child) {
-      size += @accounts[child].extent.length_size()
+      freed += @accounts[child].widths.length
     }
   }
 
-  size
+  var widths = @accounts[at].widths
+  if @accounts[at].extent != 0 {
+    var extent = @unsettled[@accounts[at].extent]
+    extent.grow(-freed, is_last: false)
+    widths = extent.widths()
+  }
+
+  with_table = @shortcuts[at].including(:table)
+  widths.shortcuts_size(@accounts[at].child_count, with_table) - @spent_on(at) - freed
 }
 
 // How much the whole tree would grow if one node grew by `own_price`.
@@ -92,11 +111,15 @@ pub fn Ledger.full_price(self, at: Int, own_price: Int) -> Int {
   var child = @accounts[at].next_stop, growth = own_price
   while child > 0 {
     parent = @branches[child].parent
-    var extent = @accounts[parent].extent
-    extent.grow(growth, is_last_child(@branches, child))
-    growth += extent.shortcuts_size(@branches[parent].child_count, @shortcuts[parent])
-      - @spent_on(parent)
-    child = @accounts[parent].next_stop
+    account = @accounts[parent]
+    if @shortcuts[parent].has_length | @shortcuts[parent].has_table {
+      var extent = @unsettled[account.extent]
+      extent.grow(growth, is_last_child(@branches, child))
+      growth += extent.widths().shortcuts_size(account.child_count, @shortcuts[parent])
+        - @spent_on(parent)
+    }
+
+    child = account.next_stop
   }
 
   growth
@@ -110,9 +133,15 @@ pub fn Ledger.set(edit self, at: Int, shortcuts: Shortcuts) {
   if shortcuts.has_length { @accounts[@branches[at].parent].had_lengths_below = true }
   while child > 0 {
     parent = @branches[child].parent
-    spent_before = @spent_on(parent)
-    @accounts[parent].extent.grow(growth, is_last_child(@branches, child))
-    growth += @spent_on(parent) - spent_before
+    edit extent = @unsettled[@accounts[parent].extent]
+    extent.grow(growth, is_last_child(@branches, child))
+    widths = extent.widths()
+    if widths != @accounts[parent].widths {
+      growth -= @spent_on(parent)
+      @accounts[parent].widths = widths
+      growth += @spent_on(parent)
+    }
+
     child = @accounts[parent].next_stop
   }
 
@@ -120,5 +149,5 @@ pub fn Ledger.set(edit self, at: Int, shortcuts: Shortcuts) {
 }
 
 inline fn Ledger.spent_on(self, at: Int) -> Int {
-  @accounts[at].extent.shortcuts_size(@branches[at].child_count, @shortcuts[at])
+  @accounts[at].widths.shortcuts_size(@accounts[at].child_count, @shortcuts[at])
 }

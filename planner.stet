@@ -89,9 +89,8 @@ fn Planner.offers(self) -> List<Offer> {
   var offers = List<Offer>()
   offers.reserve(2 * @ledger.shortcuts.size)
   for at in 0..@ledger.shortcuts.size {
-    for kind in ShortcutKind.all {
-      if @offer(at, kind) is some(offer) { offers.push(offer) }
-    }
+    if @offer(at, :length) is some(offer) { offers.push(offer) }
+    if @offer(at, :table) is some(offer) { offers.push(offer) }
   }
 
   offers

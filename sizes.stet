@@ -1,5 +1,5 @@
 // How many bytes the parts of a node take, in the format that format.stet describes.
-import ./format { Shortcuts, Width }
+import ./format { Shortcuts }
 
 // The numbers that a node's shortcuts would hold.
 pub data Extent {
@@ -9,13 +9,17 @@ pub data Extent {
   last_offset: Int = 0,
 }
 
-pub fn Extent.length_size(self) -> Int { varint_size(@children_size) }
-pub fn Extent.table_width(self) -> Width { (@last_offset.bit_width() + 7) / 8 }
+// The bytes in a node's length, and in each entry of its table.
+pub data Widths { length: u8, table: u8 }
+
+pub inline fn Extent.widths(self) -> Widths {
+  Widths { length: u8(varint_size(@children_size)), table: u8((@last_offset.bit_width() + 7) >> 3) }
+}
 
 // The bytes that these shortcuts take in the node's own header.
-pub fn Extent.shortcuts_size(self, child_count: Size, shortcuts: Shortcuts) -> Int {
-  length = if shortcuts.has_length { @length_size() } else { 0 }
-  table = if shortcuts.has_table { (child_count - 1) * @table_width() } else { 0 }
+pub inline fn Widths.shortcuts_size(self, child_count: u32, shortcuts: Shortcuts) -> Int {
+  length = if shortcuts.has_length { Int(@length) } else { 0 }
+  table = if shortcuts.has_table { (Int(child_count) - 1) * @table } else { 0 }
   length + table
 }
 

@@ -26,7 +26,7 @@ type Place { node: Int, parent: Int }
 // The packed size of a branch and its descendants, apart from its own head and value.
 fn size_after_value(branch: Branch, shortcuts: Shortcuts, extent: Extent) -> Int {
   shape_size(branch.child_count)
-    + extent.shortcuts_size(branch.child_count, shortcuts)
+    + extent.widths().shortcuts_size(branch.child_count, shortcuts)
     + extent.children_size
 }
 
@@ -47,7 +47,10 @@ fn make_room(branches: [Branch], shortcuts: [Shortcuts], edit extents: [Extent])
       waiting.pop_front()
     }
 
-    growth += extents[at].shortcuts_size(branches[at].child_count, shortcuts[at])
+    if shortcuts[at].has_length | shortcuts[at].has_table {
+      growth += extents[at].widths().shortcuts_size(branches[at].child_count, shortcuts[at])
+    }
+
     if growth > 0 { waiting.push_back((at, growth)) }
   }
 }
@@ -163,7 +166,7 @@ inline fn write_value(edit bytes: [u8], edit at: Int, value: [u8], has_children:
 inline fn Layout.write_shape(self, edit bytes: [u8], edit at: Int, position: Int) {
   branch = @outline.branches[position]
   Shortcuts { has_length, has_table } = @shortcuts[position]
-  width = if has_table { @extents[position].table_width() } else { 0 }
+  width = if has_table { Int(@extents[position].widths().table) } else { 0 }
   write_varint(
     edit bytes,
     edit at,
