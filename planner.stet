@@ -1,5 +1,6 @@
 // Chooses shortcuts within a budget. It keeps buying the one that saves the most steps for each
 // byte, and takes back the bytes of any that a later one leaves with nothing to do.
+import parallel
 import ./format { ShortcutKind, Shortcuts }
 import ./ledger { Ledger }
 import ./queue { Offer, Queue }
@@ -10,6 +11,9 @@ import ./tree { Outline }
 // One shortcut can make thousands of offers stale. Pricing the whole queue again costs about as
 // much as popping one offer in this many.
 const sweep_ratio = 32
+
+// With fewer branches, a plan takes less time than handing it to another core.
+const branches_worth_a_core = 1000
 
 pub data Plan {
   // One for each branch.
@@ -34,9 +38,12 @@ pub fn plan(outline: Outline, extents: [Extent], lookups: [List<Int>], budget: I
   // Going by rate alone, one cheap shortcut can leave no room for a table that saves far more. So a
   // second plan starts with the largest saving that fits.
   var largest_first = copy by_rate
-  largest_first.buy_largest_saving()
-  largest_first.spend()
-  by_rate.spend()
+  if outline.branches.size < branches_worth_a_core {
+    largest_first.spend_largest_first()
+    by_rate.spend()
+  } else {
+    _ = parallel.both_complete(() => largest_first.spend_largest_first(), () => by_rate.spend())
+  }
 
   best = if largest_first.outcome() < by_rate.outcome() { largest_first } else { by_rate }
   Plan {
@@ -50,8 +57,9 @@ pub fn plan(outline: Outline, extents: [Extent], lookups: [List<Int>], budget: I
 // The lower the better.
 fn Planner.outcome(self) -> (Int, Int) { (@traffic.steps, @ledger.added_bytes) }
 
-// This has to be the first purchase, since only then is an offer's own price its full price.
-fn Planner.buy_largest_saving(edit self) {
+// Buys the largest saving that fits, and then goes by rate. It has to be the first purchase, since
+// only then is an offer's own price its full price.
+fn Planner.spend_largest_first(edit self) {
   require @ledger.added_bytes == 0
 
   var largest: Offer? = none, most = 0
@@ -63,6 +71,7 @@ fn Planner.buy_largest_saving(edit self) {
   }
 
   if largest is some(offer) { @buy(offer.at, offer.kind) }
+  @spend()
 }
 
 fn rate(saving: Int, price: Int) -> F64 {
