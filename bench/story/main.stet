@@ -71,11 +71,10 @@ fn Script.tree(self) -> Tree {
   tree
 }
 
-fn mix(digest: u64, n: Int) -> u64 { (digest *% 31) +% u64(n) }
-
 fn read_scene(digest: u64, scene: Cursor) -> u64 {
   text = scene.value()
-  mix(digest, scene.steps + text.size + text[0] + text[text.size - 1])
+  ends = Int(text.first() else 0) + (text.last() else 0)
+  (digest *% 31) +% u64(scene.steps + text.size + ends)
 }
 
 fn find_endings(bytes: [u8], paths: [List<Int>]) -> u64 {
