@@ -26,13 +26,13 @@ pub fn Tree.add(edit self, parent: NodeId, value: [u8]) -> ignorable NodeId {
   added = u32(@entries.size)
   @values.extend(value)
   @entries.push(Entry { value_end: @values.size, next_sibling: added })
-  elder = replace(edit @entries[parent].last_child, added)
-  if elder != 0 {
-    @entries[added].next_sibling = replace(edit @entries[elder].next_sibling, added)
-  } else if Int(parent) != 0 {
-    @branch_count += 1
-  }
 
+  // The parent is often out of the cache, and a branch would have to wait for it. So a first child
+  // is linked like any other, but to itself.
+  last = replace(edit @entries[parent].last_child, added)
+  elder = if last == 0 { added } else { last }
+  @entries[added].next_sibling = replace(edit @entries[elder].next_sibling, added)
+  @branch_count += Int((last == 0) & (Int(parent) != 0))
   NodeId.at(@entries, added)
 }
 
