@@ -53,15 +53,31 @@ choice isn't always the best possible. Against an exhaustive search of 1,500 sma
 best for 98% of them, saved 99.9% of the possible steps in all, and saved 75% at worst.
 
 ## Speed
-These are from bench/main.stet, on one core. Each tree has a million nodes, and packs into 17 MB.
+`pack` uses several cores for a large tree, and gives the same bytes on any number of them. Cursors
+use one, and a program that only reads carries no code for threads.
+
+bench/story/main.stet builds a story of a million scenes (104 MB) in 60 ms. It packs that with
+200,000 sample playthroughs, and then finds and plays 200,000 others. These times are on four cores,
+and packing takes about twice as long on one.
+
+| Budget | Time to pack | Steps in a sample | Time to find them all | Time to play them all |
+|-:|-:|-:|-:|-:|
+| 256 | 70 ms | 402 | 390 ms | 1,460 ms |
+| 4,096 | 80 ms | 10 | 23 ms | 64 ms |
+| 65,536 | 80 ms | 8 | 19 ms | 50 ms |
+
+Its peak is 311 MB, of which the tree is 118 MB, the pack 102 MB and the benchmark's own lists about
+60 MB. Over repeated rounds that rises to about 350 MB, as the runtime keeps freed blocks for reuse.
+
+bench/main.stet tries other shapes. Each tree has a million nodes, and packs into 17 MB.
 
 | Tree | Bytes added | Time to pack | Steps in a lookup | Time for a lookup |
 |-|-:|-:|-:|-:|
-| A story with 2 to 4 choices | 0 | 0.6 s | 312,483 | 3 ms |
-| | 1,000 | 1.4 s | 33 | 0.5 µs |
-| | 10,000 | 1.5 s | 8 | 0.2 µs |
-| 333,000 children of one root | 1,419,605 | 0.7 s | 3 | 0.4 µs |
-| 333,000 levels deep | 321,803 | 3.9 s | 207,238 | 5 ms |
+| A story with 2 to 4 choices | 0 | 0.1 s | 312,483 | 1 ms |
+| | 1,000 | 0.06 s | 33 | 0.2 µs |
+| | 10,000 | 0.06 s | 8 | 0.1 µs |
+| 333,000 children of one root | 1,419,605 | 0.1 s | 3 | 0.2 µs |
+| 333,000 levels deep | 321,803 | 1.1 s | 207,238 | 4.5 ms |
 
 ## How it's checked
 **Proved,** for any bytes, however damaged:
@@ -82,4 +98,10 @@ that it measured without shortcuts by exactly `added_bytes`, which is within the
 - No shortcut that would fit and help is left out, and none makes any lookup take more steps.
 - The reported steps are the ones that cursors take.
 
-test/large.stet checks the budget, the samples' values and their steps on the three trees above.
+**Also only tested,** against the plain code from before tuning, which is kept in tests/:
+- `pack` chooses the same shortcuts, and reports the same bytes and steps.
+- Cursors give the same values, steps and failures, on whole and on damaged bytes.
+
+test/large.stet checks the budget, the samples' values and their steps on the three trees of
+bench/main.stet, and that their bytes haven't changed. It's the only test in which `pack` really
+runs on several cores.
