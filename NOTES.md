@@ -18,7 +18,7 @@
    steps.
 4. No lookup takes more steps because of a shortcut, even if it wasn't among my samples.
 5. The bytes and steps that I'm told about are the ones that I get.
-6. Damaged bytes can't crash or hang my device.
+6. Damaged bytes can't crash or hang my device, even in a walk of the whole tree.
 
 ## Other rules
 - The same tree, samples and budget always give the same bytes.
@@ -26,4 +26,6 @@
 - Budget that can't save a sample lookup a step is left unspent.
 - A negative budget is the caller's bug, and panics. A NodeId from another tree may panic, or name
   some other node.
+- A node that reaches past its length, or past where its parent's table puts the next or the last
+  child, is `Damaged`.
 - Bytes after the root's last descendant are ignored.

@@ -9,6 +9,8 @@ const read_ahead = 3072
 // A position at one node of a packed tree. Moving returns a new cursor, so keep an old one to go
 // back.
 pub type Cursor {
+  // These stop where a length or a table says that the node ends. Otherwise damaged nodes could
+  // share their descendants, and a few bytes could pass for a tree that's too large to walk.
   bytes: [u8],
   node: Header,
   // The headers that were read to get here, starting with the root's.
@@ -21,7 +23,15 @@ pub type Cursor {
 pub inline fn open(bytes: [u8]) -> Cursor fails Damaged {
   claim never allocates
 
-  Cursor { bytes, node: read_header(bytes, 0), steps: 1 }
+  enter(bytes, 0, 0)
+}
+
+// Takes one more step, to the node that starts here.
+inline fn enter(bytes: [u8], start: Size, steps: Size) -> Cursor fails Damaged {
+  from bytes
+
+  node = read_header(bytes, start)
+  Cursor { bytes: bytes[..node.node_end else bytes.size], node, steps: steps + 1 }
 }
 
 pub fn Cursor.value(self) -> [u8] {
@@ -40,34 +50,49 @@ pub inline fn Cursor.child(self, index: Int) -> Cursor? fails Damaged {
 
   if not 0 <= index < @node.child_count { return none }
 
-  var steps = @steps
-  start = if index == 0 {
-    @node.header_end
-  } else if @node.table_width > 0 {
-    read_table(@bytes, @node, index)
-  } else {
-    skip_nodes(@bytes, @node.header_end, index, edit steps)
+  var start = @node.header_end, end = @bytes.size, steps = @steps
+  if @node.table_width > 0 {
+    start = @listed_start(index)
+    end = @listed_end(index, @listed_start(@node.child_count - 1))
+  } else if index > 0 {
+    start = skip_nodes(@bytes, start, index, edit steps)
   }
 
-  Cursor { bytes: @bytes, node: read_header(@bytes, start), steps: steps + 1 }
+  enter(@bytes[..end], start, steps)
+}
+
+// Where this node's table says that a child starts.
+inline fn Cursor.listed_start(self, index: Size) -> Size fails Damaged {
+  if index == 0 { @node.header_end } else { read_table(@bytes, @node, index) }
+}
+
+// Where the table says that a child ends. Only the last child may go past `last_start`, since a
+// scan doesn't look at the others.
+inline fn Cursor.listed_end(self, index: Size, last_start: Size) -> Size fails Damaged {
+  if index + 1 == @node.child_count { return @bytes.size }
+  end = read_table(@bytes, @node, index + 1)
+  if end > last_start { fail Damaged { offset: @node.table_start } }
+  end
 }
 
 // Calls `visit` with each child's index, and the cursor that `child` would return for it. This
 // takes one pass, where calling `child` for each index may start from the first child every time.
 pub fn Cursor.each_child<E>(self, visit: fn(Int, Cursor) fails E) fails Damaged | E {
+  if @node.child_count == 0 { return }
+
   var start = @node.header_end, steps = @steps
-  for index in 0..@node.child_count {
-    invariant @node.table_width == 0 or steps == @steps
-
-    if index > 0 {
-      start = if @node.table_width > 0 {
-        read_table(@bytes, @node, index)
-      } else {
-        skip_nodes(@bytes, start, 1, edit steps)
-      }
+  if @node.table_width > 0 {
+    last_start = @listed_start(@node.child_count - 1)
+    for index in 0..@node.child_count {
+      end = @listed_end(index, last_start)
+      visit(index, enter(@bytes[..end], start, steps))
+      start = end
     }
-
-    visit(index, Cursor { bytes: @bytes, node: read_header(@bytes, start), steps: steps + 1 })
+  } else {
+    for index in 0..@node.child_count {
+      if index > 0 { start = skip_nodes(@bytes, start, 1, edit steps) }
+      visit(index, enter(@bytes, start, steps))
+    }
   }
 }
 

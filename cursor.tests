@@ -63,14 +63,66 @@ test "a number that points outside the bytes is refused" {
 
 fn count_nodes(bytes: [u8]) -> Int { count_from(open(bytes)) }
 
-// Returns how many nodes there are from this one down, to a depth that a stack can hold.
-fn count_from(from_node: Cursor, depth: Int = 8) -> Int {
+// Returns how many nodes there are from this one down.
+fn count_from(from_node: Cursor) -> Int {
   var count = 1
-  if depth > 0 {
-    from_node.each_child((_, child) => count += count_from(child, depth - 1))
+  from_node.each_child((_, child) => count += count_from(child))
+  count
+}
+
+// Walks all that each_child can reach, carrying on past damage, and expects to meet no node twice.
+// Returns how many it met.
+fn salvage(bytes: [u8]) -> Int {
+  var met = Set<Int>()
+  salvage_from(open(bytes) catch _ { return 0 }, edit met)
+  met.size
+}
+
+fn salvage_from(from_node: Cursor, edit met: Set<Int>) {
+  expect not met.has(from_node.node.value_start)
+  met.add(from_node.node.value_start)
+  from_node.each_child((_, child) => salvage_from(child, edit met)) catch Damaged(_) {}
+}
+
+test "children that start at the same byte can't pass for a tree of 2^60 leaves" {
+  var bytes = List<u8>()
+  for _ in 0..60 { bytes.extend([1, 18, 0]) }
+  bytes.push(0)
+  expect value_at(bytes, [0]) fails Damaged { offset: 3 }
+  expect count_nodes(bytes) fails Damaged { offset: 3 }
+  expect salvage(bytes) == 1
+}
+
+test "a node can't reach past its end, into a later sibling" {
+  // In each, the node at [0, 0] would be the leaf z, which is also a later child of the root.
+  past_its_length: List<u8> = [1, 16, 1, 1, 0, 2, 'z']
+  past_the_next_entry: List<u8> = [1, 18, 2, 1, 0, 2, 'z']
+  expect value_at(past_its_length, [0, 0]) fails Damaged { offset: 5 }
+  expect value_at(past_the_next_entry, [0, 0]) fails Damaged { offset: 3 }
+  expect value_at(each(past_its_length, past_the_next_entry), [1]) == "z"
+
+  // The table at [0] puts its second child after y, but its third at z, where a scan would go.
+  past_the_last_entry: List<u8> = [1, 16, 1, 34, 6, 0, 3, 'z', 0, 0, 2, 'y']
+  expect value_at(past_the_last_entry, [1]) == "y"
+  expect value_at(past_the_last_entry, [0, 0]) fails Damaged { offset: 4 }
+}
+
+test "a walk of damaged bytes meets no node twice" (seed: u32) {
+  var rng = random.new(seed)
+  model = random_model(edit rng, rng.between(1, 60))
+  var bytes = model.bytes(model.random_shortcuts(edit rng))
+  expect salvage(bytes) == model.nodes.size
+  for _ in 0..30 {
+    bytes[rng.below(bytes.size)] = u8(rng.below([4, 40, 256][rng.below(3)]))
+    expect salvage(bytes) <= bytes.size
   }
 
-  count
+  // These are nearly all headers, with short tables and lengths.
+  for _ in 0..200 {
+    soup =
+      List.filled_by(40, _ => u8([0, 0, 1, 1, 1, 1, 2, 3, 6, 16, 17, 18, 18, 34][rng.below(14)]))
+    expect salvage(soup) <= soup.size
+  }
 }
 
 test "each_child reaches every node, and passes a failure on" {
@@ -80,13 +132,13 @@ test "each_child reaches every node, and passes a failure on" {
   expect open(bytes).each_child((_, _) => fail NoAnswer {}) fails NoAnswer {}
 }
 
-test "with any one byte changed, a lookup takes no more steps than there are bytes" {
+test "with any one byte changed, no lookup or walk meets more nodes than there are bytes" {
   intact = each(plain, length_on_a, table_on_a, table_on_r, everything)
   for at in 0..intact.size {
     for byte in 0..256 {
       var bytes = copy intact
       bytes[at] = u8(byte)
-      _ = count_nodes(bytes) catch Damaged(_) { 0 }
+      expect salvage(bytes) <= bytes.size
       steps = steps_to(bytes, [2]) catch Damaged(_) { none }
       expect (steps else 0) <= bytes.size
     }

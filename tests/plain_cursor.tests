@@ -1,5 +1,5 @@
-// The cursor as it was before it was tuned. The tuned one has to give the same answers, steps and
-// failures, on any bytes.
+// A cursor with no tuning. The tuned one has to give the same answers, steps and failures, on any
+// bytes.
 import leb128
 import ../format { Damaged, Width }
 
@@ -77,8 +77,11 @@ pub type Cursor {
 }
 
 // Returns a cursor at the root. Only the root's header is read.
-pub fn open(bytes: [u8]) -> Cursor fails Damaged {
-  Cursor { bytes, node: read_header(bytes, 0), steps: 1 }
+pub fn open(bytes: [u8]) -> Cursor fails Damaged { enter(bytes, 0, 0) }
+
+fn enter(bytes: [u8], start: Size, steps: Size) -> Cursor fails Damaged {
+  node = read_header(bytes, start)
+  Cursor { bytes: bytes[..node.node_end else bytes.size], node, steps: steps + 1 }
 }
 
 pub fn Cursor.value(self) -> [u8] { @bytes[@node.value_start..@node.value_end] }
@@ -90,13 +93,17 @@ pub fn Cursor.child(self, index: Int) -> Cursor? fails Damaged {
   if not 0 <= index < @node.child_count { return none }
 
   var steps = @steps
-  start = if index > 0 and @node.table_width > 0 {
-    read_table(@bytes, @node, index)
-  } else {
-    skip_nodes(@bytes, @node.header_end, index, edit steps)
+  if @node.table_width == 0 {
+    start = skip_nodes(@bytes, @node.header_end, index, edit steps)
+    return enter(@bytes, start, steps)
   }
 
-  Cursor { bytes: @bytes, node: read_header(@bytes, start), steps: steps + 1 }
+  last = @node.child_count - 1
+  start = if index == 0 { @node.header_end } else { read_table(@bytes, @node, index) }
+  if index == last { return enter(@bytes, start, steps) }
+  end = read_table(@bytes, @node, index + 1)
+  if end > read_table(@bytes, @node, last) { fail Damaged { offset: @node.table_start } }
+  enter(@bytes[..end], start, steps)
 }
 
 // Calls `visit` with each child's index, and the cursor that `child` would return for it. This
@@ -104,15 +111,12 @@ pub fn Cursor.child(self, index: Int) -> Cursor? fails Damaged {
 pub fn Cursor.each_child<E>(self, visit: fn(Int, Cursor) fails E) fails Damaged | E {
   var start = @node.header_end, steps = @steps
   for index in 0..@node.child_count {
-    if index > 0 {
-      start = if @node.table_width > 0 {
-        read_table(@bytes, @node, index)
-      } else {
-        skip_nodes(@bytes, start, 1, edit steps)
-      }
+    if @node.table_width > 0 {
+      visit(index, @child(index) else never)
+    } else {
+      if index > 0 { start = skip_nodes(@bytes, start, 1, edit steps) }
+      visit(index, enter(@bytes, start, steps))
     }
-
-    visit(index, Cursor { bytes: @bytes, node: read_header(@bytes, start), steps: steps + 1 })
   }
 }
 
