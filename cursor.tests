@@ -48,6 +48,15 @@ test "a tree that's cut short anywhere fails on the way to its last node" {
   for size in 0..bytes.size { expect value_at(bytes[..size], [2]) fails Damaged { .. } }
 }
 
+test "bytes after the root's last descendant are ignored" {
+  intact = each(plain, length_on_a, table_on_a, table_on_r, everything)
+  bytes = intact + List.filled(each(1, 40), u8(each(0, 1, 2, 255)))
+  expect value_at(bytes, [2]) == "c" and steps_to(bytes, [2]) == steps_to(intact, [2])
+  expect value_at(bytes, [3]) is none and value_at(bytes, [2, 0]) is none
+  expect count_nodes(bytes) == 6
+  expect value_at([2, 'r', 2, 'x'], []) == "r" and value_at([2, 'r', 2, 'x'], [0]) is none
+}
+
 test "a number that points outside the bytes is refused" {
   expect value_at([4, 'r'], []) fails Damaged { offset: 0 }  // The value's size.
   expect value_at([1, 32, 0, 0], []) fails Damaged { offset: 0 }  // The number of children.

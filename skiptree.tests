@@ -152,3 +152,19 @@ test "a shortcut is left out if the length around it would grow past the budget"
   packed = pack_and_check(model, lookups, 3)
   expect listed(packed) == [(outer, :length), (inner, :length)] and packed.added_bytes == 3
 }
+
+test "of two shortcuts that save the same, the one nearer the root is bought" {
+  shallow_leaves = each(7, 8)
+  var model = Model("")
+  left = model.add(0, "")
+  deep = add_fan(edit model, left, 2)
+  for _ in 0..2 { model.add(left, "") }
+  shallow = add_fan(edit model, 0, shallow_leaves)
+  model.add(0, "")
+
+  // Four lookups pass the deep fan, so its length saves 8 steps. One passes the shallow fan, which
+  // was added later and comes later in the bytes.
+  packed = pack_and_check(model, [[0, 1], [0, 1], [0, 1], [2]], 1)
+  expect packed.plain_steps - packed.steps == 8
+  expect listed(packed) == [(if shallow_leaves == 8 { shallow } else { deep }, :length)]
+}
