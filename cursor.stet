@@ -1,7 +1,12 @@
 // Reads a packed tree in place, using whatever shortcuts it has.
-import ./format { Damaged, Header, read_header, read_table }
+part proofs/cursor
 
-must not panic
+import ./format { Damaged, Header, read_header, read_table }
+import ./reading { Scan, Spot, header_at, listed_start, pass, pass_in_two, root_of, spot_at }
+
+// Each call claims that it never panics, and `each_child` does so in proved.stet. `must not panic`
+// would also cover the closure that a caller gives it, and so rule out a recursive walk.
+must only panic explicitly
 
 // How many bytes ahead of a scan to ask for memory.
 const read_ahead = 3072
@@ -19,9 +24,14 @@ pub type Cursor {
   where node.value_start <= node.value_end <= node.header_end <= bytes.size,
     steps <= node.header_end
 
+// Where the cursor is, for claims to speak of.
+internal spec fn Cursor.spot(self) -> Spot { Spot { bytes: @bytes, node: @node, steps: @steps } }
+
 // Returns a cursor at the root. Only the root's header is read.
 pub inline fn open(bytes: [u8]) -> Cursor fails Damaged {
   claim never allocates
+  claim never panics
+  claim if succeeds { root_of(bytes) == result.spot() } else { root_of(bytes) is none }
 
   enter(bytes, 0, 0)
 }
@@ -29,6 +39,10 @@ pub inline fn open(bytes: [u8]) -> Cursor fails Damaged {
 // Takes one more step, to the node that starts here.
 inline fn enter(bytes: [u8], start: Size, steps: Size) -> Cursor fails Damaged {
   from bytes
+  require steps <= start
+
+  spec expected = spot_at(bytes, Scan { at: start, steps })
+  claim if succeeds { expected == result.spot() } else { expected is none }
 
   node = read_header(bytes, start)
   Cursor { bytes: bytes[..node.node_end else bytes.size], node, steps: steps + 1 }
@@ -36,17 +50,28 @@ inline fn enter(bytes: [u8], start: Size, steps: Size) -> Cursor fails Damaged {
 
 pub fn Cursor.value(self) -> [u8] {
   claim never allocates
+  claim never panics
+  claim @spot().value() == result
 
   @bytes[@node.value_start..@node.value_end]
 }
 
-pub fn Cursor.child_count(self) -> Size { @node.child_count }
+pub fn Cursor.child_count(self) -> Size {
+  claim never allocates
+  claim never panics
+  claim result == @spot().node.child_count
+
+  @node.child_count
+}
 
 // Returns a cursor at a child, counting from 0, or none if there's no such child.
 pub inline fn Cursor.child(self, index: Int) -> Cursor? fails Damaged {
   claim never allocates
+  claim never panics
   claim terminates
   claim if succeeds { (result is not none) == (0 <= index < @child_count()) }
+  claim fails == (@spot().has_child(index) and @spot().child(index) is none)
+  claim if succeeds and result is some(next) { @spot().child(index) == next.spot() }
 
   if not 0 <= index < @node.child_count { return none }
 
@@ -63,6 +88,11 @@ pub inline fn Cursor.child(self, index: Int) -> Cursor? fails Damaged {
 
 // Where this node's table says that a child starts.
 inline fn Cursor.listed_start(self, index: Size) -> Size fails Damaged {
+  require index < @node.child_count
+
+  spec expected = listed_start(@bytes, @node, index)
+  claim if succeeds { expected == result } else { expected is none }
+
   if index == 0 { @node.header_end } else { read_table(@bytes, @node, index) }
 }
 
@@ -84,12 +114,18 @@ pub fn Cursor.each_child<E>(self, visit: fn(Int, Cursor) fails E) fails Damaged 
   if @node.table_width > 0 {
     last_start = @listed_start(@node.child_count - 1)
     for index in 0..@node.child_count {
+      invariant index == @node.child_count or listed_start(@bytes, @node, index) == start
+
       end = @listed_end(index, last_start)
       visit(index, enter(@bytes[..end], start, steps))
       start = end
     }
   } else {
+    spec first = Scan { at: start, steps }
     for index in 0..@node.child_count {
+      invariant pass(@bytes, first, index - 1) == Scan { at: start, steps }
+
+      proof pass_in_two(@bytes, first, max(index - 1, 0), 1)
       if index > 0 { start = skip_nodes(@bytes, start, 1, edit steps) }
       visit(index, enter(@bytes, start, steps))
     }
@@ -99,10 +135,21 @@ pub fn Cursor.each_child<E>(self, visit: fn(Int, Cursor) fails E) fails Damaged 
 // Follows a path of child indexes from this node. Returns none if it leads to no node.
 pub fn Cursor.find(self, path: [Int]) -> Cursor? fails Damaged {
   claim never allocates
+  claim never panics
   claim terminates
+  claim match @spot().find(path) {
+    :found(spot) => succeeds and result is some(found) and found.spot() == spot
+    :missing => succeeds and result is none
+    :damaged => fails
+  }
 
   var cursor = self
-  for index in path { cursor = try cursor.child(index) }
+  for done, index in path {
+    invariant cursor.spot().find(path[done..]) == @spot().find(path)
+
+    cursor = try cursor.child(index)
+  }
+
   cursor
 }
 
@@ -111,11 +158,14 @@ pub fn Cursor.find(self, path: [Int]) -> Cursor? fails Damaged {
 fn skip_nodes(bytes: [u8], start: Size, count: Size, edit steps: Size) -> Size fails Damaged {
   require steps <= start <= bytes.size
 
+  spec expected = pass(bytes, Scan { at: start, steps: old steps }, count)
   claim if succeeds { steps <= result <= bytes.size }
+  claim if succeeds { expected == Scan { at: result, steps } } else { expected is none }
 
   var at = start, pending: Int = count
   while pending > 0 {
     decreases bytes.size - at
+    invariant pass(bytes, Scan { at, steps }, pending) == expected
 
     skip_ordinary_nodes(bytes, edit at, edit pending, edit steps)
     if pending == 0 { break }
@@ -147,7 +197,13 @@ fn skip_nodes(bytes: [u8], start: Size, count: Size, edit steps: Size) -> Size f
 inline fn skip_ordinary_nodes(bytes: [u8], edit at: Size, edit pending: Int, edit steps: Size) {
   require steps <= at <= bytes.size, 0 <= pending <= 1 << 57
 
+  // It passes over the same nodes, in the same steps, as `read_header` would.
+  spec expected = pass(bytes, Scan { at: old at, steps: old steps }, old pending)
+  claim pass(bytes, Scan { at, steps }, pending) == expected
+
   while pending > 0 and at + 2 <= bytes.size {
+    invariant pass(bytes, Scan { at, steps }, pending) == expected
+
     for line in 0..3 { bytes.prefetch(at + read_ahead + 64 * line) }
 
     // `low + 3` counts the head's first byte and any shape, along with the value's low bits.
@@ -156,6 +212,7 @@ inline fn skip_ordinary_nodes(bytes: [u8], edit at: Size, edit pending: Int, edi
     if next + pending + 8 > bytes.size or low & high >= 128 { break }
     shape = Int(bytes[next - 1]) & -(low & 1)
     if shape & 0x8f != 0 { break }
+    proof ordinary_header(bytes, at, next, shape)
     pending += (shape >> 4) + (low & 1) - 1
     steps += 1
     at = next

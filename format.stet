@@ -57,6 +57,8 @@ pub spec fn Header.fits(self, size: Int) -> Bool {
 }
 
 pub inline fn read_header(bytes: [u8], start: Size) -> Header fails Damaged {
+  claim never panics
+  claim terminates
   claim if succeeds { start < result.value_start and result.fits(bytes.size) }
   claim if succeeds and result.node_end is some(end) { result.header_end <= end <= bytes.size }
 
@@ -102,6 +104,8 @@ pub inline fn read_header(bytes: [u8], start: Size) -> Header fails Damaged {
 pub inline fn read_table(bytes: [u8], parent: Header, index: Size) -> Size fails Damaged {
   require 0 < index < parent.child_count
 
+  claim never panics
+  claim terminates
   claim if succeeds { parent.header_end <= result <= bytes.size }
 
   at = parent.table_start + (index - 1) * parent.table_width

@@ -9,6 +9,7 @@ pub module
 import ./cursor
 import ./format { Shortcuts }
 import ./planner
+import ./reading { root_of }
 import ./tree
 import ./writer
 
@@ -64,4 +65,11 @@ pub fn pack(source: Tree, lookups: [List<Int>], budget: Int) -> Packed {
 
 // Returns a cursor at the root of a packed tree. It borrows the bytes, and reads only the root's
 // header, so damage elsewhere is found when a cursor reaches it.
-pub inline fn open(bytes: [u8]) -> Cursor fails Damaged { cursor.open(bytes) }
+pub inline fn open(bytes: [u8]) -> Cursor fails Damaged {
+  claim never allocates
+  claim never panics
+  claim terminates
+  claim if succeeds { root_of(bytes) == result.spot() } else { root_of(bytes) is none }
+
+  cursor.open(bytes)
+}

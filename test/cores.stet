@@ -50,6 +50,8 @@ fn Story.read_back(self, top: Cursor, top_id: Int) -> Int {
     children = @children[id]
     if cursor.value() != @values[id] { panic("a value is wrong") }
     if cursor.child_count() != children.size { panic("a node has the wrong children") }
+
+    // allow(may-not-terminate): each call is for a child, which has a higher id.
     cursor.each_child((index, child) => {
       if index < children.size - 1 { count += @read_back(child, children[index]) }
     })
