@@ -1,5 +1,7 @@
 // Laws about several calls. This file has no `pub module` line, so users can't import it.
-import ./reading { Spot }
+part proofs/walks
+
+import ./reading { Scan, Spot, listed_start, pass, pass_in_two, root_of, spot_at }
 import ./skiptree { Cursor }
 
 // `each_child` visits just what `child` returns, in order, up to the first child that's damaged.
@@ -23,4 +25,21 @@ pub fn visited_children(parent: Cursor) -> ProofOnly<List<Spot>> {
 
 fn followed_by(spots: ProofOnly<List<Spot>>, next: Cursor) -> ProofOnly<List<Spot>> {
   proof_only(spots + [next.spot()])
+}
+
+// How many descendants a walk by `each_child` can visit, starting with the child at `first`. It may
+// go in any order, and carry on after a call that fails.
+spec fn visited_below(parent: Spot, first: Int) -> Int {
+  decreases (parent.bytes.size - parent.node.header_end, parent.node.child_count - first)
+
+  if not parent.has_child(first) { return 0 }
+  child = parent.child(first) else return 0
+  1 + visited_below(child, 0) + visited_below(parent, first + 1)
+}
+
+// Whatever the bytes are, such a walk visits no more nodes than there are bytes.
+pub proof fn a_walk_is_short(bytes: [u8]) {
+  claim if root_of(bytes) is some(root) { 1 + visited_below(root, 0) <= bytes.size }
+
+  node_fits(bytes, Scan { at: 0, steps: 0 })
 }
