@@ -2,7 +2,35 @@
 part proofs/walks
 
 import ./reading { Scan, Spot, listed_start, pass, pass_in_two, root_of, spot_at }
+import ./proofs/round_trip
 import ./skiptree { Cursor }
+import ./subtree { Subtree }
+
+// Bytes that start with a tree read as that tree, whichever shortcuts it has and whatever follows
+// it.
+pub fn look_up(bytes: [u8], tree: ProofOnly<Subtree>, path: [Int]) -> Cursor? {
+  from bytes, path
+
+  proved require tree.bytes().is_prefix_of(bytes)
+  claim succeeds and (result is none) == (tree.at(path) is none)
+  claim if succeeds and result is some(found) and tree.at(path) is some(node) {
+    found.value() == node.value
+      and found.child_count() == node.children.size
+      and found.steps == tree.steps(path)
+  }
+
+  proof {
+    round_trip.root_shows(bytes, tree)
+    if root_of(bytes) is some(root) {
+      round_trip.find_shows(root, tree, path)
+      if root.find(path) is :found(spot) and tree.at(path) is some(node) {
+        round_trip.value_shows(spot, node)
+      }
+    }
+  }
+
+  skiptree.open(bytes).find(path)
+}
 
 // `each_child` visits just what `child` returns, in order, up to the first child that's damaged.
 pub fn visited_children(parent: Cursor) -> ProofOnly<List<Spot>> {

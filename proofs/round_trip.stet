@@ -1,0 +1,393 @@
+// Bytes that hold a tree read as that tree.
+import leb128
+import ../format { Header }
+import ../reading {
+  Scan, Spot, header_at, listed_start, most_bytes, pass, pass_in_two, root_of, spot_at,
+}
+import ../subtree {
+  Subtree, after_value, child_layout, digit_count, digits, entries, head_and_value, layout,
+  offsets_rise, table_width, varint,
+}
+
+spec fn has(bytes: [u8], at: Int, part: [u8]) -> Bool {
+  opaque
+
+  claim if result { 0 <= at and at + part.size <= bytes.size <= most_bytes }
+
+  0 <= at and at + part.size <= bytes.size <= most_bytes and bytes[at..at + part.size] == part
+}
+
+proof fn has_both(bytes: [u8], at: Int, first: [u8], second: [u8]) {
+  require has(bytes, at, first + second)
+
+  claim has(bytes, at, first), has(bytes, at + first.size, second)
+}
+
+proof fn has_when_cut(bytes: [u8], at: Int, part: [u8], end: Int) {
+  require has(bytes, at, part), at + part.size <= end <= bytes.size
+
+  claim has(bytes[..end], at, part)
+}
+
+spec fn reads_as(bytes: [u8], at: Int, n: Int, end: Int) -> Bool {
+  0 <= at < end <= bytes.size
+    and leb128.end(bytes[at..], 0) == end - at
+    and leb128.first(bytes[at..]) == n
+}
+
+proof fn varint_reads(bytes: [u8], at: Int, n: Int) {
+  require 0 <= n < 1 << 60, has(bytes, at, varint(n))
+
+  claim reads_as(bytes, at, n, at + varint(n).size)
+
+  leb128.reads_back(bytes[at..], u64(n))
+}
+
+proof fn digits_read(n: Int, count: Int) {
+  require 0 <= n, digit_count(n) <= count
+  decreases count
+
+  claim little_endian(digits(n, count)) == n
+
+  if count > 0 { digits_read(n / 256, count - 1) }
+}
+
+proof fn digit_count_rises(low: Int, high: Int) {
+  require low <= high
+  decreases high
+
+  claim digit_count(low) <= digit_count(high)
+
+  if low > 0 { digit_count_rises(low / 256, high / 256) }
+}
+
+// Whether a header was read from this tree's bytes, which start at `at`.
+spec fn is_header_of(node: Header, at: Int, tree: Subtree) -> Bool {
+  count = tree.children.size
+  node.value_end == at + head_and_value(tree.value, count > 0).size
+    and node.value_start == node.value_end - tree.value.size
+    and node.child_count == count
+    and node.table_width == table_width(tree.shortcuts, tree.sizes())
+    and node.header_end == at + tree.header().size
+    and (count == 0 or node.table_start + (count - 1) * node.table_width == node.header_end)
+    and (node.node_end is not none) == (count == 0 or tree.shortcuts.has_length)
+    and (if node.node_end is some(end) { end == at + tree.bytes().size })
+}
+
+proof fn leaf_reads(bytes: [u8], at: Int, size: Int, start: Int) {
+  require size >= 0, reads_as(bytes, at, size * 2, start), start + size <= bytes.size <= most_bytes
+
+  claim header_at(bytes, at) is some(node)
+    and node.value_start == start
+    and node.value_end == start + size
+    and node.child_count == 0
+    and node.table_width == 0
+    and node.header_end == start + size
+    and node.node_end == node.header_end
+}
+
+proof fn branch_reads(
+  bytes: [u8],
+  at: Int,
+  size: Int,
+  start: Int,
+  count: Int,
+  width: Int,
+  has_length: Bool,
+  shape_end: Int,
+  length: Int,
+  table_start: Int,
+) {
+  header_end = table_start + (count - 1) * width
+
+  require size >= 0,
+    0 <= width <= 7,
+    1 <= count <= length,
+    header_end + length <= bytes.size <= most_bytes
+  require reads_as(bytes, at, size * 2 + 1, start)
+  require reads_as(bytes, start + size, (count - 1) * 16 + width * 2 + Int(has_length), shape_end)
+  require if has_length {
+    reads_as(bytes, shape_end, length, table_start)
+  } else {
+    table_start == shape_end
+  }
+
+  claim header_at(bytes, at) is some(node)
+    and node.value_start == start
+    and node.value_end == start + size
+    and node.child_count == count
+    and node.table_width == width
+    and node.table_start == table_start
+    and node.header_end == header_end
+    and (node.node_end is not none) == has_length
+    and (if node.node_end is some(end) { end == header_end + length })
+}
+
+proof fn header_reads(bytes: [u8], at: Int, tree: Subtree) {
+  require has(bytes, at, tree.bytes())
+
+  count = tree.children.size
+  claim header_at(bytes, at) is some(node)
+    and is_header_of(node, at, tree)
+    and has(bytes, node.value_start, tree.value)
+    and (count == 0
+      or has(bytes, node.table_start, entries(tree.sizes(), node.table_width, count - 1)))
+
+  layout(tree)
+  has_both(bytes, at, tree.header(), tree.bytes_from(0))
+  has_both(
+    bytes,
+    at,
+    head_and_value(tree.value, count > 0),
+    after_value(tree.shortcuts, tree.sizes()),
+  )
+  head = tree.value.size * 2 + Int(count > 0)
+  has_both(bytes, at, varint(head), tree.value)
+  varint_reads(bytes, at, head)
+  start = at + varint(head).size
+  if count == 0 {
+    leaf_reads(bytes, at, tree.value.size, start)
+  } else {
+    offsets_rise(tree, 0, count)
+    offsets_rise(tree, count - 1, count)
+    digit_count_rises(tree.offset(count - 1), most_bytes)
+    prove digit_count(most_bytes) == 7 by { unfold digit_count(most_bytes) 9 }
+    width = table_width(tree.shortcuts, tree.sizes())
+    shape = (count - 1) * 16 + width * 2 + Int(tree.shortcuts.has_length)
+    length = if tree.shortcuts.has_length { varint(tree.offset(count)) } else { [] }
+    value_end = start + tree.value.size
+    prove after_value(tree.shortcuts, tree.sizes())
+      == varint(shape) + length + entries(tree.sizes(), width, count - 1)
+    has_both(bytes, value_end, varint(shape) + length, entries(tree.sizes(), width, count - 1))
+    has_both(bytes, value_end, varint(shape), length)
+    varint_reads(bytes, value_end, shape)
+    shape_end = value_end + varint(shape).size
+    if tree.shortcuts.has_length { varint_reads(bytes, shape_end, tree.offset(count)) }
+    branch_reads(
+      bytes,
+      at,
+      tree.value.size,
+      start,
+      count,
+      width,
+      tree.shortcuts.has_length,
+      shape_end,
+      tree.offset(count),
+      shape_end + length.size,
+    )
+  }
+}
+
+proof fn children_held(bytes: [u8], at: Int, tree: Subtree, index: Int) {
+  require has(bytes, at, tree.bytes()), 0 <= index < tree.children.size
+  decreases index
+
+  first = at + tree.header().size
+  claim has(bytes, first + tree.offset(index), tree.children[index].bytes())
+  claim has(bytes, first + tree.offset(index + 1), tree.bytes_from(index + 1))
+
+  layout(tree)
+  if index == 0 {
+    has_both(bytes, at, tree.header(), tree.bytes_from(0))
+  } else {
+    children_held(bytes, at, tree, index - 1)
+  }
+
+  child_layout(tree, index)
+  has_both(
+    bytes,
+    first + tree.offset(index),
+    tree.children[index].bytes(),
+    tree.bytes_from(index + 1),
+  )
+}
+
+proof fn entry_held(bytes: [u8], at: Int, sizes: [Int], width: Int, count: Int, index: Int) {
+  require 1 <= index <= count <= sizes.size,
+    width >= 0,
+    has(bytes, at, entries(sizes, width, count))
+  decreases count
+
+  claim has(bytes, at + (index - 1) * width, digits(sizes[..index].sum(), width))
+
+  has_both(bytes, at, entries(sizes, width, count - 1), digits(sizes[..count].sum(), width))
+  if index < count { entry_held(bytes, at, sizes, width, count - 1, index) }
+}
+
+proof fn entry_reads(bytes: [u8], node: Header, index: Int, entry: [u8]) {
+  require 0 < index < node.child_count, entry.size == node.table_width
+  require has(bytes, node.table_start + (index - 1) * node.table_width, entry)
+  require node.header_end + little_endian(entry) <= bytes.size
+
+  claim listed_start(bytes, node, index) is some(start)
+    and start == node.header_end + little_endian(entry)
+}
+
+proof fn table_reads(bytes: [u8], at: Int, tree: Subtree, node: Header, index: Int) {
+  require has(bytes, at, tree.bytes()), is_header_of(node, at, tree)
+  require tree.shortcuts.has_table, 0 <= index < tree.children.size
+
+  claim listed_start(bytes, node, index) is some(start)
+    and start == node.header_end + tree.offset(index)
+
+  count = tree.children.size
+  layout(tree)
+  if index > 0 {
+    header_reads(bytes, at, tree)
+    entry_held(bytes, node.table_start, tree.sizes(), node.table_width, count - 1, index)
+    offsets_rise(tree, 0, index)
+    offsets_rise(tree, index, count - 1)
+    offsets_rise(tree, index, count)
+    digit_count_rises(tree.offset(index), tree.offset(count - 1))
+    digits_read(tree.offset(index), node.table_width)
+    entry_reads(bytes, node, index, digits(tree.offset(index), node.table_width))
+  } else {
+    offsets_rise(tree, 0, count)
+  }
+}
+
+// A table of one child has no entries, and any other has some.
+proof fn table_shows(tree: Subtree) {
+  claim (table_width(tree.shortcuts, tree.sizes()) > 0)
+    == (tree.shortcuts.has_table and tree.children.size > 1)
+
+  if tree.children.size > 0 { offsets_rise(tree, 0, tree.children.size - 1) }
+}
+
+proof fn node_passes(bytes: [u8], scan: Scan, tree: Subtree) {
+  require has(bytes, scan.at, tree.bytes())
+  decreases (bytes.size - scan.at, 0)
+
+  claim pass(bytes, scan, 1)
+    == Scan { at: scan.at + tree.bytes().size, steps: scan.steps + tree.steps_to_pass() }
+
+  header_reads(bytes, scan.at, tree)
+  layout(tree)
+  table_shows(tree)
+  count = tree.children.size
+  if header_at(bytes, scan.at) is some(node) and node.node_end is none {
+    if node.table_width > 0 {
+      table_reads(bytes, scan.at, tree, node, count - 1)
+      children_held(bytes, scan.at, tree, count - 1)
+      child_layout(tree, count - 1)
+      node_passes(
+        bytes,
+        Scan { at: node.header_end + tree.offset(count - 1), steps: scan.steps + 1 },
+        tree.children[count - 1],
+      )
+    } else {
+      children_pass(bytes, scan.at, tree, scan.steps + 1, count)
+    }
+  }
+}
+
+proof fn children_pass(bytes: [u8], at: Int, tree: Subtree, steps: Int, count: Int) {
+  require has(bytes, at, tree.bytes()), 0 <= count <= tree.children.size
+  decreases (bytes.size - at - 1, count + 1)
+
+  first = Scan { at: at + tree.header().size, steps }
+  claim pass(bytes, first, count) == Scan {
+    at: first.at + tree.offset(count),
+    steps: steps + tree.children[..count].sum(child => child.steps_to_pass()),
+  }
+
+  if count > 0 {
+    children_pass(bytes, at, tree, steps, count - 1)
+    pass_in_two(bytes, first, count - 1, 1)
+    children_held(bytes, at, tree, count - 1)
+    child_layout(tree, count - 1)
+    offsets_rise(tree, 0, count - 1)
+    if pass(bytes, first, count - 1) is some(scan) {
+      node_passes(bytes, scan, tree.children[count - 1])
+    }
+  }
+}
+
+// Whether a spot is at the top of this tree.
+pub spec fn shows(spot: Spot, tree: Subtree) -> Bool {
+  opaque
+
+  at = spot.node.header_end - tree.header().size
+  has(spot.bytes, at, tree.bytes()) and is_header_of(spot.node, at, tree)
+}
+
+proof fn spot_shows(bytes: [u8], scan: Scan, tree: Subtree) {
+  require has(bytes, scan.at, tree.bytes())
+
+  claim spot_at(bytes, scan) is some(spot) and shows(spot, tree) and spot.steps == scan.steps + 1
+
+  header_reads(bytes, scan.at, tree)
+  if header_at(bytes, scan.at) is some(node) {
+    has_when_cut(bytes, scan.at, tree.bytes(), node.node_end else bytes.size)
+  }
+}
+
+pub proof fn root_shows(bytes: [u8], tree: Subtree) {
+  require tree.bytes().is_prefix_of(bytes), bytes.size <= most_bytes
+
+  claim root_of(bytes) is some(root) and shows(root, tree) and root.steps == 1
+
+  spot_shows(bytes, Scan { at: 0, steps: 0 }, tree)
+}
+
+pub proof fn value_shows(spot: Spot, tree: Subtree) {
+  require shows(spot, tree)
+
+  claim spot.value() == tree.value, spot.node.child_count == tree.children.size
+
+  layout(tree)
+  header_reads(spot.bytes, spot.node.header_end - tree.header().size, tree)
+}
+
+pub proof fn child_shows(spot: Spot, tree: Subtree, index: Int) {
+  require shows(spot, tree), 0 <= index < tree.children.size
+
+  claim spot.child(index) is some(child)
+    and shows(child, tree.children[index])
+    and child.steps == spot.steps + tree.steps_before(index) + 1
+
+  (at, count) = (spot.node.header_end - tree.header().size, tree.children.size)
+  start = spot.node.header_end + tree.offset(index)
+  table_shows(tree)
+  children_held(spot.bytes, at, tree, index)
+  if spot.node.table_width == 0 {
+    children_pass(spot.bytes, at, tree, spot.steps, index)
+    spot_shows(
+      spot.bytes,
+      Scan { at: start, steps: spot.steps + tree.steps_before(index) },
+      tree.children[index],
+    )
+  } else {
+    table_reads(spot.bytes, at, tree, spot.node, index)
+    child_layout(tree, index)
+    if index + 1 < count {
+      table_reads(spot.bytes, at, tree, spot.node, index + 1)
+      table_reads(spot.bytes, at, tree, spot.node, count - 1)
+      offsets_rise(tree, index + 1, count - 1)
+    }
+
+    if spot.listed_end(index) is some(end) {
+      has_when_cut(spot.bytes, start, tree.children[index].bytes(), end)
+      spot_shows(spot.bytes[..end], Scan { at: start, steps: spot.steps }, tree.children[index])
+    }
+  }
+}
+
+pub proof fn find_shows(spot: Spot, tree: Subtree, path: [Int]) {
+  require shows(spot, tree)
+  decreases path.size
+
+  claim if tree.at(path) is some(target) {
+    spot.find(path) is :found(found)
+      and shows(found, target)
+      and found.steps == spot.steps - 1 + tree.steps(path)
+  } else {
+    spot.find(path) is :missing
+  }
+
+  value_shows(spot, tree)
+  if path.size > 0 and spot.has_child(path[0]) {
+    child_shows(spot, tree, path[0])
+    if spot.child(path[0]) is some(child) { find_shows(child, tree.children[path[0]], path[1..]) }
+  }
+}
