@@ -9,8 +9,6 @@ import ./subtree { Subtree }
 // Bytes that start with a tree read as that tree, whichever shortcuts it has and whatever follows
 // it.
 pub fn look_up(bytes: [u8], tree: ProofOnly<Subtree>, path: [Int]) -> Cursor? {
-  from bytes, path
-
   proved require tree.bytes().is_prefix_of(bytes)
   claim succeeds and (result is none) == (tree.at(path) is none)
   claim if succeeds and result is some(found) and tree.at(path) is some(node) {

@@ -10,20 +10,88 @@ pub type NodeId = index of Tree.entries
 type Entry { value_end: Size, last_child: u32 = 0, next_sibling: u32 = 0 }
 
 // `branch_count` counts the root, and each other node that has children.
-pub type Tree { entries: List<Entry>, values: List<u8>, branch_count: Size = 1 }
-  where entries.size > 0
+pub type Tree {
+  entries: List<Entry>,
+  values: List<u8>,
+  branch_count: Size = 1,
+  families: ProofOnly<List<Family>>,
+} where entries.size > 0
+  claim is_linked(@entries, @families), has_values(@entries, @values.size)
 
-pub fn Tree.new(root_value: [u8]) -> Tree {
-  Tree { entries: [Entry { value_end: root_value.size }], values: copy root_value }
+// A node's children in order, its parent, and its index among that parent's children.
+spec data Family { children: List<Int>, parent: Int, index: Int }
+
+// Whether the rings agree with the families.
+spec fn is_linked(entries: [Entry], families: [Family]) -> Bool {
+  opaque
+
+  families.size == entries.size
+    and (every id in 0..entries.size {
+      entries[id].last_child == (families[id].children.last() else 0)
+    })
+    and every id in 0..entries.size {
+      children = families[id].children
+      every index, child in children {
+        id < child < entries.size
+          and families[child].parent == id
+          and families[child].index == index
+          and entries[child].next_sibling
+            == children[if index + 1 == children.size { 0 } else { index + 1 }]
+      }
+    }
 }
 
-pub fn Tree.root(self) -> NodeId { NodeId.at(@entries, 0) }
+spec fn has_values(entries: [Entry], values_size: Int) -> Bool {
+  entries.last()?.value_end == values_size and every id in 0..entries.size {
+    entries[id].value_end <= values_size
+      and (id == 0 or entries[id - 1].value_end <= entries[id].value_end)
+  }
+}
+
+// Nodes are numbered as they're added, and the root is 0.
+internal spec fn Tree.node_count(self) -> Int { @entries.size }
+
+internal spec fn Tree.children_of(self, id: Int) -> List<Int> {
+  claim every child in result { id < child < @node_count() }
+
+  if 0 <= id < @families.size { @families[id].children } else { [] }
+}
+
+internal spec fn Tree.value_of(self, id: Int) -> List<u8> {
+  if not 0 <= id < @entries.size { return [] }
+  @values[(if id == 0 { 0 } else { @entries[id - 1].value_end })..@entries[id].value_end]
+}
+
+pub fn Tree.new(root_value: [u8]) -> Tree {
+  claim result.node_count() == 1, result.value_of(0) == root_value, result.children_of(0).is_empty()
+
+  Tree {
+    entries: [Entry { value_end: root_value.size }],
+    values: copy root_value,
+    families: proof_only([Family { children: [], parent: 0, index: 0 }]),
+  }
+}
+
+pub fn Tree.root(self) -> NodeId {
+  claim Int(result) == 0
+
+  NodeId.at(@entries, 0)
+}
 
 // Adds a node after the children that `parent` already has.
 pub fn Tree.add(edit self, parent: NodeId, value: [u8]) -> ignorable NodeId {
   require Int(parent) < @entries.size
 
+  claim Int(result) == (old self).node_count(), @node_count() == Int(result) + 1
+  claim @value_of(Int(result)) == value, @children_of(Int(result)).is_empty()
+  claim @children_of(Int(parent)) == (old self).children_of(Int(parent)) + [Int(result)]
+  claim every id in 0..Int(result) {
+    @value_of(id) == (old self).value_of(id)
+      and (id == Int(parent) or @children_of(id) == (old self).children_of(id))
+  }
+
   added = u32(@entries.size)
+  @families = proof_only(with_child(@families, Int(parent)))
   @values.extend(value)
   @entries.push(Entry { value_end: @values.size, next_sibling: added })
 
@@ -36,7 +104,17 @@ pub fn Tree.add(edit self, parent: NodeId, value: [u8]) -> ignorable NodeId {
   NodeId.at(@entries, added)
 }
 
+spec fn with_child(families: [Family], parent: Int) -> List<Family> {
+  require 0 <= parent < families.size
+
+  family = families[parent]
+  families.with_item_at(parent, Family { ..family, children: family.children + [families.size] })
+    + [Family { children: [], parent, index: family.children.size }]
+}
+
 pub fn Tree.value(self, node: NodeId) -> [u8] {
+  claim result == @value_of(Int(node))
+
   @values[@value_start(Int(node))..@entries[node].value_end]
 }
 
