@@ -1,5 +1,8 @@
 // How many bytes the parts of a node take, in the format that format.stet describes.
+part proofs/sizes
+
 import ./format { Shortcuts }
+import ./subtree { Subtree, digit_count, head_and_value, layout, table_width, varint }
 
 // The numbers that a node's shortcuts would hold.
 pub data Extent {
@@ -13,6 +16,9 @@ pub data Extent {
 pub data Widths { length: u8, table: u8 }
 
 pub inline fn Extent.widths(self) -> Widths {
+  claim result.length == varint(@children_size).size, result.table == digit_count(@last_offset)
+
+  proof digit_count_by_bits(@last_offset)
   Widths { length: u8(varint_size(@children_size)), table: u8((@last_offset.bit_width() + 7) >> 3) }
 }
 
@@ -29,12 +35,25 @@ pub fn Extent.grow(edit self, growth: Int, is_last: Bool) {
   @last_offset += if is_last { 0 } else { growth }
 }
 
-fn varint_size(n: Int) -> Int { ((n | 1).bit_width() + 6) / 7 }
+fn varint_size(n: Int) -> Int {
+  claim result == varint(n).size
+
+  proof varint_size_by_bits(n)
+  ((n | 1).bit_width() + 6) / 7
+}
 
 // The size of a node's head and value, which is all of a leaf.
-pub fn leaf_size(value_size: Int) -> Int { varint_size(value_size * 2) + value_size }
+pub fn leaf_size(value_size: Int) -> Int {
+  claim result == head_size(value_size)
+
+  varint_size(value_size * 2) + value_size
+}
+
+pub spec fn head_size(value_size: Int) -> Int { varint(value_size * 2).size + value_size }
 
 // The size of the shape, which a leaf doesn't have.
 pub fn shape_size(child_count: Size) -> Int {
+  claim if child_count > 0 { result == varint((child_count - 1) * 16).size }
+
   if child_count == 0 { 0 } else { varint_size((child_count - 1) * 16) }
 }

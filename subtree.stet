@@ -59,8 +59,10 @@ pub spec fn after_value(shortcuts: Shortcuts, sizes: [Int]) -> List<u8> {
   opaque
 
   if sizes.size == 0 { return [] }
+
+  // No program could hold the bytes that would need a width over 7.
   width = table_width(shortcuts, sizes)
-  shape = varint((sizes.size - 1) * 16 + width * 2 + Int(shortcuts.has_length))
+  shape = varint((sizes.size - 1) * 16 + min(width, 7) * 2 + Int(shortcuts.has_length))
   length = if shortcuts.has_length { varint(sizes.sum()) } else { [] }
   shape + length + entries(sizes, width, sizes.size - 1)
 }

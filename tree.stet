@@ -1,6 +1,10 @@
 // The tree that a caller builds, and the outline of it that packing works on. Both are flat lists,
 // so nothing recurses, and a tree can be as deep as memory allows.
-import ./sizes { Extent, leaf_size, shape_size }
+part proofs/outline, proofs/packing
+
+import ./format { Shortcuts }
+import ./sizes { Extent, cost, head_size, leaf_size, shape_size, subtree_measures }
+import ./subtree { Subtree, child_layout, varint }
 
 // Names a node. Use it only with the tree that it came from.
 pub type NodeId = index of Tree.entries
@@ -168,26 +172,96 @@ const read_ahead = 16
 
 // Returns the outline, and each branch's extent with no shortcuts.
 internal fn Tree.outline(self) -> (Outline, List<Extent>) {
+  claim result.0.is_of(self), plain_packing(self, result.0).has_extents(result.1)
+
+  var (outline, extents) = @list_nodes()
+  spec plain = plain_packing(self, outline)
+  branches = outline.branches[..]
+  proof outline.has_order(self)
+  for at in reverse 1..branches.size {
+    invariant extents.size == branches.size
+    invariant every b in 0..branches.size { plain.is_measured_from(extents[b], b, at) }
+
+    proof {
+      plain.measures(at)
+      only_the_last(branches, at)
+    }
+
+    growth = shape_size(branches[at].child_count) + extents[at].children_size
+    extents[branches[at].parent].grow(growth, is_last_child(branches, at))
+  }
+
+  prove every b in 0..branches.size { plain.is_extent(extents[b], b) } by { plain.measures(b) }
+  (outline, extents)
+}
+
+// Returns the outline, and extents that count each child as if it were a leaf.
+fn Tree.list_nodes(self) -> (Outline, List<Extent>) {
+  claim result.0.is_of(self), result.1.size == result.0.branches.size
+  claim every b, extent in result.1 { @is_leaf_extent(extent, Int(result.0.id_of(b))) }
+
   // Every child is stored as the next branch, and only kept if it is one, since that's too hard to
   // predict. So there's a spare place at the end.
+  childless = Branch { node: 0, first_child: 1, parent: 0, first_branch: 1, branches_end: 1 }
   var nodes = List.filled(@entries.size, Node { id: @root(), branch: 0 })
-  var branches = List.filled(@branch_count + 1, Branch { node: 0, parent: 0 })
+  var branches = List.filled(@branch_count + 1, childless)
   var last_children = List.filled(@branch_count + 1, u32(0))
   var extents = List.filled(@branch_count, Extent {})
-  var node_count = 1, branch_count = 1
+  var node_count = 1, branch_count = 1, parent = 0
   last_children[0] = @entries[0].last_child
-  for parent in 0..@branch_count {
+  if last_children[0] == 0 {
+    return (Outline { nodes: nodes[..1], branches: [childless] }, [Extent {}])
+  }
+
+  while parent < branch_count {
+    invariant 0 <= parent <= branch_count <= branches.size,
+      1 <= node_count <= nodes.size,
+      1 <= branch_count,
+      parent <= extents.size
+    invariant last_children.size == branches.size
+    invariant @lists_nodes(nodes, branches, node_count, branch_count)
+    invariant @lists_children(nodes, branches, parent, node_count, branch_count)
+    invariant every b in 0..branch_count {
+      last_children[b] != 0 and last_children[b] == @entries[nodes[branches[b].node].id].last_child
+    }
+
+    invariant every b in 0..parent { @is_leaf_extent(extents[b], Int(nodes[branches[b].node].id)) }
+
     if last_children.get(parent + read_ahead) is some(later) {
       // Siblings are often added one after another.
       for back in 0..3 { @entries.prefetch(Int(later) - 3 * back) }
     }
 
     last = last_children[parent]
-    if last == 0 { break }
     (first_child, first_branch) = (node_count, branch_count)
+    spec id = Int(nodes[branches[parent].node].id)
+    spec children = @children_of(id)
+    spec old_nodes = nodes
+    spec old_branches = branches
     var child = last, extent = Extent {}
     loop {
+      spec done = node_count - first_child
+
+      invariant 0 <= done < children.size,
+        first_branch <= branch_count <= branches.size,
+        node_count <= nodes.size
+      invariant child == children[if done == 0 { children.size - 1 } else { done - 1 }]
+      invariant last_children.size == branches.size
+      invariant every n in 0..first_child { nodes[n] == old_nodes[n] }
+      invariant every b in 0..first_branch { branches[b] == old_branches[b] }
+      invariant @lists_nodes(nodes, branches, node_count, branch_count)
+      invariant @is_family(
+        nodes, branches, parent, first_child, node_count, first_branch, branch_count,
+      )
+      invariant every b in 0..branch_count {
+        last_children[b] != 0
+          and last_children[b] == @entries[nodes[branches[b].node].id].last_child
+      }
+
+      invariant extent.children_size == @heads(id, done)
+
       child = @entries[child].next_sibling
+      prove child == children[done]
       entry = @entries[child]
       is_branch = entry.last_child != 0
       nodes[node_count] = Node {
@@ -202,22 +276,23 @@ internal fn Tree.outline(self) -> (Outline, List<Extent>) {
       branch_count += Int(is_branch)
       extent.last_offset = extent.children_size
       extent.children_size += leaf_size(entry.value_end - @entries[child - 1].value_end)
+      prove @lists_nodes(nodes, branches, node_count, branch_count)
+      prove @is_family(nodes, branches, parent, first_child, node_count, first_branch, branch_count)
+      prove (child == last) == (done + 1 == children.size)
       if child == last { break }
     }
 
+    prove @lists_children(nodes, branches, parent, first_child, first_branch)
     branches[parent].first_child = u32(first_child)
     branches[parent].child_count = u32(node_count - first_child)
     branches[parent].first_branch = u32(first_branch)
     branches[parent].branches_end = u32(branch_count)
     extents[parent] = extent
+    parent += 1
   }
 
-  // So far each child has been measured as if it were a leaf.
-  branches.pop()
-  for at in reverse 1..branches.size {
-    growth = shape_size(branches[at].child_count) + extents[at].children_size
-    extents[branches[at].parent].grow(growth, is_last_child(branches, at))
-  }
-
+  nodes.truncate(node_count)
+  branches.truncate(branch_count)
+  extents.truncate(branch_count)
   (Outline { nodes, branches }, extents)
 }
