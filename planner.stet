@@ -27,6 +27,8 @@ type Planner { ledger: Ledger, traffic: Traffic, budget: Int }
 
 // The extents are those with no shortcuts.
 pub fn plan(outline: Outline, extents: [Extent], lookups: [List<Int>], budget: Int) -> Plan {
+  claim result.shortcuts.size == outline.branches.size
+
   var by_rate = Planner {
     ledger: Ledger(outline.branches, extents),
     traffic: Traffic(outline, lookups),

@@ -3,8 +3,22 @@ part proofs/walks
 
 import ./reading { Scan, Spot, listed_start, pass, pass_in_two, root_of, spot_at }
 import ./proofs/round_trip
-import ./skiptree { Cursor }
+import ./skiptree { Cursor, Tree }
 import ./subtree { Subtree }
+
+// Whatever the samples and the budget are, every path gives the value that was stored, and a path
+// that isn't in the tree gives nothing.
+pub fn pack_and_look_up(tree: Tree, lookups: [List<Int>], budget: Int, path: [Int]) -> List<u8>? {
+  require budget >= 0
+
+  claim succeeds
+    and if tree.node_at(path, 0) is some(id) { result == tree.value_of(id) } else { result is none }
+
+  packed = skiptree.pack(tree, lookups, budget)
+  proof tree.path_leads_to(packed.shortcuts, path, 0)
+  found = try look_up(packed.bytes, proof_only(tree.subtree(packed.shortcuts, 0)), path)
+  copy found.value()
+}
 
 // Bytes that start with a tree read as that tree, whichever shortcuts it has and whatever follows
 // it.

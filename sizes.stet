@@ -2,7 +2,7 @@
 part proofs/sizes
 
 import ./format { Shortcuts }
-import ./subtree { Subtree, digit_count, head_and_value, layout, table_width, varint }
+import ./subtree { Subtree, digit_count, head_and_value, layout_of, table_width, varint }
 
 // The numbers that a node's shortcuts would hold.
 pub data Extent {

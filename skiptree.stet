@@ -7,7 +7,7 @@
 pub module
 
 import ./cursor
-import ./format { Shortcuts }
+import ./format
 import ./planner
 import ./reading { root_of }
 import ./tree
@@ -15,11 +15,10 @@ import ./writer
 
 pub type Tree = tree.Tree
 pub type NodeId = tree.NodeId
+pub type Shortcut = tree.Shortcut
 pub type ShortcutKind = format.ShortcutKind
 pub type Cursor = cursor.Cursor
 pub type Damaged = format.Damaged
-
-pub data Shortcut { node: NodeId, kind: ShortcutKind }
 
 pub data Packed {
   // All that a reader needs. The other fields are a report.
@@ -38,10 +37,12 @@ pub data Packed {
 pub fn pack(source: Tree, lookups: [List<Int>], budget: Int) -> Packed {
   require budget >= 0
 
-  claim result.added_bytes <= budget
+  // The bytes are those of my tree, with the shortcuts that I'm told about.
+  claim result.bytes == source.subtree(result.shortcuts, 0).bytes()
+  claim result.bytes.size - source.subtree([], 0).bytes().size == result.added_bytes <= budget
 
   (outline, extents) = source.outline()
-  plain_size = writer.tree_size(source, outline, Shortcuts {}, extents[0])
+  plain_size = writer.plain_size(source, outline, extents)
   plan = planner.plan(outline, extents, lookups, budget)
   bytes = writer.write(source, outline, extents, plan.shortcuts)
   added_bytes = bytes.size - plain_size
@@ -49,15 +50,10 @@ pub fn pack(source: Tree, lookups: [List<Int>], budget: Int) -> Packed {
     panic("the planner miscounted its bytes")
   }
 
-  var shortcuts = List<Shortcut>()
-  for at, chosen in plan.shortcuts {
-    if chosen.has_length {
-      shortcuts.push(Shortcut { node: outline.id_of(at), kind: :length })
-    }
-
-    if chosen.has_table {
-      shortcuts.push(Shortcut { node: outline.id_of(at), kind: :table })
-    }
+  shortcuts = outline.list(plan.shortcuts)
+  proof {
+    tree.Packing { tree: source, outline, shortcuts: plan.shortcuts }.is_subtree(shortcuts)
+    tree.plain_packing(source, outline).is_subtree([])
   }
 
   Packed { bytes, shortcuts, added_bytes, plain_steps: plan.plain_steps, steps: plan.steps }

@@ -132,7 +132,7 @@ pub spec fn Subtree.bytes_from(self, index: Int) -> List<u8> {
   @children[index..].flat_map(child => child.bytes())
 }
 
-pub proof fn layout(tree: Subtree) {
+pub proof fn layout_of(tree: Subtree) {
   claim tree.bytes() == tree.header() + tree.bytes_from(0)
   claim tree.bytes().size == tree.header().size + tree.offset(tree.children.size)
   claim tree.offset(0) == 0, tree.offset(tree.children.size) == tree.sizes().sum()

@@ -1,13 +1,15 @@
 // The tree that a caller builds, and the outline of it that packing works on. Both are flat lists,
 // so nothing recurses, and a tree can be as deep as memory allows.
-part proofs/outline, proofs/packing
+part proofs/outline, proofs/packing, proofs/listing
 
-import ./format { Shortcuts }
+import ./format { ShortcutKind, Shortcuts }
 import ./sizes { Extent, cost, head_size, leaf_size, shape_size, subtree_measures }
 import ./subtree { Subtree, child_layout, varint }
 
 // Names a node. Use it only with the tree that it came from.
 pub type NodeId = index of Tree.entries
+
+pub data Shortcut { node: NodeId, kind: ShortcutKind }
 
 // A node's value starts where the one before it ends. Siblings are linked in a ring, so the one
 // after the last is the first. The root is nobody's child, so 0 means none.
@@ -64,6 +66,46 @@ internal spec fn Tree.children_of(self, id: Int) -> List<Int> {
 internal spec fn Tree.value_of(self, id: Int) -> List<u8> {
   if not 0 <= id < @entries.size { return [] }
   @values[(if id == 0 { 0 } else { @entries[id - 1].value_end })..@entries[id].value_end]
+}
+
+// The node that a path leads to from this one.
+internal spec fn Tree.node_at(self, path: [Int], id: Int) -> Int? {
+  decreases path.size
+
+  index = path.first() else return id
+  @node_at(path[1..], try @children_of(id).get(index))
+}
+
+// A node and its descendants, with those of the shortcuts that are theirs.
+internal spec fn Tree.subtree(self, shortcuts: [Shortcut], id: Int) -> Subtree {
+  opaque
+
+  decreases (max(@node_count() - id, 0), @children_of(id).size + 1)
+
+  Subtree {
+    value: @value_of(id),
+    shortcuts: shortcuts_at(shortcuts, id),
+    children: @subtrees(shortcuts, id, @children_of(id).size),
+  }
+}
+
+// The same for each of a node's first children.
+spec fn Tree.subtrees(self, shortcuts: [Shortcut], id: Int, count: Int) -> List<Subtree> {
+  decreases (max(@node_count() - id, 0), max(count, 0))
+
+  last = @children_of(id).get(count - 1) else return []
+  @subtrees(shortcuts, id, count - 1) + [@subtree(shortcuts, last)]
+}
+
+spec fn shortcuts_at(shortcuts: [Shortcut], id: Int) -> Shortcuts {
+  Shortcuts {
+    has_length: is_listed(shortcuts, id, :length),
+    has_table: is_listed(shortcuts, id, :table),
+  }
+}
+
+spec fn is_listed(shortcuts: [Shortcut], id: Int, kind: ShortcutKind) -> Bool {
+  shortcuts.any(shortcut => Int(shortcut.node) == id and shortcut.kind == kind)
 }
 
 pub fn Tree.new(root_value: [u8]) -> Tree {
@@ -161,6 +203,21 @@ pub fn Branch.children_end(self) -> Int { Int(@first_child) + @child_count }
 pub data Outline { nodes: List<Node>, branches: List<Branch> }
 
 pub fn Outline.id_of(self, branch: Int) -> NodeId { @nodes[@branches[branch].node].id }
+
+// Lists the shortcuts that the branches have, level by level.
+pub fn Outline.list(self, shortcuts: [Shortcuts]) -> List<Shortcut> {
+  claim result == @listing(shortcuts, shortcuts.size)
+
+  var listed = List<Shortcut>()
+  for at, chosen in shortcuts {
+    invariant listed == @listing(shortcuts, at)
+
+    if chosen.has_length { listed.push(Shortcut { node: @id_of(at), kind: :length }) }
+    if chosen.has_table { listed.push(Shortcut { node: @id_of(at), kind: :table }) }
+  }
+
+  listed
+}
 
 // Whether a branch, which isn't the root, is the last of all its siblings.
 pub fn is_last_child(branches: [Branch], at: Int) -> Bool {

@@ -5,7 +5,7 @@ import ../reading {
   Scan, Spot, header_at, listed_start, most_bytes, pass, pass_in_two, root_of, spot_at,
 }
 import ../subtree {
-  Subtree, after_value, child_layout, digit_count, digits, entries, head_and_value, layout,
+  Subtree, after_value, child_layout, digit_count, digits, entries, head_and_value, layout_of,
   offsets_rise, table_width, varint,
 }
 
@@ -133,7 +133,7 @@ proof fn header_reads(bytes: [u8], at: Int, tree: Subtree) {
     and (count == 0
       or has(bytes, node.table_start, entries(tree.sizes(), node.table_width, count - 1)))
 
-  layout(tree)
+  layout_of(tree)
   has_both(bytes, at, tree.header(), tree.bytes_from(0))
   has_both(
     bytes,
@@ -186,7 +186,7 @@ proof fn children_held(bytes: [u8], at: Int, tree: Subtree, index: Int) {
   claim has(bytes, first + tree.offset(index), tree.children[index].bytes())
   claim has(bytes, first + tree.offset(index + 1), tree.bytes_from(index + 1))
 
-  layout(tree)
+  layout_of(tree)
   if index == 0 {
     has_both(bytes, at, tree.header(), tree.bytes_from(0))
   } else {
@@ -231,7 +231,7 @@ proof fn table_reads(bytes: [u8], at: Int, tree: Subtree, node: Header, index: I
     and start == node.header_end + tree.offset(index)
 
   count = tree.children.size
-  layout(tree)
+  layout_of(tree)
   if index > 0 {
     header_reads(bytes, at, tree)
     entry_held(bytes, node.table_start, tree.sizes(), node.table_width, count - 1, index)
@@ -262,7 +262,7 @@ proof fn node_passes(bytes: [u8], scan: Scan, tree: Subtree) {
     == Scan { at: scan.at + tree.bytes().size, steps: scan.steps + tree.steps_to_pass() }
 
   header_reads(bytes, scan.at, tree)
-  layout(tree)
+  layout_of(tree)
   table_shows(tree)
   count = tree.children.size
   if header_at(bytes, scan.at) is some(node) and node.node_end is none {
@@ -335,7 +335,7 @@ pub proof fn value_shows(spot: Spot, tree: Subtree) {
 
   claim spot.value() == tree.value, spot.node.child_count == tree.children.size
 
-  layout(tree)
+  layout_of(tree)
   header_reads(spot.bytes, spot.node.header_end - tree.header().size, tree)
 }
 

@@ -50,7 +50,7 @@ pub proof fn subtree_measures(tree: Subtree) {
         + tree.offset(count)
   }
 
-  layout(tree)
+  layout_of(tree)
   head_measures(tree.value, count > 0)
   width = min(table_width(tree.shortcuts, tree.sizes()), 7)
   if count > 0 {
