@@ -22,6 +22,10 @@ pub spec fn Subtree.steps(self, path: [Int]) -> Int {
   1 + @steps_before(path[0]) + @children[path[0]].steps(path[1..])
 }
 
+pub spec fn Subtree.total_steps(self, lookups: [List<Int>]) -> Int {
+  lookups.sum(path => @steps(path))
+}
+
 // The headers that it takes to get past the children before this one.
 pub spec fn Subtree.steps_before(self, index: Int) -> Int {
   require 0 <= index <= @children.size
