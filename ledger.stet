@@ -127,6 +127,9 @@ pub fn Ledger.full_price(self, at: Int, own_price: Int) -> Int {
 
 // Replaces one node's shortcuts.
 pub fn Ledger.set(edit self, at: Int, shortcuts: Shortcuts) {
+  claim 0 <= at < (old @shortcuts).size
+    and @shortcuts == (old @shortcuts).with_item_at(at, shortcuts)
+
   var child = @accounts[at].next_stop, growth = -@spent_on(at)
   @shortcuts[at] = shortcuts
   growth += @spent_on(at)

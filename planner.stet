@@ -3,10 +3,11 @@
 import parallel
 import ./format { ShortcutKind, Shortcuts }
 import ./ledger { Ledger }
+import ./proofs/demand { Demand }
 import ./queue { Offer, Queue }
 import ./sizes { Extent }
-import ./traffic { Traffic }
-import ./tree { Outline }
+import ./traffic { Traffic, no_shortcuts }
+import ./tree { Outline, Packing, Tree, plain_packing }
 
 // One shortcut can make thousands of offers stale. Pricing the whole queue again costs about as
 // much as popping one offer in this many.
@@ -25,10 +26,49 @@ pub data Plan {
 
 type Planner { ledger: Ledger, traffic: Traffic, budget: Int }
 
-// The extents are those with no shortcuts.
-pub fn plan(outline: Outline, extents: [Extent], lookups: [List<Int>], budget: Int) -> Plan {
-  claim result.shortcuts.size == outline.branches.size
+// Whether the steps are counted exactly, and some lookup uses each shortcut.
+spec fn Planner.is_right(self) -> Bool {
+  @traffic.is_right(@ledger.shortcuts)
+    and every b, own in @ledger.shortcuts { @traffic.uses(b, own) }
+}
 
+// Whether it's right, and is still working on the same problem.
+spec fn Planner.follows(self, before: Planner) -> Bool {
+  @is_right() and @traffic.demand == before.traffic.demand
+}
+
+// The extents are those with no shortcuts.
+pub fn plan(
+  outline: Outline,
+  extents: [Extent],
+  lookups: [List<Int>],
+  budget: Int,
+  tree: ProofOnly<Tree>,
+) -> Plan {
+  spec demand = Demand { outline, lookups }
+  spec plain = plain_packing(tree, outline)
+  proved require plain.is_valid(), plain.has_extents(extents)
+  claim result.shortcuts.size == outline.branches.size, demand.uses_all(result.shortcuts)
+  claim result.plain_steps == plain.branch(0).total_steps(lookups)
+  claim result.steps
+    == Packing { ..plain, shortcuts: result.shortcuts }.branch(0).total_steps(lookups)
+
+  proof outline.has_order(tree)
+  if outline.branches[0].child_count == 0 {
+    proof {
+      plain.branch_is(0)
+      Packing { ..plain, shortcuts: [Shortcuts {}] }.branch_is(0)
+    }
+
+    return Plan {
+      shortcuts: [Shortcuts {}],
+      added_bytes: 0,
+      plain_steps: lookups.size,
+      steps: lookups.size,
+    }
+  }
+
+  proof demand.is_for(tree)
   var by_rate = Planner {
     ledger: Ledger(outline.branches, extents),
     traffic: Traffic(outline, lookups),
@@ -36,6 +76,11 @@ pub fn plan(outline: Outline, extents: [Extent], lookups: [List<Int>], budget: I
   }
 
   plain_steps = by_rate.traffic.steps
+  prove by_rate.ledger.shortcuts == no_shortcuts(outline.branches.size)
+  proof {
+    by_rate.traffic.steps_are_real(Packing { ..plain, shortcuts: by_rate.ledger.shortcuts })
+    Packing { ..plain, shortcuts: by_rate.ledger.shortcuts }.is_plain()
+  }
 
   // Going by rate alone, one cheap shortcut can leave no room for a table that saves far more. So a
   // second plan starts with the largest saving that fits.
@@ -48,6 +93,11 @@ pub fn plan(outline: Outline, extents: [Extent], lookups: [List<Int>], budget: I
   }
 
   best = if largest_first.outcome() < by_rate.outcome() { largest_first } else { by_rate }
+  proof {
+    best.traffic.steps_are_real(Packing { ..plain, shortcuts: best.ledger.shortcuts })
+    best.traffic.uses_all(best.ledger.shortcuts)
+  }
+
   Plan {
     shortcuts: best.ledger.shortcuts,
     added_bytes: best.ledger.added_bytes,
@@ -64,9 +114,16 @@ fn Planner.outcome(self) -> (Int, Int) { (@traffic.steps, @ledger.added_bytes) }
 fn Planner.spend_largest_first(edit self) {
   require @ledger.added_bytes == 0
 
+  proved require @is_right()
+  claim @follows(old self)
+
   var largest: Offer? = none, most = 0
   for at in 0..@ledger.shortcuts.size {
+    invariant if largest is some(found) { @may_buy(found.at, found.kind) }
+
     for kind in ShortcutKind.all {
+      invariant if largest is some(found) { @may_buy(found.at, found.kind) }
+
       saving = @saving(at, kind)
       if saving > most and @offer(at, kind) is some(offer) { (largest, most) = (offer, saving) }
     }
@@ -81,6 +138,10 @@ fn rate(saving: Int, price: Int) -> F64 {
 }
 
 inline fn Planner.saving(self, at: Int, kind: ShortcutKind) -> Int {
+  proved require @is_right()
+  claim (result != 0) == @would_save(at, kind)
+
+  proof if 0 <= at < @ledger.shortcuts.size { @traffic.load_is(@ledger.shortcuts, at) }
   @traffic.saving(at, @ledger.shortcuts[at], kind)
 }
 
@@ -89,7 +150,12 @@ fn Planner.spare_bytes(self) -> Int { @budget - @ledger.added_bytes }
 // Buys until nothing that fits would save a step. Bytes that are taken back can make room for an
 // offer that was turned down, so it goes round again after any purchase.
 fn Planner.spend(edit self) {
+  proved require @is_right()
+  claim @follows(old self)
+
   loop {
+    invariant @follows(old self)
+
     steps_before = @traffic.steps
     @buy_best_first(@offers())
     if @traffic.steps == steps_before { break }
@@ -97,6 +163,8 @@ fn Planner.spend(edit self) {
 }
 
 fn Planner.offers(self) -> List<Offer> {
+  proved require @is_right()
+
   var offers = List<Offer>()
   offers.reserve(2 * @ledger.shortcuts.size)
   for at in 0..@ledger.shortcuts.size {
@@ -109,6 +177,11 @@ fn Planner.offers(self) -> List<Offer> {
 
 // Returns an offer for a shortcut if it would save a step and might fit.
 inline fn Planner.offer(self, at: Int, kind: ShortcutKind) -> Offer? {
+  proved require @is_right()
+  claim if result is some(offer) {
+    offer.at == at and offer.kind == kind and @would_save(at, kind)
+  }
+
   saving = @saving(at, kind)
   if saving == 0 { return none }
   price = @ledger.own_price(at, kind)
@@ -122,8 +195,13 @@ inline fn Planner.offer(self, at: Int, kind: ShortcutKind) -> Offer? {
 // A purchase tends to lower the other offers' rates, so only the offer on top is priced again. If
 // its rate has held it's bought, and otherwise it goes back in the queue.
 fn Planner.buy_best_first(edit self, take offers: List<Offer>) {
+  proved require @is_right()
+  claim @follows(old self)
+
   var queue = Queue(offers), stale_count = 0
   while queue.pop() is some(offer) {
+    invariant @follows(old self)
+
     if @current_rate(offer) is some(rate_now) {
       if rate_now >= offer.rate {
         @buy(offer.at, offer.kind)
@@ -144,6 +222,8 @@ fn Planner.buy_best_first(edit self, take offers: List<Offer>) {
 // The rate is never raised, since the old one may have come from the full price. Otherwise an offer
 // could go back to the top of the queue forever.
 inline fn Planner.refreshed(self, stale: Offer) -> Offer? {
+  proved require @is_right()
+
   fresh = try @offer(stale.at, stale.kind)
   Offer { ..stale, rate: min(stale.rate, fresh.rate) }
 }
@@ -151,6 +231,9 @@ inline fn Planner.refreshed(self, stale: Offer) -> Offer? {
 // Returns none if the offer saves nothing or doesn't fit. The full price takes a walk up the tree,
 // so that's put off if the rate has fallen even without it.
 fn Planner.current_rate(self, offer: Offer) -> F64? {
+  proved require @is_right()
+  claim result is none or @may_buy(offer.at, offer.kind)
+
   saving = @saving(offer.at, offer.kind)
   if saving == 0 { return none }
 
@@ -162,11 +245,33 @@ fn Planner.current_rate(self, offer: Offer) -> F64? {
   if price <= @spare_bytes() { rate(saving, price) } else { none }
 }
 
+spec fn Planner.would_save(self, at: Int, kind: ShortcutKind) -> Bool {
+  @ledger.shortcuts.get(at) is some(own) and @traffic.would_save(at, own, kind)
+}
+
+spec fn Planner.may_buy(self, at: Int, kind: ShortcutKind) -> Bool { @would_save(at, kind) }
+
 fn Planner.buy(edit self, at: Int, kind: ShortcutKind) {
+  proved require @is_right(), @may_buy(at, kind)
+  claim @follows(old self)
+
   all_affected = @traffic.add(@ledger.shortcuts, at, kind)
   @ledger.set(at, @ledger.shortcuts[at].including(kind))
-  for affected in all_affected {
+  for done, affected in all_affected {
+    invariant @traffic.is_right(@ledger.shortcuts)
+    invariant every b, own in @ledger.shortcuts {
+      @traffic.uses(b, own) or all_affected[done..].has(b)
+    }
+
     useful = @traffic.still_useful(affected, @ledger.shortcuts[affected])
+    proof {
+      @traffic.load_is(@ledger.shortcuts, affected)
+      @traffic.drops_unused(@ledger.shortcuts, affected)
+    }
+
+    prove useful == @traffic.used(affected, @ledger.shortcuts[affected])
+    prove useful != @ledger.shortcuts[affected]
+      or @ledger.shortcuts.with_item_at(affected, useful) == @ledger.shortcuts
     if useful != @ledger.shortcuts[affected] { @ledger.set(affected, useful) }
   }
 }

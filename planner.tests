@@ -2,8 +2,9 @@ import random
 import ./model { Model, random_model }
 
 fn planned_steps(model: Model, lookups: [List<Int>], budget: Size) -> Int {
-  (outline, extents) = model.tree().outline()
-  plan(outline, extents, lookups, budget).steps
+  built = model.tree()
+  (outline, extents) = built.outline()
+  plan(outline, extents, lookups, budget, proof_only(built)).steps
 }
 
 // Returns the fewest steps that up to `most` more shortcuts can give within a size, by trying them

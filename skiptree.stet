@@ -41,9 +41,13 @@ pub fn pack(source: Tree, lookups: [List<Int>], budget: Int) -> Packed {
   claim result.bytes == source.subtree(result.shortcuts, 0).bytes()
   claim result.bytes.size - source.subtree([], 0).bytes().size == result.added_bytes <= budget
 
+  // The steps that I'm told about are the ones that the samples take.
+  claim result.steps == source.subtree(result.shortcuts, 0).total_steps(lookups)
+  claim result.plain_steps == source.subtree([], 0).total_steps(lookups)
+
   (outline, extents) = source.outline()
   plain_size = writer.plain_size(source, outline, extents)
-  plan = planner.plan(outline, extents, lookups, budget)
+  plan = planner.plan(outline, extents, lookups, budget, proof_only(source))
   bytes = writer.write(source, outline, extents, plan.shortcuts)
   added_bytes = bytes.size - plain_size
   if added_bytes != plan.added_bytes or added_bytes > budget {

@@ -1,8 +1,14 @@
 // Follows how the sample lookups move through a tree as it gains shortcuts, without running them
 // again. A lookup takes a step at each node on its path, and at each node that it scans on the way.
+part proofs/traffic, proofs/counting
+
 import parallel
 import ./format { ShortcutKind, Shortcuts }
-import ./tree { Branch, Outline, is_last_child }
+import ./proofs/demand { Demand, are_positive, chosen }
+import ./proofs/steps { cost_is_exact, costs_in, is_for, steps_add_up }
+import ./tree {
+  Branch, Outline, Packing, early_end, in_order, is_last_child, is_ordered, only_the_last,
+}
 
 // A cost is a number of steps. Those of a node without scans are no longer kept up to date.
 type Load {
@@ -23,58 +29,130 @@ pub type Traffic {
   loads: List<Load>,
   // The steps that all the lookups take together.
   pub readonly steps: Int,
+  pub readonly demand: ProofOnly<Demand>,
+  // Each load's `scan_cost`.
+  costs: ProofOnly<List<Int>>,
 }
 
 // Starts with no shortcuts.
 pub fn Traffic.new(outline: Outline, lookups: [List<Int>]) -> Traffic {
   from outline
 
+  spec demand = Demand { outline, lookups }
+  proved require demand.is_valid()
+  claim result.demand == demand, result.is_right(no_shortcuts(demand.size()))
+
   branches = outline.branches[..]
-  var ends = parallel.map(lookups, path => last_node(outline, path))
+  known: ProofOnly<Demand> = proof_only(demand)
+  var ends = parallel.map(lookups, path => last_node(outline, path, known))
+  proof are_the_ends(demand, ends)
+  spec unsorted = ends
   ends.sort_by_int(node => node)
+  proof are_sorted_ends(demand, unsorted, ends)
 
   // This goes up from the leaves. Until its parent's turn, a branch's `scans` is the number of
   // lookups that go on below it, and from then on it's the number that go to a later sibling.
   var loads = List.filled(branches.size, Load {}), steps = lookups.size
+  spec bare = no_shortcuts(branches.size)
+  spec var costs = range_list(0, branches.size).map(_ => 1)
+  proof start_counting(demand, loads, costs)
   for at in reverse 0..branches.size {
+    invariant has_counted(demand, loads, at), has_measured(demand, loads, costs, at)
+    invariant steps == lookups.size + demand.total(costs, bare, at)
+    invariant at == 0 or has_ends(demand, ends, branches[at - 1].children_end())
+
     branch = branches[at]
-    if branch.child_count == 0 { break }
+    spec before = loads
+    spec steps_before = steps
     if loads[at].scans > 0 or (ends.last() else 0) >= branch.first_child {
       var passes = 0, passing_cost = 0
       for child in reverse Int(branch.first_child)..branch.children_end() {
+        spec k = child - branch.first_child
+
+        invariant passes == demand.later(at, k - 1), passing_cost == demand.passing(costs, at, k)
+        invariant has_ends(demand, ends, child), has_passed(demand, before, loads, at, k)
+
+        proof {
+          demand.child_is(at, k)
+          demand.arrivals(at, k)
+          child_is_ready(demand, before, costs, at, k)
+        }
+
         below = outline.nodes[child].branch
         passing_cost += passes * (if below == 0 { 1 } else { loads[below].scan_cost })
         if below != 0 { passes += replace(edit loads[below].scans, passes) }
+        spec waiting = ends
         while ends.last() is some(end) and end == child {
+          invariant ends.is_prefix_of(waiting),
+            passes + ends.count(node => node == child) == demand.later(at, k - 1)
+          invariant every place in ends.size..waiting.size { waiting[place] == child }
+
           ends.pop()
           passes += 1
         }
+
+        proof ends_taken(demand, waiting, ends, child)
       }
 
       (loads[at].scans, loads[at].passing_cost) = (passes, passing_cost)
       steps += passes + passing_cost
       if at > 0 { loads[branch.parent].scans += passes }
+      prove has_counted_one(demand, before, loads, costs, at)
+    } else {
+      proof none_arrives(demand, loads, costs, ends, at)
     }
+
+    prove steps == steps_before + demand.later(at, -1) + demand.passing(costs, at, 0)
+    proof counted_one(demand, before, loads, costs, at)
+    spec counted = loads
 
     // The costs already count the nodes below the children.
     loads[at].early_cost += branch.child_count - 1
-    if at == 0 { break }
-    descendants = loads[at].scan_cost + branch.child_count
-    loads[at].scan_cost = descendants + 1
-    loads[branch.parent].scan_cost += descendants
-    loads[branch.parent].early_cost += descendants * u32(Int(not is_last_child(branches, at)))
+    if at > 0 {
+      proof demand.branch_is(at)
+      descendants = loads[at].scan_cost + branch.child_count
+      loads[at].scan_cost = descendants + 1
+      loads[branch.parent].scan_cost += descendants
+      loads[branch.parent].early_cost += descendants * u32(Int(not is_last_child(branches, at)))
+    }
+
+    proof {
+      keeps_count(demand, counted, loads, at)
+      measured_one(demand, before, loads, costs, at)
+    }
+
+    spec costs = with_cost(costs, at, loads[at].scan_cost)
   }
 
+  spec measured = loads
   loads[0].scans = 0
-  for at in 1..branches.size { loads[at].scans += loads[branches[at].parent].scans }
-  Traffic { branches, loads, steps }
+  for at in 1..branches.size {
+    invariant every b, load in loads {
+      load == Load { ..measured[b], scans: if b < at { load.scans } else { measured[b].scans } }
+    }
+
+    invariant every c in 0..at { is_balanced(demand, loads, bare, c, 0) }
+
+    prove every c in 1..branches.size { demand.parent(c) < c } by { demand.branch_is(c) }
+    loads[at].scans += loads[branches[at].parent].scans
+  }
+
+  prove has_costs(demand, loads, costs)
+  prove every b in 0..loads.size { is_current(demand, loads, costs, bare, b, 0) }
+  Traffic { branches, loads, steps, demand: known, costs: proof_only(costs) }
 }
 
 // Returns the position of the last node that a lookup reaches.
-fn last_node(outline: Outline, path: [Int]) -> u32 {
+fn last_node(outline: Outline, path: [Int], demand: ProofOnly<Demand>) -> u32 {
+  proved require demand.is_valid(), demand.outline == outline
+  claim result == demand.end(path, 0)
+
   var node: u32 = 0, at: u32 = 0
-  for index in path {
+  for done, index in path {
+    invariant node == demand.node(at), demand.end(path[done..], at) == demand.end(path, 0)
+
     if not 0 <= index < outline.branches[at].child_count { break }
+    proof demand.child_is(at, index)
     node = outline.branches[at].first_child + u32(index)
     at = outline.nodes[node].branch
     if at == 0 { break }
@@ -106,17 +184,56 @@ pub fn Traffic.still_useful(self, at: Int, shortcuts: Shortcuts) -> Shortcuts {
 // Accounts for a new shortcut that saves some steps, which `shortcuts` doesn't have yet. Returns
 // the nodes whose shortcuts may have stopped being useful.
 pub fn Traffic.add(edit self, shortcuts: [Shortcuts], at: Int, kind: ShortcutKind) -> List<Int> {
+  proved require @is_right(shortcuts),
+    0 <= at < shortcuts.size,
+    @would_save(at, shortcuts[at], kind)
+  spec with_it = shortcuts.with_item_at(at, shortcuts[at].including(kind))
+  claim @demand == old @demand, @is_right(with_it), result.has(at)
+  claim every b, own in shortcuts {
+    result.has(b) or own == Shortcuts {} or @scans(b) == (old self).scans(b)
+  }
+
+  after: ProofOnly<List<Shortcuts>> = proof_only(with_it)
+  proof {
+    @load_is(shortcuts, at)
+    children_are(@branches, at)
+    @demand.one_is_set(@costs, shortcuts, at, with_it[at], 0)
+  }
+
+  prove has_sums(@demand, @loads[at], @costs, at),
+    is_current(@demand, @loads, @costs, shortcuts, at, 0)
+  prove every b in 0..shortcuts.size {
+    b == at or is_current(@demand, @loads, @costs, with_it, b, 0)
+  } by {
+    prove is_current(@demand, @loads, @costs, shortcuts, b, 0)
+  }
+
   @steps -= @saving(at, shortcuts[at], kind)
   load = @loads[at]
   var runs = List<Run>()
   match kind {
     :length => {
-      @lower_scan_costs(shortcuts, at, load.scan_cost - 1)
+      @lower_scan_costs(shortcuts, at, load.scan_cost - 1, after)
       runs.push(@scanned_children(at, shortcuts[at], load.scans))
     }
     :table => {
-      if not shortcuts[at].has_length { @lower_scan_costs(shortcuts, at, load.early_cost) }
+      if not shortcuts[at].has_length { @lower_scan_costs(shortcuts, at, load.early_cost, after) }
       for child in @branches[at].first_branch..@branches[at].branches_end {
+        invariant are_below(runs, at, @loads.size)
+        invariant every c in 0..@loads.size {
+          owed(runs, c)
+            == if @branches[at].first_branch <= c < child and not @demand.is_last(c) {
+              @loads[c].scans
+            } else {
+              0
+            }
+        }
+
+        proof {
+          @demand.branch_is(child)
+          (old self).load_is(shortcuts, child)
+        }
+
         if @loads[child].scans > 0 and not is_last_child(@branches, child) {
           runs.push(Run { start: child, end: child + 1, fall: @loads[child].scans })
         }
@@ -125,22 +242,104 @@ pub fn Traffic.add(edit self, shortcuts: [Shortcuts], at: Int, kind: ShortcutKin
   }
 
   var affected: List<Int> = [at]
-  @lower_scans(shortcuts, runs, edit affected)
+  prove @steps == @demand.lookups.size + @demand.total(@costs, with_it, 0)
+  prove every b in 0..@loads.size { is_current(@demand, @loads, @costs, with_it, b, 0) }
+  prove every c in 0..@loads.size { is_balanced(@demand, @loads, with_it, c, owed(runs, c)) } by {
+    prove is_balanced(@demand, old @loads, shortcuts, c, 0)
+    if c > 0 { @demand.branch_is(c) }
+  }
+
+  spec lowered = @loads
+  @lower_scans(shortcuts, runs, edit affected, after)
+  prove every b, now in @loads { has_sums(@demand, now, @costs, b) } by {
+    prove has_sums(@demand, lowered[b], @costs, b)
+  }
+
+  prove every b in 0..@loads.size { is_current(@demand, @loads, @costs, with_it, b, 0) } by {
+    prove is_current(@demand, lowered, @costs, with_it, b, 0)
+  }
+
   affected
 }
 
 // Makes a node with a new shortcut cheaper to get past, and each ancestor whose scan goes by it.
-fn Traffic.lower_scan_costs(edit self, shortcuts: [Shortcuts], at: Int, fall: u32) {
+fn Traffic.lower_scan_costs(
+  edit self,
+  shortcuts: [Shortcuts],
+  at: Int,
+  fall: u32,
+  after: ProofOnly<List<Shortcuts>>,
+) {
+  proved require @branches == @demand.outline.branches,
+    has_costs(@demand, @loads, @costs),
+    has_scans(@demand, @loads, shortcuts)
+  proved require 0 <= at < shortcuts.size == after.size,
+    after == shortcuts.with_item_at(at, after[at])
+  proved require every b in 0..@loads.size {
+    is_current(@demand, @loads, @costs, after, b, if b == at { Int(fall) } else { 0 })
+  }
+
+  spec new_total = (old @demand).total(old @costs, after, 0) - (old self).scans(at) * fall
+  claim has_costs(@demand, @loads, @costs),
+    has_same_scans(@loads, old @loads),
+    @demand.total(@costs, after, 0) == new_total
+  claim every b in 0..@loads.size { is_current(@demand, @loads, @costs, after, b, 0) }
+
   var child = at
+  prove every b, load in @loads { load.scans >= 0 } by {
+    scans_are_exact(@demand, @loads, shortcuts, b)
+  }
 
   // Nothing scans the root, or a child that its parent's table jumps over.
   while @loads[child].scans > 0 {
+    invariant 0 <= child <= at,
+      has_costs(@demand, @loads, @costs),
+      has_same_scans(@loads, old @loads)
+    invariant @demand.total(@costs, after, 0) - @loads[child].scans * fall == new_total
+    invariant every b in 0..@loads.size {
+      is_current(@demand, @loads, @costs, after, b, if b == child { Int(fall) } else { 0 })
+    }
+
+    prove is_balanced(@demand, old @loads, shortcuts, child, 0),
+      is_current(@demand, @loads, @costs, after, child, fall)
+    proof {
+      @demand.branch_is(child)
+      @demand.between_is_positive(@costs, child, 0, @demand.count(child) - 1)
+    }
+
+    spec before = self
+    @costs = proof_only(@costs.with_item_at(child, @costs[child] - fall))
     @loads[child].scan_cost -= fall
     parent = Int(@branches[child].parent)
     if not is_last_child(@branches, child) {
       passes = @loads[child].scans - @loads[parent].scans_inside(shortcuts[parent])
+      prove passes == @demand.later(parent, @demand.index(child))
       @loads[parent].early_cost -= fall
       @loads[parent].passing_cost -= passes * fall
+    }
+
+    proof @demand.one_falls(before.costs, child, fall, after, 0)
+    prove every b, load in @loads {
+      has_sums(@demand, load, @costs, b)
+        and is_current(
+          @demand,
+          @loads,
+          @costs,
+          after,
+          b,
+          if b == parent and not shortcuts[parent].has_length { Int(fall) } else { 0 },
+        )
+    } by {
+      @demand.one_falls(before.costs, child, fall, after, b)
+      prove has_sums(@demand, before.loads[b], before.costs, b)
+      prove is_current(
+        @demand,
+        before.loads,
+        before.costs,
+        after,
+        b,
+        if b == child { Int(fall) } else { 0 },
+      )
     }
 
     if shortcuts[parent].has_length { break }
@@ -158,13 +357,53 @@ fn Traffic.lower_scans(
   shortcuts: [Shortcuts],
   take runs: List<Run>,
   edit affected: List<Int>,
+  after: ProofOnly<List<Shortcuts>>,
 ) {
+  // The first that's affected has just gained a shortcut, which only `after` has.
+  spec changed = (old affected).first() else 0
+  proved require @demand.is_valid(), @branches == @demand.outline.branches, affected.size == 1
+  proved require 0 <= changed < shortcuts.size,
+    shortcuts.size == @branches.size == @loads.size == after.size
+  proved require after == shortcuts.with_item_at(changed, after[changed]),
+    are_below(runs, changed, @loads.size)
+  proved require every c in 0..@loads.size { is_balanced(@demand, @loads, after, c, owed(runs, c)) }
+  claim has_fewer_scans(@loads, old @loads),
+    has_scans(@demand, @loads, after),
+    affected.has(changed)
+  claim every b, own in shortcuts {
+    affected.has(b) or own == Shortcuts {} or @scans(b) == (old self).scans(b)
+  }
+
   while runs.pop() is some(Run { start, end, fall }) {
+    invariant has_fewer_scans(@loads, old @loads),
+      are_below(runs, changed, @loads.size),
+      affected.has(changed)
+    invariant every c in 0..@loads.size { is_balanced(@demand, @loads, after, c, owed(runs, c)) }
+    invariant every b, own in shortcuts {
+      affected.has(b) or own == Shortcuts {} or @scans(b) == (old self).scans(b)
+    }
+
     if start == end { continue }
+    proof children_are(@branches, start)
 
     // The children of neighbors are side by side too, so only a shortcut splits the run below.
     var next_start = @branches[start].first_branch
     for at in start..end {
+      invariant has_fewer_scans(@loads, old @loads),
+        are_below(runs, changed, @loads.size),
+        affected.has(changed)
+      invariant changed < next_start <= first_below(@branches, at) <= @loads.size
+      invariant every c in 0..@loads.size {
+        ahead = (if at <= c < end { fall } else { 0 })
+          + if next_start <= c < first_below(@branches, at) { fall } else { 0 }
+        is_balanced(@demand, @loads, after, c, owed(runs, c) + ahead)
+      }
+
+      invariant every b, own in shortcuts {
+        affected.has(b) or own == Shortcuts {} or @scans(b) == (old self).scans(b)
+      }
+
+      proof children_are(@branches, at)
       @loads[at].scans -= fall
       if not (shortcuts[at].has_length | shortcuts[at].has_table) { continue }
       affected.push(at)
@@ -173,13 +412,25 @@ fn Traffic.lower_scans(
       next_start = @branches[at].branches_end
     }
 
+    proof children_are(@branches, end - 1)
     runs.push(Run { start: next_start, end: @branches[end - 1].branches_end, fall })
   }
 }
 
 // The branches among a node's children that a scan of it goes by.
 fn Traffic.scanned_children(self, at: Int, shortcuts: Shortcuts, fall: Int) -> Run {
+  proved require @demand.is_valid(), @branches == @demand.outline.branches
+  claim result.fall == fall, at < result.start <= result.end <= @branches.size
+  claim every c in 1..@branches.size {
+    (result.start <= c < result.end) == (@demand.parent(c) == at and @demand.goes_by(c, shortcuts))
+  }
+
   (first, end) = (@branches[at].first_branch, @branches[at].branches_end)
+  proof children_are(@branches, at)
+  prove every c in first..end { @demand.is_last(c) == (c == early_end(@branches, at)) } by {
+    only_the_last(@branches, c)
+  }
+
   start = if shortcuts.has_length or first == end {
     end
   } else if shortcuts.has_table {

@@ -172,3 +172,24 @@ pub proof fn Packing.is_subtree(self, listed: [Shortcut]) {
 
   @node_is_subtree(listed, 0)
 }
+
+proof fn Outline.lists_nothing(self, shortcuts: [Shortcuts], count: Int) {
+  require every own in shortcuts { own == Shortcuts {} }
+  decreases count
+
+  claim @listing(shortcuts, count).is_empty()
+
+  if count > 0 { @lists_nothing(shortcuts, count - 1) }
+}
+
+pub proof fn Packing.is_plain(self) {
+  require @is_valid(),
+    @shortcuts.size <= @outline.branches.size,
+    every own in @shortcuts { own == Shortcuts {} }
+
+  claim @branch(0) == plain_packing(@tree, @outline).branch(0)
+
+  @outline.lists_nothing(@shortcuts, @shortcuts.size)
+  @is_subtree([])
+  plain_packing(@tree, @outline).is_subtree([])
+}
