@@ -38,6 +38,17 @@ pub fn Shortcuts.including(self, kind: ShortcutKind) -> Shortcuts {
   }
 }
 
+internal spec fn Shortcuts.excluding(self, kind: ShortcutKind) -> Shortcuts {
+  Shortcuts {
+    has_length: @has_length and kind != :length,
+    has_table: @has_table and kind != :table,
+  }
+}
+
+internal spec fn Shortcuts.is_within(self, other: Shortcuts) -> Bool {
+  (other.has_length or not @has_length) and (other.has_table or not @has_table)
+}
+
 // The positions are offsets in the packed bytes.
 pub data Header {
   value_start: Size,

@@ -2,8 +2,9 @@
 part proofs/walks
 
 import ./reading { Scan, Spot, listed_start, pass, pass_in_two, root_of, spot_at }
+import ./proofs/needed
 import ./proofs/round_trip
-import ./skiptree { Cursor, Tree }
+import ./skiptree { Cursor, Shortcut, Tree }
 import ./subtree { Subtree }
 
 // Whatever the samples and the budget are, every path gives the value that was stored, and a path
@@ -18,6 +19,14 @@ pub fn pack_and_look_up(tree: Tree, lookups: [List<Int>], budget: Int, path: [In
   proof tree.path_leads_to(packed.shortcuts, path, 0)
   found = try look_up(packed.bytes, proof_only(tree.subtree(packed.shortcuts, 0)), path)
   copy found.value()
+}
+
+// No lookup takes more steps because of any shortcuts, even one that finds nothing. `look_up` shows
+// that these are the steps that a cursor takes.
+pub proof fn no_lookup_is_slower(tree: Tree, shortcuts: [Shortcut], path: [Int]) {
+  claim tree.subtree(shortcuts, 0).steps(path) <= tree.subtree([], 0).steps(path)
+
+  needed.no_lookup_is_slower(tree, shortcuts, 0, path)
 }
 
 // Bytes that start with a tree read as that tree, whichever shortcuts it has and whatever follows

@@ -9,6 +9,7 @@ pub module
 import ./cursor
 import ./format
 import ./planner
+import ./proofs/needed
 import ./reading { root_of }
 import ./tree
 import ./writer
@@ -41,6 +42,9 @@ pub fn pack(source: Tree, lookups: [List<Int>], budget: Int) -> Packed {
   claim result.bytes == source.subtree(result.shortcuts, 0).bytes()
   claim result.bytes.size - source.subtree([], 0).bytes().size == result.added_bytes <= budget
 
+  // Without any one of the shortcuts, the samples would take more steps.
+  claim every shortcut in result.shortcuts { source.needs(result.shortcuts, shortcut, lookups) }
+
   // The steps that I'm told about are the ones that the samples take.
   claim result.steps == source.subtree(result.shortcuts, 0).total_steps(lookups)
   claim result.plain_steps == source.subtree([], 0).total_steps(lookups)
@@ -56,8 +60,10 @@ pub fn pack(source: Tree, lookups: [List<Int>], budget: Int) -> Packed {
 
   shortcuts = outline.list(plan.shortcuts)
   proof {
-    tree.Packing { tree: source, outline, shortcuts: plan.shortcuts }.is_subtree(shortcuts)
+    packing = tree.Packing { tree: source, outline, shortcuts: plan.shortcuts }
+    packing.is_subtree(shortcuts)
     tree.plain_packing(source, outline).is_subtree([])
+    needed.each_is_needed(packing, lookups, plan.shortcuts.size)
   }
 
   Packed { bytes, shortcuts, added_bytes, plain_steps: plan.plain_steps, steps: plan.steps }

@@ -97,6 +97,17 @@ spec fn Tree.subtrees(self, shortcuts: [Shortcut], id: Int, count: Int) -> List<
   @subtrees(shortcuts, id, count - 1) + [@subtree(shortcuts, last)]
 }
 
+// Whether the lookups would take more steps without this one of the shortcuts.
+internal spec fn Tree.needs(
+  self,
+  shortcuts: [Shortcut],
+  dropped: Shortcut,
+  lookups: [List<Int>],
+) -> Bool {
+  others = shortcuts.filter(shortcut => shortcut != dropped)
+  @subtree(others, 0).total_steps(lookups) > @subtree(shortcuts, 0).total_steps(lookups)
+}
+
 spec fn shortcuts_at(shortcuts: [Shortcut], id: Int) -> Shortcuts {
   Shortcuts {
     has_length: is_listed(shortcuts, id, :length),

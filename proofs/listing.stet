@@ -1,7 +1,7 @@
 // Shortcuts are planned by branch and reported by node, and both give the same Subtree.
 part of tree
 
-spec fn Outline.branch_id(self, b: Int) -> NodeId? {
+pub spec fn Outline.branch_id(self, b: Int) -> NodeId? {
   (try @nodes.get((try @branches.get(b)).node)).id
 }
 
@@ -192,4 +192,39 @@ pub proof fn Packing.is_plain(self) {
   @outline.lists_nothing(@shortcuts, @shortcuts.size)
   @is_subtree([])
   plain_packing(@tree, @outline).is_subtree([])
+}
+
+proof fn drops_one(listed: [Shortcut], dropped: Shortcut, id: Int) {
+  decreases listed.size
+
+  own = shortcuts_at(listed, id)
+  claim shortcuts_at(listed.filter(shortcut => shortcut != dropped), id)
+    == if id == Int(dropped.node) { own.excluding(dropped.kind) } else { own }
+
+  if listed.size > 0 { drops_one(listed[..listed.size - 1], dropped, id) }
+}
+
+pub proof fn Packing.is_subtree_without(self, b: Int, dropped: Shortcut) {
+  require @is_valid(),
+    0 <= b < @shortcuts.size == @outline.branches.size,
+    @outline.branch_id(b) == dropped.node
+
+  listed = @outline.listing(@shortcuts, @shortcuts.size)
+  others = listed.filter(shortcut => shortcut != dropped)
+  fewer = Packing {
+    ..self,
+    shortcuts: @shortcuts.with_item_at(b, @shortcuts[b].excluding(dropped.kind)),
+  }
+
+  claim fewer.branch(0) == @tree.subtree(others, 0)
+
+  @branch_is(b)
+  prove every n in 0..@outline.nodes.size { fewer.agrees_at(others, n, @shortcuts.size) } by {
+    @listing_agrees(n, @shortcuts.size)
+    drops_one(listed, dropped, Int(@outline.nodes[n].id))
+    @node_is(n)
+    @ids_differ(@outline.nodes[n].branch, b)
+  }
+
+  fewer.node_is_subtree(others, 0)
 }
