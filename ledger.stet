@@ -6,9 +6,14 @@
 // Few nodes are close enough to a wider number for that. A node is settled if its numbers are as
 // wide with no shortcuts in the tree as with all of them. Growth passes over the settled nodes, so
 // that a deep tree doesn't take quadratic time.
+part proofs/ledger
+
 import ./format { ShortcutKind, Shortcuts }
+import ./proofs/change { Change }
+import ./proofs/growth { Growth }
 import ./sizes { Extent, Widths }
-import ./tree { Branch, is_last_child }
+import ./subtree { digit_count, digit_count_rises, varint, varint_rises }
+import ./tree { Branch, early_end, is_last_child, is_ordered, only_the_last }
 
 // The planner prices every branch several times, so all that a price needs is kept small and in one
 // place.
@@ -32,11 +37,19 @@ pub type Ledger {
   unsettled: List<Extent>,
   pub readonly shortcuts: List<Shortcuts>,
   pub readonly added_bytes: Int = 0,
+  pub readonly plain_extents: ProofOnly<List<Extent>>,
 }
 
 // Starts with no shortcuts, which is how the extents were measured.
 pub fn Ledger.new(branches: [Branch], extents: [Extent]) -> Ledger {
   from branches
+
+  proved require is_ordered(branches), extents.size == branches.size, branches[0].child_count > 0
+  claim result.is_right(),
+    result.growth().branches == branches,
+    result.plain_extents == extents,
+    result.added_bytes == 0
+  claim every own in result.shortcuts { own == Shortcuts {} }
 
   var accounts = List.filled_by(branches.size, at => Account {
     child_count: branches[at].child_count,
@@ -47,13 +60,32 @@ pub fn Ledger.new(branches: [Branch], extents: [Extent]) -> Ledger {
   var growths = List.filled(branches.size, Extent {})
   var unsettled: List<Extent> = [Extent {}]
   every_shortcut = Shortcuts { has_length: true, has_table: true }
+  spec most = with_everything(branches, extents)
+  spec fresh = accounts
   for at in reverse 0..branches.size {
+    invariant has_places(branches, extents, accounts, at, unsettled.size)
+    invariant every b, account in accounts {
+      account == Account { ..fresh[b], extent: if b < at { 0 } else { account.extent } }
+    }
+
+    invariant every b in at..branches.size {
+      accounts[b].extent == 0 or unsettled[accounts[b].extent] == extents[b]
+    }
+
+    invariant every b in 0..at {
+      start = max(at, Int(branches[b].first_branch))
+      growths[b].children_size == most.of(start, branches[b].branches_end)
+        and growths[b].last_offset == most.of(start, early_end(branches, b))
+    }
+
+    prove at < branches[at].first_branch, branches[at].child_count > 0
     growth = growths[at]
     widest = Extent {
       children_size: extents[at].children_size + growth.children_size,
       last_offset: extents[at].last_offset + growth.last_offset,
     }.widths()
 
+    prove has_widths(most, widest, at)
     if widest != accounts[at].widths {
       accounts[at].extent = u32(unsettled.size)
       unsettled.push(extents[at])
@@ -61,24 +93,69 @@ pub fn Ledger.new(branches: [Branch], extents: [Extent]) -> Ledger {
 
     if at == 0 { break }
     own_growth = widest.shortcuts_size(branches[at].child_count, every_shortcut)
+    proof {
+      only_the_last(branches, at)
+      most.of_one(at)
+      most.split(at, at + 1, branches[branches[at].parent].branches_end)
+      if not is_last_child(branches, at) {
+        most.split(at, at + 1, early_end(branches, branches[at].parent))
+      }
+    }
+
+    prove own_growth == most.own(at)
+    prove every b in 0..at {
+      b == branches[at].parent or not branches[b].first_branch <= at < branches[b].branches_end
+    }
+
     edit around = growths[branches[at].parent]
     around.grow(growth.children_size + own_growth, is_last_child(branches, at))
   }
 
+  spec placed = accounts
   for at in 1..branches.size {
+    invariant every b, account in accounts {
+      account == Account { ..placed[b], next_stop: account.next_stop }
+    }
+
+    invariant every b in 0..at { has_stop(branches, accounts, b) }
+
+    prove every c in 1..branches.size { branches[c].parent < c }
     parent = accounts[branches[at].parent]
     accounts[at].next_stop = if parent.extent == 0 { parent.next_stop } else { u32(at) }
   }
 
-  Ledger { branches, accounts, unsettled, shortcuts: List.filled(branches.size, Shortcuts {}) }
+  shortcuts = List.filled(branches.size, Shortcuts {})
+  ledger = Ledger { branches, accounts, unsettled, shortcuts, plain_extents: proof_only(extents) }
+  prove ledger.is_laid_out()
+  proof ledger.growth().is_nothing(0, 1)
+  prove every b in 0..branches.size { ledger.is_current(ledger.growth(), b) } by {
+    ledger.growth().is_nothing(branches[b].first_branch, branches[b].branches_end)
+    ledger.growth().is_nothing(branches[b].first_branch, early_end(branches, b))
+  }
+
+  ledger
 }
 
 // How much a node would grow with one more shortcut. A table leaves nothing for the lengths of the
 // children before the last to do, so its price is net of those, and may be negative.
 pub inline fn Ledger.own_price(self, at: Int, kind: ShortcutKind) -> Int {
+  spec change = @purchase(at, kind)
+  proved require @is_right()
+  claim result == change.rise(at, at + 1)
+
   account = @accounts[at]
   if kind == :table and account.had_lengths_below { return @net_table_price(at) }
 
+  proof {
+    @account_is(at)
+    @purchase_is_valid(at, kind)
+    if at > 0 { only_the_last(@branches, at) }
+    change.keeps_extent(at)
+    change.before.of_one(at)
+    change.after().of_one(at)
+  }
+
+  prove @is_current(@growth(), at)
   missing = Shortcuts {
     has_length: (kind == :length) & (not @shortcuts[at].has_length),
     has_table: (kind == :table) & (not @shortcuts[at].has_table),
@@ -88,13 +165,42 @@ pub inline fn Ledger.own_price(self, at: Int, kind: ShortcutKind) -> Int {
 }
 
 fn Ledger.net_table_price(self, at: Int) -> Int {
+  spec change = @purchase(at, :table)
+  proved require @is_right(), 0 <= at < @shortcuts.size
+  claim result == change.rise(at, at + 1)
+
+  proof @purchase_is_valid(at, :table)
+  spec first = Int(@branches[at].first_branch)
+  spec early = early_end(@branches, at)
+  prove at < first <= @branches[at].branches_end <= @branches.size,
+    every c in first..@branches[at].branches_end { @branches[c].parent == at }
   var freed = 0
   for child in @branches[at].first_branch..@branches[at].branches_end {
+    invariant change.rise(first, child) == -freed,
+      change.rise(first, min(Int(child), early)) == -freed
+
+    proof {
+      change.child_gains(child)
+      only_the_last(@branches, child)
+    }
+
+    prove @is_current(@growth(), child)
     if @shortcuts[child].has_length and not is_last_child(@branches, child) {
       freed += @accounts[child].widths.length
     }
   }
 
+  proof {
+    @account_is(at)
+    change.before.of_one(at)
+    change.after().of_one(at)
+    if @accounts[at].extent == 0 {
+      stays_settled(change.before, at)
+      stays_settled(change.after(), at)
+    }
+  }
+
+  prove @is_current(@growth(), at)
   var widths = @accounts[at].widths
   if @accounts[at].extent != 0 {
     var extent = @unsettled[@accounts[at].extent]
@@ -102,16 +208,35 @@ fn Ledger.net_table_price(self, at: Int) -> Int {
     widths = extent.widths()
   }
 
+  prove has_widths(change.after(), widths, at)
   with_table = @shortcuts[at].including(:table)
   widths.shortcuts_size(@accounts[at].child_count, with_table) - @spent_on(at) - freed
 }
 
 // How much the whole tree would grow if one node grew by `own_price`.
-pub fn Ledger.full_price(self, at: Int, own_price: Int) -> Int {
+pub fn Ledger.full_price(self, at: Int, own_price: Int, kind: ProofOnly<ShortcutKind>) -> Int {
+  spec change = @purchase(at, kind)
+  proved require @is_right(), own_price == change.rise(at, at + 1)
+  claim result == change.rise(0, 1)
+
   var child = @accounts[at].next_stop, growth = own_price
+  proof {
+    @purchase_is_valid(at, kind)
+    @passes_over(change, at)
+  }
+
   while child > 0 {
+    invariant @is_stop(change, child), growth == change.rise(child, child + 1)
+
     parent = @branches[child].parent
     account = @accounts[parent]
+    proof {
+      change.goes_up(child)
+      @account_is(parent)
+      @passes_over(change, parent)
+    }
+
+    prove @is_current(@growth(), parent)
     if @shortcuts[parent].has_length | @shortcuts[parent].has_table {
       var extent = @unsettled[account.extent]
       extent.grow(growth, is_last_child(@branches, child))
@@ -127,15 +252,63 @@ pub fn Ledger.full_price(self, at: Int, own_price: Int) -> Int {
 
 // Replaces one node's shortcuts.
 pub fn Ledger.set(edit self, at: Int, shortcuts: Shortcuts) {
+  proved require @is_right()
   claim 0 <= at < (old @shortcuts).size
     and @shortcuts == (old @shortcuts).with_item_at(at, shortcuts)
+  claim @is_right(), @growth() == Growth { ..(old self).growth(), shortcuts: @shortcuts }
 
+  spec before = self
   var child = @accounts[at].next_stop, growth = -@spent_on(at)
+  spec change = Change { before: @growth(), shortcuts: @shortcuts.with_item_at(at, shortcuts), at }
+  proof {
+    @account_is(at)
+    @passes_over(change, at)
+    if at > 0 { only_the_last(@branches, at) }
+    change.keeps_extent(at)
+    change.before.of_one(at)
+    change.after().of_one(at)
+  }
+
+  prove @is_current(change.before, at)
+  prove every b in 0..@accounts.size {
+    @is_current(if @is_moved(change, b) { change.before } else { change.after() }, b)
+  } by {
+    @is_unmoved(change, b)
+  }
+
   @shortcuts[at] = shortcuts
   growth += @spent_on(at)
   if shortcuts.has_length { @accounts[@branches[at].parent].had_lengths_below = true }
+  prove every b in 0..@accounts.size {
+    @is_current(if before.is_moved(change, b) { change.before } else { change.after() }, b)
+  } by {
+    prove before.is_current(
+      if before.is_moved(change, b) { change.before } else { change.after() },
+      b,
+    )
+  }
+
   while child > 0 {
+    invariant @has_layout_of(before),
+      @has_flags(),
+      before.is_stop(change, child),
+      growth == change.rise(child, child + 1)
+    invariant every b in 0..@accounts.size {
+      @is_current(
+        if b < child and before.is_moved(change, b) { change.before } else { change.after() },
+        b,
+      )
+    }
+
     parent = @branches[child].parent
+    proof {
+      change.goes_up(child)
+      before.account_is(parent)
+      before.passes_over(change, parent)
+    }
+
+    prove @is_current(change.before, parent)
+    spec earlier = self
     edit extent = @unsettled[@accounts[parent].extent]
     extent.grow(growth, is_last_child(@branches, child))
     widths = extent.widths()
@@ -145,9 +318,23 @@ pub fn Ledger.set(edit self, at: Int, shortcuts: Shortcuts) {
       growth += @spent_on(parent)
     }
 
+    prove @is_current(change.after(), parent), growth == change.rise(parent, parent + 1)
+    prove every b in 0..@accounts.size {
+      @is_current(
+        if b < parent and before.is_moved(change, b) { change.before } else { change.after() },
+        b,
+      )
+    } by {
+      prove earlier.is_current(
+        if b < child and before.is_moved(change, b) { change.before } else { change.after() },
+        b,
+      )
+    }
+
     child = @accounts[parent].next_stop
   }
 
+  proof @keeps_layout(before)
   @added_bytes += growth
 }
 

@@ -21,7 +21,8 @@ test "one byte can widen a length, which widens a table" {
   expect ledger.added_bytes == 3
 
   // It pays for itself, for a byte of that length, and for a byte in each of the table's entries.
-  expect ledger.own_price(at_inner, :length) == 1 and ledger.full_price(at_inner, 1) == 4
+  expect ledger.own_price(at_inner, :length) == 1
+    and ledger.full_price(at_inner, 1, proof_only(:length)) == 4
   ledger.set(at_inner, Shortcuts { has_length: true })
   expect ledger.added_bytes == 7
   ledger.set(at_inner, Shortcuts {})
@@ -41,7 +42,8 @@ test "prices and totals are those of the model's bytes" (seed: u32) {
       ledger.set(at, Shortcuts {})
     } else {
       kind: ShortcutKind = if node.child_count > 1 and rng.chance(0.4) { :table } else { :length }
-      quoted = ledger.added_bytes + ledger.full_price(at, ledger.own_price(at, kind))
+      quoted =
+        ledger.added_bytes + ledger.full_price(at, ledger.own_price(at, kind), proof_only(kind))
       ledger.set(at, ledger.shortcuts[at].including(kind))
       if kind == :table {
         for child in node.first_branch..node.branches_end {

@@ -2,8 +2,9 @@
 // byte, and takes back the bytes of any that a later one leaves with nothing to do.
 import parallel
 import ./format { ShortcutKind, Shortcuts }
-import ./ledger { Ledger }
+import ./ledger { Ledger, is_jumped_over }
 import ./proofs/demand { Demand }
+import ./proofs/growth { grows_branch }
 import ./queue { Offer, Queue }
 import ./sizes { Extent }
 import ./traffic { Traffic, no_shortcuts }
@@ -26,15 +27,26 @@ pub data Plan {
 
 type Planner { ledger: Ledger, traffic: Traffic, budget: Int }
 
-// Whether the steps are counted exactly, and some lookup uses each shortcut.
+// Whether the bytes and steps are counted exactly, the budget is kept, and some lookup uses each
+// shortcut.
 spec fn Planner.is_right(self) -> Bool {
-  @traffic.is_right(@ledger.shortcuts)
+  @counts_exactly()
+    and @ledger.added_bytes <= @budget
     and every b, own in @ledger.shortcuts { @traffic.uses(b, own) }
+}
+
+spec fn Planner.counts_exactly(self) -> Bool {
+  @ledger.is_right()
+    and @traffic.is_right(@ledger.shortcuts)
+    and @ledger.growth().branches == @traffic.demand.outline.branches
 }
 
 // Whether it's right, and is still working on the same problem.
 spec fn Planner.follows(self, before: Planner) -> Bool {
-  @is_right() and @traffic.demand == before.traffic.demand
+  @is_right()
+    and @traffic.demand == before.traffic.demand
+    and @budget == before.budget
+    and @ledger.plain_extents == before.ledger.plain_extents
 }
 
 // The extents are those with no shortcuts.
@@ -47,8 +59,12 @@ pub fn plan(
 ) -> Plan {
   spec demand = Demand { outline, lookups }
   spec plain = plain_packing(tree, outline)
-  proved require plain.is_valid(), plain.has_extents(extents)
+  proved require plain.is_valid(), plain.has_extents(extents), budget >= 0
   claim result.shortcuts.size == outline.branches.size, demand.uses_all(result.shortcuts)
+  claim Packing { ..plain, shortcuts: result.shortcuts }.branch(0).bytes().size
+      - plain.branch(0).bytes().size
+    == result.added_bytes
+    <= budget
   claim result.plain_steps == plain.branch(0).total_steps(lookups)
   claim result.steps
     == Packing { ..plain, shortcuts: result.shortcuts }.branch(0).total_steps(lookups)
@@ -57,7 +73,7 @@ pub fn plan(
   if outline.branches[0].child_count == 0 {
     proof {
       plain.branch_is(0)
-      Packing { ..plain, shortcuts: [Shortcuts {}] }.branch_is(0)
+      Packing { ..plain, shortcuts: [Shortcuts {}] }.is_plain()
     }
 
     return Plan {
@@ -96,6 +112,7 @@ pub fn plan(
   proof {
     best.traffic.steps_are_real(Packing { ..plain, shortcuts: best.ledger.shortcuts })
     best.traffic.uses_all(best.ledger.shortcuts)
+    grows_branch(Packing { ..plain, shortcuts: best.ledger.shortcuts }, extents, 0)
   }
 
   Plan {
@@ -114,7 +131,7 @@ fn Planner.outcome(self) -> (Int, Int) { (@traffic.steps, @ledger.added_bytes) }
 fn Planner.spend_largest_first(edit self) {
   require @ledger.added_bytes == 0
 
-  proved require @is_right()
+  proved require @is_right(), every own in @ledger.shortcuts { own == Shortcuts {} }
   claim @follows(old self)
 
   var largest: Offer? = none, most = 0
@@ -123,6 +140,11 @@ fn Planner.spend_largest_first(edit self) {
 
     for kind in ShortcutKind.all {
       invariant if largest is some(found) { @may_buy(found.at, found.kind) }
+
+      proof {
+        @ledger.purchase_is_valid(at, kind)
+        @ledger.purchase(at, kind).is_the_first(at)
+      }
 
       saving = @saving(at, kind)
       if saving > most and @offer(at, kind) is some(offer) { (largest, most) = (offer, saving) }
@@ -179,7 +201,10 @@ fn Planner.offers(self) -> List<Offer> {
 inline fn Planner.offer(self, at: Int, kind: ShortcutKind) -> Offer? {
   proved require @is_right()
   claim if result is some(offer) {
-    offer.at == at and offer.kind == kind and @would_save(at, kind)
+    offer.at == at
+      and offer.kind == kind
+      and @would_save(at, kind)
+      and @ledger.added_bytes + @ledger.purchase(at, kind).rise(at, at + 1) <= @budget
   }
 
   saving = @saving(at, kind)
@@ -232,14 +257,14 @@ inline fn Planner.refreshed(self, stale: Offer) -> Offer? {
 // so that's put off if the rate has fallen even without it.
 fn Planner.current_rate(self, offer: Offer) -> F64? {
   proved require @is_right()
-  claim result is none or @may_buy(offer.at, offer.kind)
+  claim if result is some(rate_now) and rate_now >= offer.rate { @may_buy(offer.at, offer.kind) }
 
   saving = @saving(offer.at, offer.kind)
   if saving == 0 { return none }
 
   var price = @ledger.own_price(offer.at, offer.kind)
   if price <= @spare_bytes() and rate(saving, price) >= offer.rate {
-    price = @ledger.full_price(offer.at, price)
+    price = @ledger.full_price(offer.at, price, proof_only(offer.kind))
   }
 
   if price <= @spare_bytes() { rate(saving, price) } else { none }
@@ -249,16 +274,21 @@ spec fn Planner.would_save(self, at: Int, kind: ShortcutKind) -> Bool {
   @ledger.shortcuts.get(at) is some(own) and @traffic.would_save(at, own, kind)
 }
 
-spec fn Planner.may_buy(self, at: Int, kind: ShortcutKind) -> Bool { @would_save(at, kind) }
+spec fn Planner.may_buy(self, at: Int, kind: ShortcutKind) -> Bool {
+  @would_save(at, kind) and @ledger.purchase(at, kind).after().of(0, 1) <= @budget
+}
 
 fn Planner.buy(edit self, at: Int, kind: ShortcutKind) {
   proved require @is_right(), @may_buy(at, kind)
   claim @follows(old self)
 
+  spec priced = @ledger.purchase(at, kind).after()
   all_affected = @traffic.add(@ledger.shortcuts, at, kind)
   @ledger.set(at, @ledger.shortcuts[at].including(kind))
+  spec bought = @ledger.shortcuts
   for done, affected in all_affected {
-    invariant @traffic.is_right(@ledger.shortcuts)
+    invariant @counts_exactly(), @ledger.plain_extents == priced.extents
+    invariant every b, own in @ledger.shortcuts { own.is_within(bought[b]) }
     invariant every b, own in @ledger.shortcuts {
       @traffic.uses(b, own) or all_affected[done..].has(b)
     }
@@ -274,4 +304,13 @@ fn Planner.buy(edit self, at: Int, kind: ShortcutKind) {
       or @ledger.shortcuts.with_item_at(affected, useful) == @ledger.shortcuts
     if useful != @ledger.shortcuts[affected] { @ledger.set(affected, useful) }
   }
+
+  // The price counted on taking back the lengths that a table jumps over, and they're gone.
+  prove every b, own in @ledger.shortcuts { own.is_within(priced.shortcuts[b]) } by {
+    if kind == :table and is_jumped_over(priced.branches, at, b) {
+      @traffic.is_jumped_over(bought, b)
+    }
+  }
+
+  proof @ledger.growth().is_no_more(priced, 0, 1)
 }

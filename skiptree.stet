@@ -50,14 +50,8 @@ pub fn pack(source: Tree, lookups: [List<Int>], budget: Int) -> Packed {
   claim result.plain_steps == source.subtree([], 0).total_steps(lookups)
 
   (outline, extents) = source.outline()
-  plain_size = writer.plain_size(source, outline, extents)
   plan = planner.plan(outline, extents, lookups, budget, proof_only(source))
   bytes = writer.write(source, outline, extents, plan.shortcuts)
-  added_bytes = bytes.size - plain_size
-  if added_bytes != plan.added_bytes or added_bytes > budget {
-    panic("the planner miscounted its bytes")
-  }
-
   shortcuts = outline.list(plan.shortcuts)
   proof {
     packing = tree.Packing { tree: source, outline, shortcuts: plan.shortcuts }
@@ -66,7 +60,13 @@ pub fn pack(source: Tree, lookups: [List<Int>], budget: Int) -> Packed {
     needed.each_is_needed(packing, lookups, plan.shortcuts.size)
   }
 
-  Packed { bytes, shortcuts, added_bytes, plain_steps: plan.plain_steps, steps: plan.steps }
+  Packed {
+    bytes,
+    shortcuts,
+    added_bytes: plan.added_bytes,
+    plain_steps: plan.plain_steps,
+    steps: plan.steps,
+  }
 }
 
 // Returns a cursor at the root of a packed tree. It borrows the bytes, and reads only the root's

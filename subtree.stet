@@ -175,3 +175,21 @@ pub proof fn offsets_rise(tree: Subtree, low: Int, high: Int) {
     offsets_rise(tree, low, high - 1)
   }
 }
+
+pub proof fn digit_count_rises(low: Int, high: Int) {
+  require low <= high
+  decreases high
+
+  claim digit_count(low) <= digit_count(high)
+
+  if low > 0 { digit_count_rises(low / 256, high / 256) }
+}
+
+pub proof fn varint_rises(low: Int, high: Int) {
+  require low <= high
+  decreases high
+
+  claim varint(low).size <= varint(high).size
+
+  if low >= 128 { varint_rises(low / 128, high / 128) }
+}

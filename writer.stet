@@ -52,22 +52,6 @@ fn tree_size(tree: Tree, outline: Outline, shortcuts: Shortcuts, extent: Extent)
   leaf_size(tree.value(tree.root()).size) + size_after_value(outline.branches[0], shortcuts, extent)
 }
 
-// The packed size of a tree with no shortcuts, which is how the extents were measured.
-pub fn plain_size(tree: Tree, outline: Outline, extents: [Extent]) -> Int {
-  spec plain = plain_packing(tree, outline)
-  proved require plain.is_valid(), plain.has_extents(extents)
-  claim result == plain.branch(0).bytes().size
-
-  proof {
-    plain.node_is(0)
-    plain.branch_is(0)
-    subtree_measures(plain.branch(0))
-  }
-
-  prove plain.is_extent(extents[0], 0), tree.value_of(0) == plain.branch(0).value
-  tree_size(tree, outline, Shortcuts {}, extents[0])
-}
-
 // Grows extents that were measured with no shortcuts.
 fn make_room(branches: [Branch], shortcuts: [Shortcuts], edit extents: [Extent]) {
   proved require is_ordered(branches),

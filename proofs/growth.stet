@@ -1,6 +1,7 @@
 // How many bytes some shortcuts add, worked out from the branches alone.
 import ../format { Shortcuts }
 import ../sizes { Extent, cost }
+import ../subtree { digit_count_rises, varint_rises }
 import ../tree { Branch, Packing, early_end, is_ordered, plain_packing }
 
 // The extents are those with no shortcuts.
@@ -73,6 +74,46 @@ pub proof fn Growth.split(self, start: Int, middle: Int, end: Int) {
   claim @of(start, end) == @of(start, middle) + @of(middle, end)
 
   if start < middle { @split(start + 1, middle, end) }
+}
+
+// Fewer shortcuts never take more bytes.
+pub proof fn Growth.is_no_more(self, more: Growth, start: Int, end: Int) {
+  require @is_valid(),
+    more.is_valid(),
+    @branches == more.branches,
+    @extents == more.extents,
+    0 <= start
+  require every b, own in @shortcuts { own.is_within(more.shortcuts[b]) }
+  decreases max(@branches.size - start, 0)
+
+  claim @of(start, end) <= more.of(start, end)
+
+  if start < min(end, @branches.size) {
+    branch = @branches[start]
+    prove start < branch.first_branch
+    @is_no_more(more, branch.first_branch, branch.branches_end)
+    @is_no_more(more, branch.first_branch, early_end(@branches, start))
+    @is_no_more(more, start + 1, end)
+    varint_rises(@children_size(start), more.children_size(start))
+    digit_count_rises(@last_offset(start), more.last_offset(start))
+    prove @own(start) <= more.own(start)
+    @of_one(start)
+    more.of_one(start)
+    @split(start, start + 1, end)
+    more.split(start, start + 1, end)
+  }
+}
+
+pub proof fn Growth.is_nothing(self, start: Int, end: Int) {
+  require every own in @shortcuts { own == Shortcuts {} }
+  decreases max(@branches.size - start, 0)
+
+  claim @of(start, end) == 0
+
+  if 0 <= start < min(end, @branches.size) {
+    @is_nothing(max(Int(@branches[start].first_branch), start + 1), @branches[start].branches_end)
+    @is_nothing(start + 1, end)
+  }
 }
 
 pub spec fn growth_in(packing: Packing, extents: [Extent]) -> Growth {

@@ -5,8 +5,8 @@ import ../reading {
   Scan, Spot, header_at, listed_start, most_bytes, pass, pass_in_two, root_of, spot_at,
 }
 import ../subtree {
-  Subtree, after_value, child_layout, digit_count, digits, entries, head_and_value, layout_of,
-  offsets_rise, table_width, varint,
+  Subtree, after_value, child_layout, digit_count, digit_count_rises, digits, entries,
+  head_and_value, layout_of, offsets_rise, table_width, varint,
 }
 
 spec fn has(bytes: [u8], at: Int, part: [u8]) -> Bool {
@@ -50,15 +50,6 @@ proof fn digits_read(n: Int, count: Int) {
   claim little_endian(digits(n, count)) == n
 
   if count > 0 { digits_read(n / 256, count - 1) }
-}
-
-proof fn digit_count_rises(low: Int, high: Int) {
-  require low <= high
-  decreases high
-
-  claim digit_count(low) <= digit_count(high)
-
-  if low > 0 { digit_count_rises(low / 256, high / 256) }
 }
 
 // Whether a header was read from this tree's bytes, which start at `at`.
