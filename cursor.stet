@@ -144,12 +144,7 @@ pub fn Cursor.find(self, path: [Int]) -> Cursor? fails Damaged {
   }
 
   var cursor = self
-  for done, index in path {
-    invariant cursor.spot().find(path[done..]) == @spot().find(path)
-
-    cursor = try cursor.child(index)
-  }
-
+  for index in path { cursor = try cursor.child(index) }
   cursor
 }
 

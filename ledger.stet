@@ -148,8 +148,6 @@ pub inline fn Ledger.own_price(self, at: Int, kind: ShortcutKind) -> Int {
 
   proof {
     @account_is(at)
-    @purchase_is_valid(at, kind)
-    if at > 0 { only_the_last(@branches, at) }
     change.keeps_extent(at)
     change.before.of_one(at)
     change.after().of_one(at)
@@ -179,10 +177,7 @@ fn Ledger.net_table_price(self, at: Int) -> Int {
     invariant change.rise(first, child) == -freed,
       change.rise(first, min(Int(child), early)) == -freed
 
-    proof {
-      change.child_gains(child)
-      only_the_last(@branches, child)
-    }
+    proof change.child_gains(child)
 
     prove @is_current(@growth(), child)
     if @shortcuts[child].has_length and not is_last_child(@branches, child) {
@@ -213,17 +208,14 @@ fn Ledger.net_table_price(self, at: Int) -> Int {
   widths.shortcuts_size(@accounts[at].child_count, with_table) - @spent_on(at) - freed
 }
 
-// How much the whole tree would grow if one node grew by `own_price`.
+// How much the whole tree would grow if one node grew by `own_price`, for a shortcut of this kind.
 pub fn Ledger.full_price(self, at: Int, own_price: Int, kind: ProofOnly<ShortcutKind>) -> Int {
   spec change = @purchase(at, kind)
   proved require @is_right(), own_price == change.rise(at, at + 1)
   claim result == change.rise(0, 1)
 
   var child = @accounts[at].next_stop, growth = own_price
-  proof {
-    @purchase_is_valid(at, kind)
-    @passes_over(change, at)
-  }
+  proof @passes_over(change, at)
 
   while child > 0 {
     invariant @is_stop(change, child), growth == change.rise(child, child + 1)
@@ -279,14 +271,6 @@ pub fn Ledger.set(edit self, at: Int, shortcuts: Shortcuts) {
   @shortcuts[at] = shortcuts
   growth += @spent_on(at)
   if shortcuts.has_length { @accounts[@branches[at].parent].had_lengths_below = true }
-  prove every b in 0..@accounts.size {
-    @is_current(if before.is_moved(change, b) { change.before } else { change.after() }, b)
-  } by {
-    prove before.is_current(
-      if before.is_moved(change, b) { change.before } else { change.after() },
-      b,
-    )
-  }
 
   while child > 0 {
     invariant @has_layout_of(before),

@@ -49,7 +49,7 @@ spec fn Planner.follows(self, before: Planner) -> Bool {
     and @ledger.plain_extents == before.ledger.plain_extents
 }
 
-// The extents are those with no shortcuts.
+// The extents are those with no shortcuts. The tree is only there for the claims to speak of.
 pub fn plan(
   outline: Outline,
   extents: [Extent],
@@ -69,12 +69,8 @@ pub fn plan(
   claim result.steps
     == Packing { ..plain, shortcuts: result.shortcuts }.branch(0).total_steps(lookups)
 
-  proof outline.has_order(tree)
   if outline.branches[0].child_count == 0 {
-    proof {
-      plain.branch_is(0)
-      Packing { ..plain, shortcuts: [Shortcuts {}] }.is_plain()
-    }
+    proof plain.branch_is(0)
 
     return Plan {
       shortcuts: [Shortcuts {}],
@@ -92,7 +88,6 @@ pub fn plan(
   }
 
   plain_steps = by_rate.traffic.steps
-  prove by_rate.ledger.shortcuts == no_shortcuts(outline.branches.size)
   proof {
     by_rate.traffic.steps_are_real(Packing { ..plain, shortcuts: by_rate.ledger.shortcuts })
     Packing { ..plain, shortcuts: by_rate.ledger.shortcuts }.is_plain()
@@ -139,12 +134,7 @@ fn Planner.spend_largest_first(edit self) {
     invariant if largest is some(found) { @may_buy(found.at, found.kind) }
 
     for kind in ShortcutKind.all {
-      invariant if largest is some(found) { @may_buy(found.at, found.kind) }
-
-      proof {
-        @ledger.purchase_is_valid(at, kind)
-        @ledger.purchase(at, kind).is_the_first(at)
-      }
+      proof @ledger.purchase(at, kind).is_the_first(at)
 
       saving = @saving(at, kind)
       if saving > most and @offer(at, kind) is some(offer) { (largest, most) = (offer, saving) }
@@ -176,8 +166,6 @@ fn Planner.spend(edit self) {
   claim @follows(old self)
 
   loop {
-    invariant @follows(old self)
-
     steps_before = @traffic.steps
     @buy_best_first(@offers())
     if @traffic.steps == steps_before { break }
@@ -225,8 +213,6 @@ fn Planner.buy_best_first(edit self, take offers: List<Offer>) {
 
   var queue = Queue(offers), stale_count = 0
   while queue.pop() is some(offer) {
-    invariant @follows(old self)
-
     if @current_rate(offer) is some(rate_now) {
       if rate_now >= offer.rate {
         @buy(offer.at, offer.kind)
@@ -299,9 +285,6 @@ fn Planner.buy(edit self, at: Int, kind: ShortcutKind) {
       @traffic.drops_unused(@ledger.shortcuts, affected)
     }
 
-    prove useful == @traffic.used(affected, @ledger.shortcuts[affected])
-    prove useful != @ledger.shortcuts[affected]
-      or @ledger.shortcuts.with_item_at(affected, useful) == @ledger.shortcuts
     if useful != @ledger.shortcuts[affected] { @ledger.set(affected, useful) }
   }
 

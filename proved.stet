@@ -42,12 +42,7 @@ pub fn look_up(bytes: [u8], tree: ProofOnly<Subtree>, path: [Int]) -> Cursor? {
 
   proof {
     round_trip.root_shows(bytes, tree)
-    if root_of(bytes) is some(root) {
-      round_trip.find_shows(root, tree, path)
-      if root.find(path) is :found(spot) and tree.at(path) is some(node) {
-        round_trip.value_shows(spot, node)
-      }
-    }
+    if root_of(bytes) is some(root) { round_trip.find_shows(root, tree, path) }
   }
 
   skiptree.open(bytes).find(path)

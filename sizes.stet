@@ -18,7 +18,6 @@ pub data Widths { length: u8, table: u8 }
 pub inline fn Extent.widths(self) -> Widths {
   claim result.length == varint(@children_size).size, result.table == digit_count(@last_offset)
 
-  proof digit_count_by_bits(@last_offset)
   Widths { length: u8(varint_size(@children_size)), table: u8((@last_offset.bit_width() + 7) >> 3) }
 }
 

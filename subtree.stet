@@ -157,10 +157,7 @@ pub proof fn offset_and_rest(tree: Subtree, index: Int) {
 
   claim tree.offset(index) + tree.bytes_from(index).size == tree.offset(tree.children.size)
 
-  if index < tree.children.size {
-    child_layout(tree, index)
-    offset_and_rest(tree, index + 1)
-  }
+  if index < tree.children.size { offset_and_rest(tree, index + 1) }
 }
 
 // Each child takes at least a byte.
@@ -170,10 +167,7 @@ pub proof fn offsets_rise(tree: Subtree, low: Int, high: Int) {
 
   claim tree.offset(high) - tree.offset(low) >= high - low
 
-  if low < high {
-    child_layout(tree, high - 1)
-    offsets_rise(tree, low, high - 1)
-  }
+  if low < high { offsets_rise(tree, low, high - 1) }
 }
 
 pub proof fn digit_count_rises(low: Int, high: Int) {

@@ -46,9 +46,7 @@ pub fn Traffic.new(outline: Outline, lookups: [List<Int>]) -> Traffic {
   known: ProofOnly<Demand> = proof_only(demand)
   var ends = parallel.map(lookups, path => last_node(outline, path, known))
   proof are_the_ends(demand, ends)
-  spec unsorted = ends
   ends.sort_by_int(node => node)
-  proof are_sorted_ends(demand, unsorted, ends)
 
   // This goes up from the leaves. Until its parent's turn, a branch's `scans` is the number of
   // lookups that go on below it, and from then on it's the number that go to a later sibling.
@@ -63,7 +61,6 @@ pub fn Traffic.new(outline: Outline, lookups: [List<Int>]) -> Traffic {
 
     branch = branches[at]
     spec before = loads
-    spec steps_before = steps
     if loads[at].scans > 0 or (ends.last() else 0) >= branch.first_child {
       var passes = 0, passing_cost = 0
       for child in reverse Int(branch.first_child)..branch.children_end() {
@@ -85,7 +82,6 @@ pub fn Traffic.new(outline: Outline, lookups: [List<Int>]) -> Traffic {
         while ends.last() is some(end) and end == child {
           invariant ends.is_prefix_of(waiting),
             passes + ends.count(node => node == child) == demand.later(at, k - 1)
-          invariant every place in ends.size..waiting.size { waiting[place] == child }
 
           ends.pop()
           passes += 1
@@ -102,9 +98,7 @@ pub fn Traffic.new(outline: Outline, lookups: [List<Int>]) -> Traffic {
       proof none_arrives(demand, loads, costs, ends, at)
     }
 
-    prove steps == steps_before + demand.later(at, -1) + demand.passing(costs, at, 0)
     proof counted_one(demand, before, loads, costs, at)
-    spec counted = loads
 
     // The costs already count the nodes below the children.
     loads[at].early_cost += branch.child_count - 1
@@ -116,10 +110,7 @@ pub fn Traffic.new(outline: Outline, lookups: [List<Int>]) -> Traffic {
       loads[branch.parent].early_cost += descendants * u32(Int(not is_last_child(branches, at)))
     }
 
-    proof {
-      keeps_count(demand, counted, loads, at)
-      measured_one(demand, before, loads, costs, at)
-    }
+    proof measured_one(demand, before, loads, costs, at)
 
     spec costs = with_cost(costs, at, loads[at].scan_cost)
   }
@@ -133,12 +124,11 @@ pub fn Traffic.new(outline: Outline, lookups: [List<Int>]) -> Traffic {
 
     invariant every c in 0..at { is_balanced(demand, loads, bare, c, 0) }
 
-    prove every c in 1..branches.size { demand.parent(c) < c } by { demand.branch_is(c) }
+    prove every c in 1..branches.size { demand.parent(c) < c }
     loads[at].scans += loads[branches[at].parent].scans
   }
 
   prove has_costs(demand, loads, costs)
-  prove every b in 0..loads.size { is_current(demand, loads, costs, bare, b, 0) }
   Traffic { branches, loads, steps, demand: known, costs: proof_only(costs) }
 }
 
@@ -202,11 +192,6 @@ pub fn Traffic.add(edit self, shortcuts: [Shortcuts], at: Int, kind: ShortcutKin
 
   prove has_sums(@demand, @loads[at], @costs, at),
     is_current(@demand, @loads, @costs, shortcuts, at, 0)
-  prove every b in 0..shortcuts.size {
-    b == at or is_current(@demand, @loads, @costs, with_it, b, 0)
-  } by {
-    prove is_current(@demand, @loads, @costs, shortcuts, b, 0)
-  }
 
   @steps -= @saving(at, shortcuts[at], kind)
   load = @loads[at]
@@ -229,10 +214,7 @@ pub fn Traffic.add(edit self, shortcuts: [Shortcuts], at: Int, kind: ShortcutKin
             }
         }
 
-        proof {
-          @demand.branch_is(child)
-          (old self).load_is(shortcuts, child)
-        }
+        proof { (old self).load_is(shortcuts, child) }
 
         if @loads[child].scans > 0 and not is_last_child(@branches, child) {
           runs.push(Run { start: child, end: child + 1, fall: @loads[child].scans })
@@ -243,22 +225,14 @@ pub fn Traffic.add(edit self, shortcuts: [Shortcuts], at: Int, kind: ShortcutKin
 
   var affected: List<Int> = [at]
   prove @steps == @demand.lookups.size + @demand.total(@costs, with_it, 0)
-  prove every b in 0..@loads.size { is_current(@demand, @loads, @costs, with_it, b, 0) }
+
+  // The runs hold just the scans that the new shortcut takes off this branch's children.
   prove every c in 0..@loads.size { is_balanced(@demand, @loads, with_it, c, owed(runs, c)) } by {
     prove is_balanced(@demand, old @loads, shortcuts, c, 0)
     if c > 0 { @demand.branch_is(c) }
   }
 
-  spec lowered = @loads
   @lower_scans(shortcuts, runs, edit affected, after)
-  prove every b, now in @loads { has_sums(@demand, now, @costs, b) } by {
-    prove has_sums(@demand, lowered[b], @costs, b)
-  }
-
-  prove every b in 0..@loads.size { is_current(@demand, @loads, @costs, with_it, b, 0) } by {
-    prove is_current(@demand, lowered, @costs, with_it, b, 0)
-  }
-
   affected
 }
 
@@ -296,6 +270,8 @@ fn Traffic.lower_scan_costs(
       has_costs(@demand, @loads, @costs),
       has_same_scans(@loads, old @loads)
     invariant @demand.total(@costs, after, 0) - @loads[child].scans * fall == new_total
+
+    // Only the child's cost is out of date, and it's too high by `fall`.
     invariant every b in 0..@loads.size {
       is_current(@demand, @loads, @costs, after, b, if b == child { Int(fall) } else { 0 })
     }
@@ -379,12 +355,8 @@ fn Traffic.lower_scans(
       are_below(runs, changed, @loads.size),
       affected.has(changed)
     invariant every c in 0..@loads.size { is_balanced(@demand, @loads, after, c, owed(runs, c)) }
-    invariant every b, own in shortcuts {
-      affected.has(b) or own == Shortcuts {} or @scans(b) == (old self).scans(b)
-    }
 
     if start == end { continue }
-    proof children_are(@branches, start)
 
     // The children of neighbors are side by side too, so only a shortcut splits the run below.
     var next_start = @branches[start].first_branch
@@ -397,10 +369,6 @@ fn Traffic.lower_scans(
         ahead = (if at <= c < end { fall } else { 0 })
           + if next_start <= c < first_below(@branches, at) { fall } else { 0 }
         is_balanced(@demand, @loads, after, c, owed(runs, c) + ahead)
-      }
-
-      invariant every b, own in shortcuts {
-        affected.has(b) or own == Shortcuts {} or @scans(b) == (old self).scans(b)
       }
 
       proof children_are(@branches, at)
@@ -426,10 +394,6 @@ fn Traffic.scanned_children(self, at: Int, shortcuts: Shortcuts, fall: Int) -> R
   }
 
   (first, end) = (@branches[at].first_branch, @branches[at].branches_end)
-  proof children_are(@branches, at)
-  prove every c in first..end { @demand.is_last(c) == (c == early_end(@branches, at)) } by {
-    only_the_last(@branches, c)
-  }
 
   start = if shortcuts.has_length or first == end {
     end

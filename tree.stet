@@ -221,8 +221,6 @@ pub fn Outline.list(self, shortcuts: [Shortcuts]) -> List<Shortcut> {
 
   var listed = List<Shortcut>()
   for at, chosen in shortcuts {
-    invariant listed == @listing(shortcuts, at)
-
     if chosen.has_length { listed.push(Shortcut { node: @id_of(at), kind: :length }) }
     if chosen.has_table { listed.push(Shortcut { node: @id_of(at), kind: :table }) }
   }
@@ -286,7 +284,6 @@ fn Tree.list_nodes(self) -> (Outline, List<Extent>) {
       1 <= node_count <= nodes.size,
       1 <= branch_count,
       parent <= extents.size
-    invariant last_children.size == branches.size
     invariant @lists_nodes(nodes, branches, node_count, branch_count)
     invariant @lists_children(nodes, branches, parent, node_count, branch_count)
     invariant every b in 0..branch_count {
@@ -314,17 +311,12 @@ fn Tree.list_nodes(self) -> (Outline, List<Extent>) {
         first_branch <= branch_count <= branches.size,
         node_count <= nodes.size
       invariant child == children[if done == 0 { children.size - 1 } else { done - 1 }]
-      invariant last_children.size == branches.size
       invariant every n in 0..first_child { nodes[n] == old_nodes[n] }
       invariant every b in 0..first_branch { branches[b] == old_branches[b] }
       invariant @lists_nodes(nodes, branches, node_count, branch_count)
       invariant @is_family(
         nodes, branches, parent, first_child, node_count, first_branch, branch_count,
       )
-      invariant every b in 0..branch_count {
-        last_children[b] != 0
-          and last_children[b] == @entries[nodes[branches[b].node].id].last_child
-      }
 
       invariant extent.children_size == @heads(id, done)
 

@@ -136,10 +136,11 @@ pub fn write(
   var bytes = List.filled(tree_size(tree, outline, shortcuts[0], extents[0]), u8(0))
   layout = Layout { tree, outline, shortcuts, extents }
   spec whole = packing.branch(0).bytes()
-  prove bytes.size == whole.size
   var at = 0
   write_value(edit bytes, edit at, root_value, true)
   layout.write_shape(edit bytes, edit at, 0)
+
+  // The root's header is written, and each part is the next stretch of what follows it.
   prove whole == bytes[..at] + rest(packing, Place { node: 1, parent: 0 })
   (bounds, starts) = layout.divide(at, bytes.size, part_size)
   parallel.parts(edit bytes, bounds, (k, edit part) => {
@@ -174,7 +175,6 @@ fn Layout.divide(self, start: Int, end: Int, part_size: Int) -> (List<Int>, List
   var target = at + part_size
   while target < end and place.node != 0 {
     invariant is_at(packing, place, at), bounds.size == starts.size, bounds.first() == start
-    invariant every k, bound in bounds { is_at(packing, starts[k], bound) }
 
     size = @size_of(place.node)
     branch = @outline.nodes[place.node].branch
@@ -364,9 +364,6 @@ inline fn write_varint(edit bytes: [u8], edit at: Int, n: Int) {
   var left = n
   while left >= 128 {
     invariant (left >= 0) == (n >= 0), at == old at or 0 <= old at < at <= bytes.size
-    invariant if 0 <= at <= bytes.size {
-      bytes[..at] + varint(left) == (old bytes)[..old at] + varint(n)
-    }
 
     bytes[at] = u8((left & 127) | 128)
     at += 1

@@ -40,7 +40,6 @@ proof fn is_one_line(branches: [Branch], branch: Int, c: Int, b: Int) {
   claim is_above(branches, branches[c].parent, branch),
     if is_above(branches, b, branch) and b < c { b <= branches[c].parent }
 
-  only_the_last(branches, branch)
   if c < branch { is_one_line(branches, branches[branch].parent, c, b) }
 }
 
@@ -53,10 +52,8 @@ proof fn Change.leaves_alone(self, start: Int, end: Int) {
   if start < min(end, @size()) {
     @keeps_extent(start)
     @leaves_alone(start + 1, end)
-    @before.of_one(start)
     @after().of_one(start)
     @before.split(start, start + 1, end)
-    @after().split(start, start + 1, end)
   }
 }
 
@@ -71,7 +68,6 @@ pub proof fn Change.keeps_extent(self, b: Int) {
 
   branches = @before.branches
   (first, end) = (Int(branches[b].first_branch), Int(branches[b].branches_end))
-  prove b < first <= end <= @size(), every c in first..end { @parent(c) == b }
   prove every c in first..end { @keeps(c) and not @reaches(c) } by {
     if @reaches(c) { is_one_line(branches, @at, c, b) }
   }
@@ -85,10 +81,8 @@ proof fn Change.rise_splits(self, start: Int, c: Int, end: Int) {
 
   claim @rise(start, end) == @rise(start, c) + @rise(c, c + 1) + @rise(c + 1, end)
 
-  @before.split(start, c, end)
   @before.split(c, c + 1, end)
   @after().split(start, c, end)
-  @after().split(c, c + 1, end)
 }
 
 // A parent gains what its child does, and then what its own shortcuts do.
@@ -107,14 +101,12 @@ pub proof fn Change.goes_up(self, c: Int) {
 
   only_the_last(branches, c)
   is_one_line(branches, @at, c, parent)
-  if parent > 0 { only_the_last(branches, parent) }
   prove every b in parent + 1..c { not @reaches(b) } by { is_one_line(branches, @at, c, b) }
   (first, end, early) = (
     Int(branches[parent].first_branch),
     Int(branches[parent].branches_end),
     early_end(branches, parent),
   )
-  prove parent < first, end <= @size(), every b in first..end { @parent(b) == parent }
   prove every b in first..end { b == c or (@keeps(b) and not @reaches(b)) } by {
     if @reaches(b) { is_one_line(branches, @at, b, c) }
   }
@@ -139,8 +131,6 @@ pub proof fn Change.child_gains(self, c: Int) {
 
   only_the_last(@before.branches, c)
   @keeps_extent(c)
-  @before.of_one(c)
-  @after().of_one(c)
   @rise_splits(first, c, c + 1)
 }
 

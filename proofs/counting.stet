@@ -22,17 +22,6 @@ spec fn counts_ends(demand: Demand, ends: [u32]) -> Bool {
     and every n in 0..limit { ends.count(end => end == n) == demand.ending(n) }
 }
 
-proof fn same_counts(demand: Demand, ends: [u32], paths: [List<Int>], n: Int) {
-  require ends.size == paths.size, every k, end in ends { end == demand.end(paths[k], 0) }
-  decreases ends.size
-
-  claim ends.count(end => end == n) == paths.count(path => demand.end(path, 0) == n)
-
-  if ends.size > 0 {
-    same_counts(demand, ends[..ends.size - 1], paths[..paths.size - 1], n)
-  }
-}
-
 proof fn are_the_ends(demand: Demand, ends: [u32]) {
   require demand.is_valid(),
     ends.size == demand.lookups.size,
@@ -42,19 +31,6 @@ proof fn are_the_ends(demand: Demand, ends: [u32]) {
 
   limit = demand.first_child(demand.size() - 1) + demand.count(demand.size() - 1)
   prove every k, end in ends { end < limit } by { demand.goes_on(demand.lookups[k], 0) }
-  prove every n in 0..limit { ends.count(end => end == n) == demand.ending(n) } by {
-    same_counts(demand, ends, demand.lookups, n)
-  }
-}
-
-proof fn are_sorted_ends(demand: Demand, unsorted: [u32], ends: [u32]) {
-  require counts_ends(demand, unsorted), is_permutation(ends, unsorted), ends.is_sorted()
-
-  claim has_ends(
-    demand,
-    ends,
-    demand.first_child(demand.size() - 1) + demand.count(demand.size() - 1),
-  )
 }
 
 proof fn ends_taken(demand: Demand, before: [u32], after: [u32], n: Int) {
@@ -64,13 +40,6 @@ proof fn ends_taken(demand: Demand, before: [u32], after: [u32], n: Int) {
   require every place in after.size..before.size { before[place] == n }
 
   claim has_ends(demand, after, n), after.count(end => end == n) == 0
-
-  prove before == after + before[after.size..]
-  prove every end in after { end < n }
-  prove every m in 0..n { after.count(end => end == m) == demand.ending(m) } by {
-    prove before[after.size..].count(end => end == m) == 0
-    prove before.count(end => end == m) == demand.ending(m)
-  }
 }
 
 spec fn scans_of(loads: [Load], b: Int) -> Int { loads.get(b)?.scans else 0 }
@@ -117,26 +86,12 @@ spec fn has_measured(demand: Demand, loads: [Load], costs: [Int], at: Int) -> Bo
     and every b in 0..loads.size { is_measured(demand, loads, costs, at, b) }
 }
 
-proof fn all_are_leaves(demand: Demand, costs: [Int], b: Int, start: Int, end: Int) {
-  require start <= end, every cost in costs { cost == 1 }
-  decreases end - start
-
-  claim demand.between(costs, b, start, end) == end - start
-
-  if start < end { all_are_leaves(demand, costs, b, start + 1, end) }
-}
-
 proof fn start_counting(demand: Demand, loads: [Load], costs: [Int]) {
   require demand.is_valid(), loads.size == demand.size(), costs.size == loads.size
   require every load in loads { load == Load {} }
   require every cost in costs { cost == 1 }
 
   claim has_counted(demand, loads, loads.size), has_measured(demand, loads, costs, loads.size)
-
-  prove every b in 0..loads.size { is_measured(demand, loads, costs, loads.size, b) } by {
-    if b > 0 { demand.branch_is(b) }
-    all_are_leaves(demand, costs, b, 0, demand.count(b) - 1)
-  }
 }
 
 proof fn child_is_ready(demand: Demand, loads: [Load], costs: [Int], b: Int, k: Int) {
@@ -150,9 +105,6 @@ proof fn child_is_ready(demand: Demand, loads: [Load], costs: [Int], b: Int, k: 
     or (loads[c].scan_cost == costs[c] and loads[c].scans == demand.later(c, -1) <= loads[b].scans)
 
   demand.child_is(b, k)
-  if c != 0 {
-    prove is_counted(demand, loads, b + 1, c), is_measured(demand, loads, costs, b + 1, c)
-  }
 }
 
 // Whether the branch's children from this one on have been given their passes.
@@ -202,10 +154,7 @@ proof fn none_goes_later(demand: Demand, loads: [Load], costs: [Int], ends: [u32
 
   if k < demand.count(b) {
     none_goes_later(demand, loads, costs, ends, b, k + 1)
-    child_is_ready(demand, loads, costs, b, k)
     demand.arrivals(b, k)
-    n = demand.first_child(b) + k
-    prove ends.count(end => end == n) == 0
   }
 }
 
@@ -221,17 +170,13 @@ proof fn none_arrives(demand: Demand, loads: [Load], costs: [Int], ends: [u32], 
     has_ends(demand, ends, demand.first_child(b))
 
   none_goes_later(demand, loads, costs, ends, b, 0)
-  demand.fewer_go_later(b, -1, 0)
   demand.passing_is_positive(costs, b, 0)
-  prove is_counted(demand, loads, b + 1, b), is_measured(demand, loads, costs, b + 1, b)
   prove every c in 1..loads.size {
     if demand.parent(c) == b {
       loads[c].scans == 0 and demand.later(b, demand.index(c)) == 0
     }
   } by {
     demand.branch_is(c)
-    demand.fewer_go_later(b, -1, demand.index(c))
-    prove is_counted(demand, loads, b + 1, c)
   }
 }
 
@@ -294,17 +239,6 @@ proof fn measured_one(demand: Demand, before: [Load], after: [Load], costs: [Int
   }
 
   prove every b in 0..after.size { is_measured(demand, after, next, at, b) } by {
-    prove is_measured(demand, before, costs, at + 1, b)
     if at > 0 { demand.one_falls(costs, at, fall, bare, b) }
-  }
-}
-
-proof fn keeps_count(demand: Demand, before: [Load], after: [Load], at: Int) {
-  require has_counted(demand, before, at), has_same_scans(after, before)
-
-  claim has_counted(demand, after, at)
-
-  prove every b in 0..after.size { is_counted(demand, after, at, b) } by {
-    prove is_counted(demand, before, at, b)
   }
 }

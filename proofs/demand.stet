@@ -115,7 +115,6 @@ pub proof fn Demand.goes_on(self, path: [Int], at: Int) {
 
   in_order(@outline.branches, at, @size() - 1)
   if @picks(path, at, at) >= 0 {
-    @child_is(at, path[0])
     if @below(at, path[0]) != 0 { @goes_on(path[1..], @below(at, path[0])) }
   }
 }
@@ -130,7 +129,6 @@ proof fn Demand.ends_or_goes_on(self, path: [Int], at: Int, b: Int, k: Int) {
   claim Int(@picks(path, at, b) == k)
     == Int(@end(path, at) == n) + Int(c != 0 and @picks(path, at, c) >= 0)
 
-  @child_is(b, k)
   if @picks(path, at, at) >= 0 {
     @child_is(at, path[0])
     in_order(@outline.branches, min(at, b), max(at, b))
@@ -147,7 +145,6 @@ pub proof fn Demand.arrivals(self, b: Int, k: Int) {
   (n, c) = (@first_child(b) + k, @below(b, k))
   claim @later(b, k - 1) == @later(b, k) + @ending(n) + if c == 0 { 0 } else { @later(c, -1) }
 
-  @child_is(b, k)
   prove every path in @lookups {
     Int(@picks(path, 0, b) > k - 1)
       == Int(@picks(path, 0, b) > k)
@@ -261,10 +258,7 @@ pub proof fn Demand.passing_is_positive(self, costs: [Int], b: Int, k: Int) {
 
   claim @passing(costs, b, k) >= 0, (@passing(costs, b, k) > 0) == (@later(b, k) > 0)
 
-  if k < @count(b) {
-    @passing_is_positive(costs, b, k + 1)
-    @fewer_go_later(b, k, k + 1)
-  }
+  if k < @count(b) { @passing_is_positive(costs, b, k + 1) }
 }
 
 // These say what follows when one branch's cost falls.
@@ -301,30 +295,6 @@ proof fn Demand.sums_fall(self, before: [Int], after: [Int], c: Int, fall: Int, 
   }
 }
 
-proof fn Demand.total_falls(
-  self,
-  before: [Int],
-  after: [Int],
-  c: Int,
-  fall: Int,
-  shortcuts: [Shortcuts],
-  b: Int,
-) {
-  require @has_fallen(before, after, c, fall)
-  decreases @size() - b
-
-  parent = @parent(c)
-  is_counted = b <= parent and not chosen(shortcuts, parent).has_table
-  claim @total(after, shortcuts, b)
-    == @total(before, shortcuts, b) - if is_counted { @later(parent, @index(c)) * fall } else { 0 }
-
-  @branch_is(c)
-  if b < @size() {
-    @sums_fall(before, after, c, fall, b, 0)
-    @total_falls(before, after, c, fall, shortcuts, b + 1)
-  }
-}
-
 pub proof fn Demand.one_falls(
   self,
   before: [Int],
@@ -347,10 +317,7 @@ pub proof fn Demand.one_falls(
     == @total(before, shortcuts, b)
       - if b <= parent and not chosen(shortcuts, parent).has_table { passes * fall } else { 0 }
 
-  @branch_is(c)
   @sums_fall(before, after, c, fall, b, 0)
-  @cost_falls(before, after, c, fall, b, @count(b) - 1)
-  @total_falls(before, after, c, fall, shortcuts, b)
 }
 
 // What follows when one branch's shortcuts are replaced.

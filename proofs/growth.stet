@@ -97,10 +97,6 @@ pub proof fn Growth.is_no_more(self, more: Growth, start: Int, end: Int) {
     varint_rises(@children_size(start), more.children_size(start))
     digit_count_rises(@last_offset(start), more.last_offset(start))
     prove @own(start) <= more.own(start)
-    @of_one(start)
-    more.of_one(start)
-    @split(start, start + 1, end)
-    more.split(start, start + 1, end)
   }
 }
 
@@ -164,9 +160,6 @@ proof fn grows_branches(packing: Packing, extents: [Extent], start: Int, end: In
 
   if start < end {
     packing.outline.has_order(packing.tree)
-    packing.branch_is(start)
-    packing.node_is(packing.outline.branches[start].node)
-    plain.node_is(packing.outline.branches[start].node)
     grows_branch(packing, extents, start)
     grows_branches(packing, extents, start + 1, end)
     growth_in(packing, extents).split(start, start + 1, end)

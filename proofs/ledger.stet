@@ -113,10 +113,6 @@ proof fn Ledger.keeps_layout(self, before: Ledger) {
   require before.is_laid_out(), @has_layout_of(before)
 
   claim @is_laid_out()
-
-  prove every b in 0..@accounts.size { has_stop(@branches, @accounts, b) } by {
-    prove has_stop(@branches, before.accounts, b)
-  }
 }
 
 // Whether a branch's account has the numbers that it would with these shortcuts.
@@ -187,7 +183,6 @@ proof fn Ledger.passes_over(self, change: Change, c: Int) {
   if c > 0 {
     change.goes_up(c)
     parent = change.parent(c)
-    @account_is(parent)
     if @accounts[parent].extent == 0 {
       stays_settled(change.before, parent)
       stays_settled(change.after(), parent)
@@ -202,12 +197,10 @@ proof fn Ledger.is_unmoved(self, change: Change, b: Int) {
 
   claim @is_moved(change, b) or @is_current(change.after(), b)
 
-  @account_is(b)
   if @accounts[b].extent == 0 {
     stays_settled(change.before, b)
     stays_settled(change.after(), b)
   } else if not @is_moved(change, b) {
-    if change.at > 0 { only_the_last(@branches, change.at) }
     change.keeps_extent(b)
   }
 }

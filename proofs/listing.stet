@@ -58,14 +58,6 @@ pub proof fn Tree.path_leads_to(self, shortcuts: [Shortcut], path: [Int], id: In
   }
 }
 
-proof fn Tree.family_is(self, parent: Int, index: Int) {
-  require 0 <= index < @children_of(parent).size
-
-  claim @families.get(@children_of(parent)[index]) is some(family)
-    and family.parent == parent
-    and family.index == index
-}
-
 proof fn Packing.child_is(self, b: Int, n: Int) {
   require @is_valid(), 0 <= b < @outline.branches.size
   require @outline.branches[b].first_child <= n < @outline.branches[b].children_end()
@@ -88,11 +80,7 @@ proof fn Packing.family_of(self, b: Int) {
     and family.index == Int(branch.node) - @outline.branches[branch.parent].first_child
 
   @outline.has_order(@tree)
-  only_the_last(@outline.branches, b)
   @child_is(branch.parent, branch.node)
-  if @outline.branch_id(branch.parent) is some(parent) {
-    @tree.family_is(Int(parent), Int(branch.node) - @outline.branches[branch.parent].first_child)
-  }
 }
 
 proof fn Packing.ids_differ(self, one: Int, other: Int) {
@@ -141,21 +129,16 @@ proof fn Packing.node_is_subtree(self, listed: [Shortcut], n: Int) {
   (id, b) = (Int(@outline.nodes[n].id), @outline.nodes[n].branch)
   claim @node(n) == @tree.subtree(listed, id)
 
-  @node_is(n)
   @tree.subtree_is(listed, id)
-  prove @agrees_at(listed, n, @shortcuts.size)
   if n == 0 or b != 0 {
     @branch_is(b)
     first = Int(@outline.branches[b].first_child)
-    prove @tree.children_of(id).size == @node(n).children.size
     prove every k, child in @node(n).children {
       child == @tree.subtree(listed, id).children[k]
     } by {
       @node_is_subtree(listed, first + k)
       @child_is(b, first + k)
     }
-
-    prove @node(n).children == @tree.subtree(listed, id).children
   }
 }
 
@@ -173,15 +156,6 @@ pub proof fn Packing.is_subtree(self, listed: [Shortcut]) {
   @node_is_subtree(listed, 0)
 }
 
-proof fn Outline.lists_nothing(self, shortcuts: [Shortcuts], count: Int) {
-  require every own in shortcuts { own == Shortcuts {} }
-  decreases count
-
-  claim @listing(shortcuts, count).is_empty()
-
-  if count > 0 { @lists_nothing(shortcuts, count - 1) }
-}
-
 pub proof fn Packing.is_plain(self) {
   require @is_valid(),
     @shortcuts.size <= @outline.branches.size,
@@ -189,7 +163,6 @@ pub proof fn Packing.is_plain(self) {
 
   claim @branch(0) == plain_packing(@tree, @outline).branch(0)
 
-  @outline.lists_nothing(@shortcuts, @shortcuts.size)
   @is_subtree([])
   plain_packing(@tree, @outline).is_subtree([])
 }
@@ -218,11 +191,9 @@ pub proof fn Packing.is_subtree_without(self, b: Int, dropped: Shortcut) {
 
   claim fewer.branch(0) == @tree.subtree(others, 0)
 
-  @branch_is(b)
   prove every n in 0..@outline.nodes.size { fewer.agrees_at(others, n, @shortcuts.size) } by {
     @listing_agrees(n, @shortcuts.size)
     drops_one(listed, dropped, Int(@outline.nodes[n].id))
-    @node_is(n)
     @ids_differ(@outline.nodes[n].branch, b)
   }
 

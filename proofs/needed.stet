@@ -15,7 +15,6 @@ proof fn passing_is_no_slower(tree: Tree, shortcuts: [Shortcut], id: Int) {
   children = tree.children_of(id)
   if children.size > 0 {
     children_are_no_slower(tree, shortcuts, id, children.size)
-    children_are_no_slower(tree, shortcuts, id, children.size - 1)
     passing_is_no_slower(tree, shortcuts, children[children.size - 1])
   }
 }
@@ -75,11 +74,9 @@ proof fn Pair.cost_rises(self, b: Int) {
 
   claim @rise(b) >= 0
 
-  @demand.branch_is(b)
   cost_is_exact(@demand, @more, b)
   cost_is_exact(@demand, @fewer, b)
   @sums_rise(b, 0, -1)
-  @demand.between_is_positive(costs_in(@fewer), b, 0, @demand.count(b) - 1)
   if @demand.below(b, @demand.count(b) - 1) != 0 {
     @cost_rises(@demand.below(b, @demand.count(b) - 1))
   }
@@ -113,7 +110,6 @@ proof fn Pair.total_rises(self, b: Int, at: Int) {
 
   if b < @demand.size() {
     @sums_rise(b, 0, -1)
-    @demand.passing_is_positive(costs_in(@fewer), b, 0)
     @total_rises(b + 1, at)
   }
 }
@@ -130,7 +126,6 @@ proof fn Pair.is_felt(self, c: Int) {
   if not chosen(@more.shortcuts, b).has_table and @demand.later(b, k) > 0 {
     @total_rises(0, b)
   } else {
-    prove b > 0
     cost_is_exact(@demand, @more, b)
     cost_is_exact(@demand, @fewer, b)
     @demand.between_is_positive(costs_in(@fewer), b, 0, @demand.count(b) - 1)
@@ -156,7 +151,6 @@ proof fn Pair.is_needed(self, b: Int, kind: ShortcutKind) {
     @demand.passing_is_positive(costs_in(@fewer), b, 0)
     @total_rises(0, b)
   } else {
-    prove b > 0
     cost_is_exact(@demand, @more, b)
     cost_is_exact(@demand, @fewer, b)
     @demand.between_is_positive(costs_in(@fewer), b, 0, @demand.count(b) - 1)
@@ -182,8 +176,6 @@ proof fn one_is_needed(packing: Packing, lookups: [List<Int>], b: Int, dropped: 
     shortcuts: shortcuts.with_item_at(b, shortcuts[b].excluding(dropped.kind)),
   }
 
-  packing.outline.has_order(packing.tree)
-  prove demand.count(0) > 0
   demand.is_for(packing.tree)
   Pair { demand, more: packing, fewer }.is_needed(b, dropped.kind)
   steps_add_up(demand, packing)

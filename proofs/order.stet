@@ -14,9 +14,7 @@ spec fn has_added(before: [u8], start: Int, added: [u8], after: [u8], end: Int) 
   0 <= start <= end <= after.size == before.size and after[..end] == before[..start] + added
 }
 
-proof fn low_bytes(n: u64, count: Width) {
-  claim n.le_bytes()[..count] == digits(Int(n), count) by { cases count }
-}
+proof fn low_bytes(n: u64, count: Width) { claim n.le_bytes()[..count] == digits(Int(n), count) }
 
 spec fn is_child(packing: Packing, node: Int, parent: Int) -> Bool {
   packing.outline.branches.get(parent) is some(branch)
@@ -58,10 +56,6 @@ proof fn goes_along(packing: Packing, place: Place) {
     == packing.node(place.node).bytes() + following(packing, place.node + 1, place.parent)
 
   packing.branch_is(place.parent)
-  child_layout(
-    packing.branch(place.parent),
-    place.node - packing.outline.branches[place.parent].first_child,
-  )
 }
 
 proof fn goes_up(packing: Packing, b: Int) {
@@ -95,8 +89,6 @@ proof fn goes_down(packing: Packing, place: Place) {
   layout_of(top)
   if b != 0 {
     goes_along(packing, place)
-    packing.branch_is(b)
-    goes_up(packing, b)
     same_place(packing, place, Place {
       node: place.node,
       parent: packing.outline.branches[b].parent,

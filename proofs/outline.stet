@@ -174,6 +174,4 @@ pub proof fn only_the_last(branches: [Branch], c: Int) {
   claim parent < c and branches[parent].first_branch <= c < branches[parent].branches_end
   claim is_last_child(branches, c) == (c >= early_end(branches, parent))
   claim is_last_child(branches, c) == (c == early_end(branches, parent))
-
-  in_order(branches, c, branches[parent].branches_end - 1)
 }

@@ -59,8 +59,6 @@ pub proof fn Packing.node_is(self, n: Int) {
   claim node.branch < @outline.branches.size
   claim if n == 0 or node.branch != 0 { @outline.branches[node.branch].node == n }
   claim if n > 0 { (node.branch == 0) == @node(n).children.is_empty() }
-
-  @branch_is(node.branch)
 }
 
 pub proof fn Packing.branch_is(self, b: Int) {
@@ -138,8 +136,18 @@ proof fn Packing.offset_is(self, b: Int, count: Int, end: Int) {
     c = @outline.nodes[n].branch
     @node_is(n)
     child_layout(@branch(b), count - 1)
+
+    // Each child adds its head and value, and a branch adds its tail too.
+    prove @heads(b, count) == @heads(b, count - 1) + head_size(@node(n).value.size) by {
+      @child_is(b, n)
+    }
+
     if c == 0 {
       subtree_measures(@node(n))
+
+      // A leaf adds only its head and value.
+      prove @branch(b).offset(count)
+        == @branch(b).offset(count - 1) + head_size(@node(n).value.size)
       @offset_is(b, count - 1, end)
     } else {
       if c >= end { in_order(branches, end, c) } else { in_order(branches, c, end - 1) }

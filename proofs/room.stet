@@ -22,12 +22,7 @@ proof fn joins_the_wait(all: Growth, items: [(Int, Int)], item: (Int, Int), end:
 
   claim is_waiting(all, if growth > 0 { items + [item] } else { items }, at, end)
 
-  if items.size > 0 {
-    joins_the_wait(all, items[1..], item, items[0].0)
-    prove (items + [item])[1..] == items[1..] + [item]
-  } else {
-    all.split(at, at + 1, end)
-  }
+  if items.size > 0 { joins_the_wait(all, items[1..], item, items[0].0) }
 }
 
 // The branches from `cut` on haven't grown, if the first item comes before them.
@@ -37,8 +32,6 @@ proof fn none_waits(all: Growth, items: [(Int, Int)], start: Int, cut: Int, end:
     items.size == 0 or items[0].0 < cut
 
   claim is_waiting(all, items, start, cut), all.of(cut, end) == 0
-
-  all.split(if items.size == 0 { start } else { items[0].0 + 1 }, cut, end)
 }
 
 // What a branch's extent gains from its children, from `start` on.
@@ -61,21 +54,11 @@ proof fn next_grown(all: Growth, b: Int, child: Int, end: Int) {
     == (if is_last_child(all.branches, child) { 0 } else { all.of(child, child + 1) })
       + all.of(end, early)
 
-  only_the_last(all.branches, child)
-  all.split(child, child + 1, last_end)
-  if child < early { all.split(child, child + 1, early) }
   skips_ungrown(all, child + 1, end, last_end)
-  skips_ungrown(all, child + 1, end, early)
 }
 
 proof fn skips_ungrown(all: Growth, start: Int, middle: Int, end: Int) {
   require 0 <= start <= middle, all.of(start, middle) == 0
 
   claim all.of(start, end) == all.of(middle, end)
-
-  if middle <= end {
-    all.split(start, middle, end)
-  } else if start <= end {
-    all.split(start, end, middle)
-  }
 }

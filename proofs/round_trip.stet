@@ -23,24 +23,10 @@ proof fn has_both(bytes: [u8], at: Int, first: [u8], second: [u8]) {
   claim has(bytes, at, first), has(bytes, at + first.size, second)
 }
 
-proof fn has_when_cut(bytes: [u8], at: Int, part: [u8], end: Int) {
-  require has(bytes, at, part), at + part.size <= end <= bytes.size
-
-  claim has(bytes[..end], at, part)
-}
-
 spec fn reads_as(bytes: [u8], at: Int, n: Int, end: Int) -> Bool {
   0 <= at < end <= bytes.size
     and leb128.end(bytes[at..], 0) == end - at
     and leb128.first(bytes[at..]) == n
-}
-
-proof fn varint_reads(bytes: [u8], at: Int, n: Int) {
-  require 0 <= n < 1 << 60, has(bytes, at, varint(n))
-
-  claim reads_as(bytes, at, n, at + varint(n).size)
-
-  leb128.reads_back(bytes[at..], u64(n))
 }
 
 proof fn digits_read(n: Int, count: Int) {
@@ -125,7 +111,6 @@ proof fn header_reads(bytes: [u8], at: Int, tree: Subtree) {
       or has(bytes, node.table_start, entries(tree.sizes(), node.table_width, count - 1)))
 
   layout_of(tree)
-  has_both(bytes, at, tree.header(), tree.bytes_from(0))
   has_both(
     bytes,
     at,
@@ -134,26 +119,18 @@ proof fn header_reads(bytes: [u8], at: Int, tree: Subtree) {
   )
   head = tree.value.size * 2 + Int(count > 0)
   has_both(bytes, at, varint(head), tree.value)
-  varint_reads(bytes, at, head)
   start = at + varint(head).size
   if count == 0 {
     leaf_reads(bytes, at, tree.value.size, start)
   } else {
     offsets_rise(tree, 0, count)
-    offsets_rise(tree, count - 1, count)
     digit_count_rises(tree.offset(count - 1), most_bytes)
-    prove digit_count(most_bytes) == 7 by { unfold digit_count(most_bytes) 9 }
     width = table_width(tree.shortcuts, tree.sizes())
     shape = (count - 1) * 16 + width * 2 + Int(tree.shortcuts.has_length)
     length = if tree.shortcuts.has_length { varint(tree.offset(count)) } else { [] }
     value_end = start + tree.value.size
-    prove after_value(tree.shortcuts, tree.sizes())
-      == varint(shape) + length + entries(tree.sizes(), width, count - 1)
     has_both(bytes, value_end, varint(shape) + length, entries(tree.sizes(), width, count - 1))
-    has_both(bytes, value_end, varint(shape), length)
-    varint_reads(bytes, value_end, shape)
     shape_end = value_end + varint(shape).size
-    if tree.shortcuts.has_length { varint_reads(bytes, shape_end, tree.offset(count)) }
     branch_reads(
       bytes,
       at,
@@ -178,19 +155,7 @@ proof fn children_held(bytes: [u8], at: Int, tree: Subtree, index: Int) {
   claim has(bytes, first + tree.offset(index + 1), tree.bytes_from(index + 1))
 
   layout_of(tree)
-  if index == 0 {
-    has_both(bytes, at, tree.header(), tree.bytes_from(0))
-  } else {
-    children_held(bytes, at, tree, index - 1)
-  }
-
-  child_layout(tree, index)
-  has_both(
-    bytes,
-    first + tree.offset(index),
-    tree.children[index].bytes(),
-    tree.bytes_from(index + 1),
-  )
+  if index > 0 { children_held(bytes, at, tree, index - 1) }
 }
 
 proof fn entry_held(bytes: [u8], at: Int, sizes: [Int], width: Int, count: Int, index: Int) {
@@ -201,17 +166,7 @@ proof fn entry_held(bytes: [u8], at: Int, sizes: [Int], width: Int, count: Int, 
 
   claim has(bytes, at + (index - 1) * width, digits(sizes[..index].sum(), width))
 
-  has_both(bytes, at, entries(sizes, width, count - 1), digits(sizes[..count].sum(), width))
   if index < count { entry_held(bytes, at, sizes, width, count - 1, index) }
-}
-
-proof fn entry_reads(bytes: [u8], node: Header, index: Int, entry: [u8]) {
-  require 0 < index < node.child_count, entry.size == node.table_width
-  require has(bytes, node.table_start + (index - 1) * node.table_width, entry)
-  require node.header_end + little_endian(entry) <= bytes.size
-
-  claim listed_start(bytes, node, index) is some(start)
-    and start == node.header_end + little_endian(entry)
 }
 
 proof fn table_reads(bytes: [u8], at: Int, tree: Subtree, node: Header, index: Int) {
@@ -224,16 +179,9 @@ proof fn table_reads(bytes: [u8], at: Int, tree: Subtree, node: Header, index: I
   count = tree.children.size
   layout_of(tree)
   if index > 0 {
-    header_reads(bytes, at, tree)
     entry_held(bytes, node.table_start, tree.sizes(), node.table_width, count - 1, index)
-    offsets_rise(tree, 0, index)
-    offsets_rise(tree, index, count - 1)
-    offsets_rise(tree, index, count)
     digit_count_rises(tree.offset(index), tree.offset(count - 1))
     digits_read(tree.offset(index), node.table_width)
-    entry_reads(bytes, node, index, digits(tree.offset(index), node.table_width))
-  } else {
-    offsets_rise(tree, 0, count)
   }
 }
 
@@ -241,8 +189,6 @@ proof fn table_reads(bytes: [u8], at: Int, tree: Subtree, node: Header, index: I
 proof fn table_shows(tree: Subtree) {
   claim (table_width(tree.shortcuts, tree.sizes()) > 0)
     == (tree.shortcuts.has_table and tree.children.size > 1)
-
-  if tree.children.size > 0 { offsets_rise(tree, 0, tree.children.size - 1) }
 }
 
 proof fn node_passes(bytes: [u8], scan: Scan, tree: Subtree) {
@@ -260,7 +206,6 @@ proof fn node_passes(bytes: [u8], scan: Scan, tree: Subtree) {
     if node.table_width > 0 {
       table_reads(bytes, scan.at, tree, node, count - 1)
       children_held(bytes, scan.at, tree, count - 1)
-      child_layout(tree, count - 1)
       node_passes(
         bytes,
         Scan { at: node.header_end + tree.offset(count - 1), steps: scan.steps + 1 },
@@ -286,8 +231,6 @@ proof fn children_pass(bytes: [u8], at: Int, tree: Subtree, steps: Int, count: I
     children_pass(bytes, at, tree, steps, count - 1)
     pass_in_two(bytes, first, count - 1, 1)
     children_held(bytes, at, tree, count - 1)
-    child_layout(tree, count - 1)
-    offsets_rise(tree, 0, count - 1)
     if pass(bytes, first, count - 1) is some(scan) {
       node_passes(bytes, scan, tree.children[count - 1])
     }
@@ -308,9 +251,6 @@ proof fn spot_shows(bytes: [u8], scan: Scan, tree: Subtree) {
   claim spot_at(bytes, scan) is some(spot) and shows(spot, tree) and spot.steps == scan.steps + 1
 
   header_reads(bytes, scan.at, tree)
-  if header_at(bytes, scan.at) is some(node) {
-    has_when_cut(bytes, scan.at, tree.bytes(), node.node_end else bytes.size)
-  }
 }
 
 pub proof fn root_shows(bytes: [u8], tree: Subtree) {
@@ -325,9 +265,6 @@ pub proof fn value_shows(spot: Spot, tree: Subtree) {
   require shows(spot, tree)
 
   claim spot.value() == tree.value, spot.node.child_count == tree.children.size
-
-  layout_of(tree)
-  header_reads(spot.bytes, spot.node.header_end - tree.header().size, tree)
 }
 
 pub proof fn child_shows(spot: Spot, tree: Subtree, index: Int) {
@@ -350,15 +287,9 @@ pub proof fn child_shows(spot: Spot, tree: Subtree, index: Int) {
     )
   } else {
     table_reads(spot.bytes, at, tree, spot.node, index)
-    child_layout(tree, index)
-    if index + 1 < count {
-      table_reads(spot.bytes, at, tree, spot.node, index + 1)
-      table_reads(spot.bytes, at, tree, spot.node, count - 1)
-      offsets_rise(tree, index + 1, count - 1)
-    }
+    if index + 1 < count { offsets_rise(tree, index + 1, count - 1) }
 
     if spot.listed_end(index) is some(end) {
-      has_when_cut(spot.bytes, start, tree.children[index].bytes(), end)
       spot_shows(spot.bytes[..end], Scan { at: start, steps: spot.steps }, tree.children[index])
     }
   }
@@ -376,7 +307,6 @@ pub proof fn find_shows(spot: Spot, tree: Subtree, path: [Int]) {
     spot.find(path) is :missing
   }
 
-  value_shows(spot, tree)
   if path.size > 0 and spot.has_child(path[0]) {
     child_shows(spot, tree, path[0])
     if spot.child(path[0]) is some(child) { find_shows(child, tree.children[path[0]], path[1..]) }

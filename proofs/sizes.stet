@@ -7,12 +7,6 @@ proof fn varint_size_by_bits(n: Int) {
   if 0 <= n < 1 << 63 and n >= 128 { varint_size_by_bits(n / 128) }
 }
 
-proof fn digit_count_by_bits(n: Int) {
-  claim if 0 <= n < 1 << 63 { digit_count(n) == (n.bit_width() + 7) / 8 }
-
-  if 0 < n < 1 << 63 { digit_count_by_bits(n / 256) }
-}
-
 // The bytes that shortcuts take in the header of a node that has these numbers.
 pub spec fn cost(
   child_count: Int,
@@ -35,8 +29,6 @@ proof fn same_group(a: Int, b: Int) {
 
 pub proof fn head_measures(value: [u8], has_children: Bool) {
   claim head_and_value(value, has_children).size == head_size(value.size)
-
-  same_group(value.size * 2, value.size * 2 + Int(has_children))
 }
 
 pub proof fn subtree_measures(tree: Subtree) {

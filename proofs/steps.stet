@@ -28,8 +28,6 @@ proof fn child_cost(demand: Demand, packing: Packing, b: Int, k: Int) {
   claim top.children[k].steps_to_pass() == demand.cost(costs_in(packing), b, k)
 
   packing.branch_is(b)
-  demand.child_is(b, k)
-  packing.node_is(demand.first_child(b) + k)
 }
 
 proof fn children_cost(demand: Demand, packing: Packing, b: Int, start: Int, end: Int) {
@@ -52,10 +50,8 @@ pub proof fn cost_is_exact(demand: Demand, packing: Packing, b: Int) {
   claim costs_in(packing)[b] == demand.own_cost(costs_in(packing), b, chosen(packing.shortcuts, b))
 
   packing.branch_is(b)
-  demand.branch_is(b)
   child_cost(demand, packing, b, demand.count(b) - 1)
   children_cost(demand, packing, b, 0, demand.count(b) - 1)
-  prove costs_in(packing)[b] == packing.branch(b).steps_to_pass()
 }
 
 // The steps from a branch to one of its children.

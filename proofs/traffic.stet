@@ -100,12 +100,7 @@ proof fn scans_are_exact(demand: Demand, loads: [Load], shortcuts: [Shortcuts], 
 
   claim loads[c].scans == demand.scans(shortcuts, c)
 
-  prove is_balanced(demand, loads, shortcuts, c, 0)
-
-  if c > 0 {
-    demand.branch_is(c)
-    scans_are_exact(demand, loads, shortcuts, demand.parent(c))
-  }
+  if c > 0 { scans_are_exact(demand, loads, shortcuts, demand.parent(c)) }
 }
 
 // What one load says.
@@ -121,7 +116,6 @@ pub proof fn Traffic.load_is(self, shortcuts: [Shortcuts], b: Int) {
   }
 
   prove has_sums(@demand, load, @costs, b), is_current(@demand, @loads, @costs, shortcuts, b, 0)
-  scans_are_exact(@demand, @loads, shortcuts, b)
   @demand.passing_is_positive(@costs, b, 0)
   @demand.between_is_positive(@costs, b, 0, @demand.count(b) - 1)
 }
@@ -133,9 +127,6 @@ pub proof fn Traffic.is_jumped_over(self, shortcuts: [Shortcuts], c: Int) {
   claim if chosen(shortcuts, @branches[c].parent).has_table and not is_last_child(@branches, c) {
     @scans(c) == 0
   }
-
-  @demand.branch_is(c)
-  prove is_balanced(@demand, @loads, shortcuts, c, 0)
 }
 
 pub proof fn Traffic.drops_unused(self, shortcuts: [Shortcuts], at: Int) {
@@ -150,14 +141,6 @@ pub proof fn Traffic.drops_unused(self, shortcuts: [Shortcuts], at: Int) {
   prove has_sums(@demand, @loads[at], @costs, at)
   prove every c in 0..@loads.size { is_balanced(@demand, @loads, after, c, 0) } by {
     prove is_balanced(@demand, @loads, shortcuts, c, 0)
-    if c > 0 {
-      @demand.branch_is(c)
-      @demand.fewer_go_later(@demand.parent(c), 0, @demand.index(c))
-    }
-  }
-
-  prove every b in 0..@loads.size { is_current(@demand, @loads, @costs, after, b, 0) } by {
-    prove is_current(@demand, @loads, @costs, shortcuts, b, 0)
   }
 }
 
@@ -206,9 +189,7 @@ proof fn Traffic.cost_is_real(self, packing: Packing, b: Int) {
   claim if @scans(b) > 0 { @costs[b] == costs_in(packing)[b] }
 
   if @scans(b) > 0 {
-    prove is_current(@demand, @loads, @costs, packing.shortcuts, b, 0)
     cost_is_exact(@demand, packing, b)
-    @demand.branch_is(b)
     @sums_are_real(packing, b, 0)
     @sums_are_real(packing, b, @demand.count(b) - 1)
   }
@@ -272,7 +253,5 @@ pub proof fn Traffic.uses_all(self, shortcuts: [Shortcuts]) {
 
   claim @demand.uses_all(shortcuts)
 
-  prove every b in 0..shortcuts.size { @scans(b) == @demand.scans(shortcuts, b) } by {
-    @load_is(shortcuts, b)
-  }
+  prove every b in 0..shortcuts.size { @scans(b) == @demand.scans(shortcuts, b) }
 }

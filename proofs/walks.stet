@@ -18,6 +18,7 @@ proof fn node_fits(bytes: [u8], scan: Scan) {
   if spot_at(bytes, scan) is some(spot) {
     prove spot.node.node_end is not none or spot.bytes == bytes
     if spot.node.child_count == 0 {
+      // A leaf has nothing below it.
       prove visited_below(spot, 0) == 0
     } else if spot.node.table_width == 0 {
       scanned_children_fit(spot, 0, Scan { at: spot.node.header_end, steps: spot.steps })
@@ -41,11 +42,7 @@ proof fn scanned_children_fit(parent: Spot, first: Int, scan: Scan) {
     node_fits(parent.bytes, scan)
     pass_in_two(parent.bytes, start, first, 1)
     pass_in_two(parent.bytes, scan, 1, left - 1)
-    if pass(parent.bytes, scan, 1) is some(next) {
-      scanned_children_fit(parent, first + 1, next)
-    } else {
-      prove visited_below(parent, first + 1) == 0
-    }
+    if pass(parent.bytes, scan, 1) is some(next) { scanned_children_fit(parent, first + 1, next) }
   }
 }
 
@@ -62,9 +59,6 @@ proof fn listed_children_fit(parent: Spot, first: Int, start: Int, last_start: I
     node_fits(parent.bytes[..end], Scan { at: start, steps: parent.steps })
     if first + 1 < parent.node.child_count {
       listed_children_fit(parent, first + 1, end, last_start)
-    } else {
-      prove parent.bytes[..end] == parent.bytes
-      prove visited_below(parent, first + 1) == 0
     }
   }
 }
