@@ -41,7 +41,7 @@ pub type Ledger {
 }
 
 // Starts with no shortcuts, which is how the extents were measured.
-pub fn Ledger.new(branches: [Branch], extents: [Extent]) -> Ledger {
+internal fn Ledger.new(branches: [Branch], extents: [Extent]) -> Ledger {
   from branches
 
   proved require is_ordered(branches), extents.size == branches.size, branches[0].child_count > 0
@@ -138,7 +138,7 @@ pub fn Ledger.new(branches: [Branch], extents: [Extent]) -> Ledger {
 
 // How much a node would grow with one more shortcut. A table leaves nothing for the lengths of the
 // children before the last to do, so its price is net of those, and may be negative.
-pub inline fn Ledger.own_price(self, at: Int, kind: ShortcutKind) -> Int {
+internal inline fn Ledger.own_price(self, at: Int, kind: ShortcutKind) -> Int {
   spec change = @purchase(at, kind)
   proved require @is_right()
   claim result == change.rise(at, at + 1)
@@ -209,7 +209,7 @@ fn Ledger.net_table_price(self, at: Int) -> Int {
 }
 
 // How much the whole tree would grow if one node grew by `own_price`, for a shortcut of this kind.
-pub fn Ledger.full_price(self, at: Int, own_price: Int, kind: ProofOnly<ShortcutKind>) -> Int {
+internal fn Ledger.full_price(self, at: Int, own_price: Int, kind: ProofOnly<ShortcutKind>) -> Int {
   spec change = @purchase(at, kind)
   proved require @is_right(), own_price == change.rise(at, at + 1)
   claim result == change.rise(0, 1)
@@ -243,7 +243,7 @@ pub fn Ledger.full_price(self, at: Int, own_price: Int, kind: ProofOnly<Shortcut
 }
 
 // Replaces one node's shortcuts.
-pub fn Ledger.set(edit self, at: Int, shortcuts: Shortcuts) {
+internal fn Ledger.set(edit self, at: Int, shortcuts: Shortcuts) {
   proved require @is_right()
   claim 0 <= at < (old @shortcuts).size
     and @shortcuts == (old @shortcuts).with_item_at(at, shortcuts)

@@ -50,7 +50,7 @@ spec fn Planner.follows(self, before: Planner) -> Bool {
 }
 
 // The extents are those with no shortcuts. The tree is only there for the claims to speak of.
-pub fn plan(
+internal fn plan(
   outline: Outline,
   extents: [Extent],
   lookups: [List<Int>],

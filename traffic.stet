@@ -35,7 +35,7 @@ pub type Traffic {
 }
 
 // Starts with no shortcuts.
-pub fn Traffic.new(outline: Outline, lookups: [List<Int>]) -> Traffic {
+internal fn Traffic.new(outline: Outline, lookups: [List<Int>]) -> Traffic {
   from outline
 
   spec demand = Demand { outline, lookups }
@@ -173,7 +173,12 @@ pub fn Traffic.still_useful(self, at: Int, shortcuts: Shortcuts) -> Shortcuts {
 
 // Accounts for a new shortcut that saves some steps, which `shortcuts` doesn't have yet. Returns
 // the nodes whose shortcuts may have stopped being useful.
-pub fn Traffic.add(edit self, shortcuts: [Shortcuts], at: Int, kind: ShortcutKind) -> List<Int> {
+internal fn Traffic.add(
+  edit self,
+  shortcuts: [Shortcuts],
+  at: Int,
+  kind: ShortcutKind,
+) -> List<Int> {
   proved require @is_right(shortcuts),
     0 <= at < shortcuts.size,
     @would_save(at, shortcuts[at], kind)

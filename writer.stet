@@ -103,7 +103,7 @@ fn make_room(branches: [Branch], shortcuts: [Shortcuts], edit extents: [Extent])
 }
 
 // The extents are those with no shortcuts.
-pub fn write(
+internal fn write(
   tree: Tree,
   outline: Outline,
   take extents: List<Extent>,

@@ -7,11 +7,17 @@ pub spec fn no_shortcuts(size: Int) -> List<Shortcuts> {
   if size <= 0 { [] } else { no_shortcuts(size - 1) + [Shortcuts {}] }
 }
 
+spec fn is_rising(ends: [u32]) -> Bool {
+  every high in 0..ends.size {
+    every low in 0..high { ends[low] <= ends[high] }
+  }
+}
+
 // Whether these are the ends of the lookups that end before `limit`, in order.
 spec fn has_ends(demand: Demand, ends: [u32], limit: Int) -> Bool {
   opaque
 
-  ends.is_sorted()
+  is_rising(ends)
     and (every end in ends { end < limit })
     and every n in 0..limit { ends.count(end => end == n) == demand.ending(n) }
 }

@@ -137,7 +137,7 @@ proof fn Packing.offset_is(self, b: Int, count: Int, end: Int) {
     @node_is(n)
     child_layout(@branch(b), count - 1)
 
-    // Each child adds its head and value, and a branch adds its tail too.
+    // Each child adds its head and value.
     prove @heads(b, count) == @heads(b, count - 1) + head_size(@node(n).value.size) by {
       @child_is(b, n)
     }
@@ -145,7 +145,7 @@ proof fn Packing.offset_is(self, b: Int, count: Int, end: Int) {
     if c == 0 {
       subtree_measures(@node(n))
 
-      // A leaf adds only its head and value.
+      // A leaf adds nothing more.
       prove @branch(b).offset(count)
         == @branch(b).offset(count - 1) + head_size(@node(n).value.size)
       @offset_is(b, count - 1, end)
@@ -153,6 +153,10 @@ proof fn Packing.offset_is(self, b: Int, count: Int, end: Int) {
       if c >= end { in_order(branches, end, c) } else { in_order(branches, c, end - 1) }
       prove c == end - 1
       @one_more_tail(branches[b].first_branch, end)
+
+      // A branch adds its tail as well.
+      prove @branch(b).offset(count)
+        == @branch(b).offset(count - 1) + head_size(@node(n).value.size) + @tails(c, end)
       @offset_is(b, count - 1, end - 1)
     }
   }
