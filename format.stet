@@ -120,11 +120,21 @@ pub inline fn read_table(bytes: [u8], parent: Header, index: Size) -> Size fails
   claim if succeeds { parent.header_end <= result <= bytes.size }
 
   at = parent.table_start + (index - 1) * parent.table_width
-  entry = bytes.slice(at, at + parent.table_width) else fail Damaged { offset: parent.table_start }
-  offset = entry.load_le64_padded()
+  if at + parent.table_width > bytes.size { fail Damaged { offset: parent.table_start } }
+  offset = read_entry(bytes, at, parent.table_width)
   if i128(parent.header_end) + i128(offset) > bytes.size {
     fail Damaged { offset: parent.table_start }
   }
 
   parent.header_end + Int(offset)
+}
+
+// A lookup reads up to three entries of each table, and one load is quicker than a loop.
+inline fn read_entry(bytes: [u8], at: Int, width: Width) -> u64 {
+  require 0 <= at <= bytes.size - width
+
+  claim result == little_endian(bytes[at..at + width])
+
+  if at + 8 > bytes.size { return bytes[at..at + width].load_le64_padded() }
+  bytes.load_le64(at) & ((1 << (8 * width)) - 1)
 }
