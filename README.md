@@ -66,7 +66,12 @@ and packing takes about twice as long on one.
 | 4,096 | 80 ms | 10 | 23 ms | 64 ms |
 | 65,536 | 80 ms | 8 | 19 ms | 50 ms |
 
-Its peak is 311 MB, of which the tree is 118 MB, the pack 102 MB and the benchmark's own lists about
+Times vary with the processor, and so may the gain from tuning the scan, which is nearly all the
+work at a budget of 256. On one machine, tuning cut playing at that budget from 1,970 ms to 1,150.
+On another it only went from about 4,200 ms to 3,750, and finding from 1,000 ms to 900. Packing
+became at least five times faster on both.
+
+The benchmark's peak is 311 MB, of which the tree is 118 MB, the pack 102 MB and its own lists about
 60 MB. Over repeated rounds that rises to about 350 MB, as the runtime keeps freed blocks for reuse.
 
 bench/main.stet tries other shapes. Each tree has a million nodes, and packs into 17 MB.
@@ -80,28 +85,57 @@ bench/main.stet tries other shapes. Each tree has a million nodes, and packs int
 | 333,000 levels deep | 321,803 | 1.1 s | 207,238 | 4.5 ms |
 
 ## How it's checked
+The claims are on `pack`, `open`, the cursor's calls and `Tree`'s, and in
+[proved.stet](proved.stet). They speak of two plain descriptions: [subtree.stet](subtree.stet) has a
+tree's bytes and steps, and [reading.stet](reading.stet) has what any bytes read as. No claim rests
+on a check of the answer at run time.
+
+**Proved,** for any tree, samples and budget, whenever `pack` returns:
+- Every path gives the value that was stored, and never `Damaged`. A path that isn't in the tree
+  gives nothing. That holds with any shortcuts, and with any bytes after the tree's.
+- The bytes are longer than they'd be with no shortcuts by exactly `added_bytes`, which is within
+  the budget.
+- The bytes have just the reported shortcuts, and without any one of those the samples would take
+  more steps.
+- No lookup takes more steps than it would with no shortcuts, even if it wasn't a sample.
+- `steps` and `plain_steps` are the samples' totals, and the cursor that `find` returns has taken
+  the steps that were counted for its path.
+
 **Proved,** for any bytes, however damaged:
-- Opening them and using a cursor never panics or reads outside them.
-- `child` and `find` always finish, and no cursor has taken more steps than there are bytes.
+- Opening them and using a cursor never panics or reads outside them. Each call ends, and no cursor
+  has taken more steps than there are bytes.
+- `open`, `child` and `find` give the same nodes and steps as reading one header at a time, and fail
+  just when that does. This covers the tuned scan.
 - Unless it fails with `Damaged`, `child` returns a cursor exactly when the index is from 0 to one
   less than `child_count`.
+- `each_child` visits what `child` returns, in order, up to the first child that's damaged.
+- A walk of the whole tree by `each_child` visits no more nodes than there are bytes, even if it
+  carries on after a call fails.
 
-The compiler also checks that `open`, `value`, `child` and `find` never allocate.
+The compiler also checks that `open`, `value`, `child_count`, `child` and `find` never allocate.
 
-**Checked on every call** of `pack`, which panics otherwise: the bytes that it wrote exceed the size
-that it measured without shortcuts by exactly `added_bytes`, which is within the budget.
+**Where the proofs stop:**
+- That `pack` and `Tree.add` return, without a panic, is only tested. Their indexes, sums and
+  `require` lines are checked at run time.
+- A `pack` that added no shortcuts would meet every claim, so how well it chooses is only tested.
+- `each_child` is proved with a closure that lists the children. Yours may still panic or loop, and
+  a walk by recursion may run out of stack on a deep tree.
+- The limit on a walk counts nodes. Without shortcuts, a walk of a deep tree can take time that's
+  quadratic in its size. A walk that calls `child` for the siblings after a damaged one isn't
+  covered, and may meet a node many times.
+- reading.stet decodes a header or a table's entry with the cursor's own code in format.stet. That's
+  proved right for the bytes of a tree. Which other bytes it refuses, and the offset in `Damaged`,
+  are only tested.
+- The proofs assume std's claims, and that a parallel loop gives the result of a plain one.
 
-**Only tested,** on random trees against a plain model in model.tests:
-- Every path gives the value that was stored, with or without shortcuts, and never `Damaged`.
-- The bytes are no more than the budget longer than the model's bytes without shortcuts.
-- Without any one of the chosen shortcuts, the samples would take more steps.
-- No shortcut that would fit and help is left out, and none makes any lookup take more steps.
-- The reported steps are the ones that cursors take.
+**Only tested:**
+- On random trees, no shortcut that would fit and help is left out. `pack` makes the same choices as
+  the planner from before tuning, which is kept in tests/. Ties have a case that's worked by hand.
+- The format has cases that are worked by hand, and a second plain version in model.tests.
+- On damaged bytes, cursors fail at the same offsets as the plain cursor in tests/.
+- `pack` really runs on several cores only in the scripts. test/cores.stet reads back every node of
+  four trees of over 16 MB each. test/large.stet checks the samples on the three trees of
+  bench/main.stet, and that their bytes haven't changed.
 
-**Also only tested,** against the plain code from before tuning, which is kept in tests/:
-- `pack` chooses the same shortcuts, and reports the same bytes and steps.
-- Cursors give the same values, steps and failures, on whole and on damaged bytes.
-
-test/large.stet checks the budget, the samples' values and their steps on the three trees of
-bench/main.stet, and that their bytes haven't changed. It's the only test in which `pack` really
-runs on several cores.
+The lemmas are in proofs/, and `stet doc FILE --code` prints a file without its proof steps. With
+no cache, `stet prove --thorough` takes about a minute and a half.
