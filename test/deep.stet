@@ -1,4 +1,5 @@
 // Packing must take time in proportion to a tree's size, however deep the tree is.
+import random
 import skiptree { Tree }
 
 // This is over ten times what the slowest tree here takes, so that a slow machine passes too.
@@ -24,4 +25,47 @@ fn pack_a_quiz() {
   pack_in_time("quiz", tree, 2 * turns, [List.filled(turns, 1)], Int.max_value())
 }
 
-fn main() { pack_a_quiz() }
+// A corridor of turns, with a closing scene beside it. At each turn, one of the choices goes on.
+type Corridor {
+  choices: Int,
+  // Which choice that is, or none if it varies.
+  way_on: Int?,
+  // The size that the tree should roughly have with no shortcuts.
+  size: Int,
+}
+
+fn pack_a_corridor(edit rng: random.Rng, corridor: Corridor) {
+  node_count = 500_000
+  usual_value_size = corridor.size / node_count - 1
+  var tree = Tree(""), here = tree.add(tree.root(), ""), path: List<Int> = [0]
+  tree.add(tree.root(), "The end.")
+  for _ in 0..node_count / corridor.choices {
+    (turn, way_on) = (here, corridor.way_on else rng.below(corridor.choices))
+    for index in 0..corridor.choices {
+      choice = tree.add(turn, rng.bytes(rng.below(2 * usual_value_size)))
+      if index == way_on { here = choice }
+    }
+
+    path.push(way_on)
+  }
+
+  // A sample that passes the whole corridor makes a length worth pricing at every turn.
+  lookups: List<List<Int>> = if rng.chance(0.5) { [path] } else { [path, [1]] }
+  budget = if rng.chance(0.5) { Int.max_value() } else { rng.between(100_000, 400_000) }
+  name = "{corridor.choices} choices in {corridor.size} bytes"
+  pack_in_time(name, tree, node_count, lookups, budget)
+}
+
+fn main() {
+  pack_a_quiz()
+
+  // A length needs a fourth byte at 2 MiB, and a table's entry at 16 MiB.
+  var rng = random.new(1)
+  for size in [2 << 20, 17 << 20] {
+    for way_on in [some(1), some(2), none] {
+      for choices in [3, 4] {
+        pack_a_corridor(edit rng, Corridor { choices, way_on, size })
+      }
+    }
+  }
+}
