@@ -82,7 +82,7 @@ bench/main.stet tries other shapes. Each tree has a million nodes, and packs int
 | | 1,000 | 0.06 s | 33 | 0.2 µs |
 | | 10,000 | 0.06 s | 8 | 0.1 µs |
 | 333,000 children of one root | 1,419,605 | 0.1 s | 3 | 0.2 µs |
-| 333,000 levels deep | 321,803 | 1.1 s | 207,238 | 4.5 ms |
+| 333,000 levels deep | 321,803 | 0.3 s | 207,238 | 4.5 ms |
 
 ## How it's checked
 The claims are on `pack`, `open`, the cursor's calls and `Tree`'s, and in

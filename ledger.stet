@@ -3,11 +3,12 @@
 // A shortcut's own bytes lie inside each of its ancestors. So they can push an ancestor's length or
 // table into a wider number, and that growth can do the same further up.
 //
-// Few nodes are close enough to a wider number for that. A node is settled if its numbers are as
-// wide with no shortcuts in the tree as with all of them. Growth passes over the settled nodes, so
-// that a deep tree doesn't take quadratic time.
+// A node is settled if its numbers are as wide with no shortcuts in the tree as with all of them,
+// and growth passes over it. Most nodes of a bushy tree are, but a deep one can have long lines of
+// nodes that aren't. Those are kept in chains, which hand growth up many nodes at a time.
 part proofs/ledger
 
+import ./chains { Chains, Link }
 import ./format { ShortcutKind, Shortcuts }
 import ./proofs/change { Change }
 import ./proofs/growth { Growth }
@@ -22,8 +23,9 @@ type Account {
   widths: Widths,
   // Whether any child has ever had a length.
   had_lengths_below: Bool = false,
+  is_settled: Bool = true,
   // Where the node's extent is in `unsettled`, or 0 if it's settled.
-  extent: u32 = 0,
+  slot: u32 = 0,
   // The nearest node, among this one and its ancestors, whose parent isn't settled. It's the root
   // if there's none.
   next_stop: u32 = 0,
@@ -33,8 +35,8 @@ type Account {
 pub type Ledger {
   branches: [Branch],
   accounts: List<Account>,
-  // The first isn't used.
-  unsettled: List<Extent>,
+  // The first slot isn't used.
+  unsettled: Chains,
   pub readonly shortcuts: List<Shortcuts>,
   pub readonly added_bytes: Int = 0,
   pub readonly plain_extents: ProofOnly<List<Extent>>,
@@ -58,18 +60,16 @@ internal fn Ledger.new(branches: [Branch], extents: [Extent]) -> Ledger {
 
   // How much each extent would grow if every node had both shortcuts.
   var growths = List.filled(branches.size, Extent {})
-  var unsettled: List<Extent> = [Extent {}]
   every_shortcut = Shortcuts { has_length: true, has_table: true }
   spec most = with_everything(branches, extents)
   spec fresh = accounts
   for at in reverse 0..branches.size {
-    invariant has_places(branches, extents, accounts, at, unsettled.size)
     invariant every b, account in accounts {
-      account == Account { ..fresh[b], extent: if b < at { 0 } else { account.extent } }
+      account == Account { ..fresh[b], is_settled: account.is_settled }
     }
 
     invariant every b in at..branches.size {
-      accounts[b].extent == 0 or unsettled[accounts[b].extent] == extents[b]
+      not accounts[b].is_settled or is_settled(branches, extents, b)
     }
 
     invariant every b in 0..at {
@@ -86,11 +86,7 @@ internal fn Ledger.new(branches: [Branch], extents: [Extent]) -> Ledger {
     }.widths()
 
     prove has_widths(most, widest, at)
-    if widest != accounts[at].widths {
-      accounts[at].extent = u32(unsettled.size)
-      unsettled.push(extents[at])
-    }
-
+    accounts[at].is_settled = widest == accounts[at].widths
     if at == 0 { break }
     own_growth = widest.shortcuts_size(branches[at].child_count, every_shortcut)
     proof {
@@ -121,11 +117,17 @@ internal fn Ledger.new(branches: [Branch], extents: [Extent]) -> Ledger {
 
     prove every c in 1..branches.size { branches[c].parent < c }
     parent = accounts[branches[at].parent]
-    accounts[at].next_stop = if parent.extent == 0 { parent.next_stop } else { u32(at) }
+    accounts[at].next_stop = if parent.is_settled { parent.next_stop } else { u32(at) }
   }
 
+  spec stopped = accounts
+  unsettled = chain_up(branches, extents, edit accounts)
   shortcuts = List.filled(branches.size, Shortcuts {})
   ledger = Ledger { branches, accounts, unsettled, shortcuts, plain_extents: proof_only(extents) }
+  prove every b in 0..branches.size { has_stop(branches, ledger.accounts, b) } by {
+    prove has_stop(branches, stopped, b)
+  }
+
   prove ledger.is_laid_out()
   proof ledger.growth().is_nothing(0, 1)
   prove every b in 0..branches.size { ledger.is_current(ledger.growth(), b) } by {
@@ -134,6 +136,42 @@ internal fn Ledger.new(branches: [Branch], extents: [Extent]) -> Ledger {
   }
 
   ledger
+}
+
+// Gives each unsettled node a slot. It's followed by its nearest unsettled ancestor if it holds
+// most of that one's bytes, so growth seldom has to change chains on its way to the root.
+fn chain_up(branches: [Branch], extents: [Extent], edit accounts: [Account]) -> Chains {
+  spec unplaced = old accounts
+  proved require is_ordered(branches), accounts.size == branches.size == extents.size
+  proved require every account in accounts { account.slot == 0 }
+  claim is_placing(branches, extents, unplaced, accounts, result)
+  claim every account in accounts { account.is_settled or account.slot != 0 }
+
+  var chains = Chains()
+  chains.push(0, :unlinked, Extent {})
+  for lowest in reverse 0..branches.size {
+    invariant is_placing(branches, extents, unplaced, accounts, chains)
+    invariant every account in accounts[lowest..] { account.is_settled or account.slot != 0 }
+
+    var at = lowest, link = Link.unlinked
+    while not accounts[at].is_settled and accounts[at].slot == 0 {
+      invariant is_placing(branches, extents, unplaced, accounts, chains)
+      invariant is_link(branches, accounts, chains, chains.size(), at, link)
+      invariant every b in lowest..accounts.size {
+        accounts[b].is_settled or accounts[b].slot != 0 or b == lowest == at
+      }
+
+      accounts[at].slot = u32(chains.size())
+      chains.push(u32(at), link, extents[at])
+      stop = accounts[at].next_stop
+      parent = branches[stop].parent
+      if stop == 0 or extents[at].children_size <= extents[parent].children_size / 2 { break }
+      at = parent
+      link = if is_last_child(branches, stop) { :last_child } else { :early_child }
+    }
+  }
+
+  chains
 }
 
 // How much a node would grow with one more shortcut. A table leaves nothing for the lengths of the
@@ -189,7 +227,7 @@ fn Ledger.net_table_price(self, at: Int) -> Int {
     @account_is(at)
     change.before.of_one(at)
     change.after().of_one(at)
-    if @accounts[at].extent == 0 {
+    if @accounts[at].is_settled {
       stays_settled(change.before, at)
       stays_settled(change.after(), at)
     }
@@ -197,8 +235,8 @@ fn Ledger.net_table_price(self, at: Int) -> Int {
 
   prove @is_current(@growth(), at)
   var widths = @accounts[at].widths
-  if @accounts[at].extent != 0 {
-    var extent = @unsettled[@accounts[at].extent]
+  if not @accounts[at].is_settled {
+    var extent = @unsettled.extent(@accounts[at].slot)
     extent.grow(-freed, is_last: false)
     widths = extent.widths()
   }
@@ -225,18 +263,19 @@ internal fn Ledger.full_price(self, at: Int, own_price: Int, kind: ProofOnly<Sho
     proof {
       change.goes_up(child)
       @account_is(parent)
-      @passes_over(change, parent)
     }
 
     prove @is_current(@growth(), parent)
     if @shortcuts[parent].has_length | @shortcuts[parent].has_table {
-      var extent = @unsettled[account.extent]
+      var extent = @unsettled.extent(account.slot)
       extent.grow(growth, is_last_child(@branches, child))
       growth += extent.widths().shortcuts_size(account.child_count, @shortcuts[parent])
         - @spent_on(parent)
     }
 
-    child = account.next_stop
+    last = @unsettled.reach(account.slot, growth)
+    proof @passes_along(change, parent, last)
+    child = @stop_after(last)
   }
 
   growth
@@ -274,28 +313,23 @@ internal fn Ledger.set(edit self, at: Int, shortcuts: Shortcuts) {
 
   while child > 0 {
     invariant @has_layout_of(before),
+      @unsettled.is_right(),
       @has_flags(),
       before.is_stop(change, child),
       growth == change.rise(child, child + 1)
-    invariant every b in 0..@accounts.size {
-      @is_current(
-        if b < child and before.is_moved(change, b) { change.before } else { change.after() },
-        b,
-      )
-    }
+    invariant @is_current_from(before, change, child)
 
     parent = @branches[child].parent
     proof {
       change.goes_up(child)
       before.account_is(parent)
-      before.passes_over(change, parent)
     }
 
     prove @is_current(change.before, parent)
     spec earlier = self
-    edit extent = @unsettled[@accounts[parent].extent]
-    extent.grow(growth, is_last_child(@branches, child))
-    widths = extent.widths()
+    slot = @accounts[parent].slot
+    @unsettled.grow(slot, growth, is_last_child(@branches, child))
+    widths = @unsettled.extent(slot).widths()
     if widths != @accounts[parent].widths {
       growth -= @spent_on(parent)
       @accounts[parent].widths = widths
@@ -315,12 +349,17 @@ internal fn Ledger.set(edit self, at: Int, shortcuts: Shortcuts) {
       )
     }
 
-    child = @accounts[parent].next_stop
+    spec stepped = self
+    last = @unsettled.carry(slot, growth)
+    proof @has_carried(stepped, before, change, parent, last)
+    child = @stop_after(last)
   }
 
   proof @keeps_layout(before)
   @added_bytes += growth
 }
+
+inline fn Ledger.stop_after(self, slot: Int) -> u32 { @accounts[@unsettled.branch(slot)].next_stop }
 
 inline fn Ledger.spent_on(self, at: Int) -> Int {
   @accounts[at].widths.shortcuts_size(@accounts[at].child_count, @shortcuts[at])

@@ -168,3 +168,20 @@ test "of two shortcuts that save the same, the one nearer the root is bought" {
   expect packed.plain_steps - packed.steps == 8
   expect listed(packed) == [(if shallow_leaves == 8 { shallow } else { deep }, :length)]
 }
+
+// Random trees are too shallow to fill a block of the ledger's chains.
+test "long corridors near a wider number get the plain planner's shortcuts" (seed: u32) {
+  set_time_limit(120s)
+  var rng = random.new(seed), model = Model(""), here = 0
+  for _ in 0..700 {
+    (turn, way_on) = (here, rng.below(3))
+    for index in 0..3 {
+      choice = add_fan(edit model, turn, rng.below(2))
+      if index == way_on { here = choice }
+    }
+  }
+
+  model.add(here, List.filled([16_384, 65_536][rng.below(2)] - rng.between(3000, 5500), u8(0)))
+  lookups = model.random_lookups(edit rng, rng.below(8)) + [model.nodes[here].path]
+  pack_and_compare(model, lookups, [rng.below(2500), Int.max_value()][rng.below(2)])
+}
