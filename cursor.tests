@@ -102,6 +102,32 @@ test "children that start at the same byte can't pass for a tree of 2^60 leaves"
   expect salvage(bytes) == 1
 }
 
+// The same, but it asks `child` for each index, and so also tries the siblings after a damaged one.
+fn salvage_by_index(bytes: [u8]) -> Int {
+  var met = Set<Int>(), waiting = List<Cursor>()
+  waiting.push(open(bytes) catch _ { return 0 })
+  while waiting.pop() is some(parent) {
+    expect not met.has(parent.node.value_start)
+    met.add(parent.node.value_start)
+    for index in 0..parent.child_count() {
+      if (parent.child(index) catch Damaged(_) { none }) is some(child) { waiting.push(child) }
+    }
+  }
+
+  met.size
+}
+
+test "a table that goes back on itself can't pass for a tree of 800 million nodes" {
+  // At each level, the first and third of four children have the same bytes.
+  var bytes: List<u8> = [0]
+  for _ in 0..28 {
+    end = u8(bytes.size)
+    bytes = [1, 52, end, 0, 0, 0, end, 0] + bytes + [0]
+  }
+
+  expect bytes.size == 253 and salvage_by_index(bytes) <= bytes.size
+}
+
 test "a node can't reach past its end, into a later sibling" {
   // In each, the node at [0, 0] would be the leaf z, which is also a later child of the root.
   past_its_length: List<u8> = [1, 16, 1, 1, 0, 2, 'z']
