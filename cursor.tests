@@ -146,18 +146,24 @@ test "a walk of damaged bytes meets no node twice" (seed: u32) {
   var rng = random.new(seed)
   model = random_model(edit rng, rng.between(1, 60))
   var bytes = model.bytes(model.random_shortcuts(edit rng))
-  expect salvage(bytes) == model.nodes.size
+  expect salvage(bytes) == model.nodes.size and salvage_by_index(bytes) == model.nodes.size
   for _ in 0..30 {
     bytes[rng.below(bytes.size)] = u8(rng.below([4, 40, 256][rng.below(3)]))
-    expect salvage(bytes) <= bytes.size
+    expect salvage(bytes) <= salvage_by_index(bytes) <= bytes.size
   }
 
   // These are nearly all headers, with short tables and lengths.
   for _ in 0..200 {
     soup =
       List.filled_by(40, _ => u8([0, 0, 1, 1, 1, 1, 2, 3, 6, 16, 17, 18, 18, 34][rng.below(14)]))
-    expect salvage(soup) <= soup.size
+    expect salvage(soup) <= salvage_by_index(soup) <= soup.size
   }
+}
+
+test "no two children share a byte, whatever their table says" (entries: List<u8>) {
+  offsets = entries.first_items(7).map(entry => entry % 8)
+  bytes = [1, u8(offsets.size * 16 + 2)] + offsets + List.filled(8, u8(0))
+  expect salvage_by_index(bytes) <= 9
 }
 
 test "each_child reaches every node, and passes a failure on" {

@@ -71,14 +71,15 @@ fn followed_by(spots: ProofOnly<List<Spot>>, next: Cursor) -> ProofOnly<List<Spo
   proof_only(spots + [next.spot()])
 }
 
-// How many descendants a walk by `each_child` can visit, starting with the child at `first`. It may
-// go in any order, and carry on after a call that fails.
+// How many descendants a walk can visit, starting with the child at `first`. It may use `child` or
+// `each_child`, go in any order, and carry on after a call that fails.
 spec fn visited_below(parent: Spot, first: Int) -> Int {
   decreases (parent.bytes.size - parent.node.header_end, parent.node.child_count - first)
 
   if not parent.has_child(first) { return 0 }
-  child = parent.child(first) else return 0
-  1 + visited_below(child, 0) + visited_below(parent, first + 1)
+  later = visited_below(parent, first + 1)
+  child = parent.child(first) else return later
+  1 + visited_below(child, 0) + later
 }
 
 // Whatever the bytes are, such a walk visits no more nodes than there are bytes.
