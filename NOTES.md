@@ -27,5 +27,6 @@
 - A negative budget is the caller's bug, and panics. A NodeId from another tree may panic, or name
   some other node.
 - A node that reaches past its length, or past where its parent's table puts the next or the last
-  child, is `Damaged`.
+  child, is `Damaged`. So is a child if the entries that a binary search for it reads in its parent's
+  table are out of order, and so one bad entry can cost many children.
 - Bytes after the root's last descendant are ignored.

@@ -63,8 +63,8 @@ and packing takes about twice as long on one.
 | Budget | Time to pack | Steps in a sample | Time to find them all | Time to play them all |
 |-:|-:|-:|-:|-:|
 | 256 | 70 ms | 402 | 390 ms | 1,460 ms |
-| 4,096 | 80 ms | 10 | 23 ms | 64 ms |
-| 65,536 | 80 ms | 8 | 19 ms | 50 ms |
+| 4,096 | 80 ms | 10 | 24 ms | 72 ms |
+| 65,536 | 80 ms | 8 | 21 ms | 63 ms |
 
 Times vary with the processor, and so may the gain from tuning the scan, which is nearly all the
 work at a budget of 256. On one machine, tuning cut playing at that budget from 1,970 ms to 1,150.
@@ -81,7 +81,7 @@ bench/main.stet tries other shapes. Each tree has a million nodes, and packs int
 | A story with 2 to 4 choices | 0 | 0.1 s | 312,483 | 1 ms |
 | | 1,000 | 0.06 s | 33 | 0.2 µs |
 | | 10,000 | 0.06 s | 8 | 0.1 µs |
-| 333,000 children of one root | 1,419,605 | 0.1 s | 3 | 0.2 µs |
+| 333,000 children of one root | 1,419,605 | 0.1 s | 3 | 0.4 µs |
 | 333,000 levels deep | 321,803 | 0.3 s | 207,238 | 4.5 ms |
 
 ## How it's checked
@@ -109,8 +109,8 @@ on a check of the answer at run time.
 - Unless it fails with `Damaged`, `child` returns a cursor exactly when the index is from 0 to one
   less than `child_count`.
 - `each_child` visits what `child` returns, in order, up to the first child that's damaged.
-- A walk of the whole tree by `each_child` visits no more nodes than there are bytes, even if it
-  carries on after a call fails.
+- A walk of the whole tree, by `each_child` or `child`, visits no more nodes than there are bytes,
+  even if it carries on after a call fails.
 
 The compiler also checks that `open`, `value`, `child_count`, `child` and `find` never allocate.
 
@@ -121,8 +121,7 @@ The compiler also checks that `open`, `value`, `child_count`, `child` and `find`
 - `each_child` is proved with a closure that lists the children. Yours may still panic or loop, and
   a walk by recursion may run out of stack on a deep tree.
 - The limit on a walk counts nodes. Without shortcuts, a walk of a deep tree can take time that's
-  quadratic in its size. A walk that calls `child` for the siblings after a damaged one isn't
-  covered, and may meet a node many times.
+  quadratic in its size.
 - reading.stet decodes a header or a table's entry with the cursor's own code in format.stet. That's
   proved right for the bytes of a tree. Which other bytes it refuses, and the offset in `Damaged`,
   are only tested.

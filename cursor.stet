@@ -2,7 +2,7 @@
 part proofs/cursor
 
 import ./format { Damaged, Header, read_header, read_table }
-import ./reading { Scan, Spot, header_at, listed_start, pass, pass_in_two, root_of, spot_at }
+import ./reading { Scan, Span, Spot, header_at, listed_start, pass, pass_in_two, root_of, spot_at }
 
 // Each call claims that it never panics, and `each_child` does so in proved.stet. `must not panic`
 // would also cover the closure that a caller gives it, and so rule out a recursive walk.
@@ -77,8 +77,7 @@ pub inline fn Cursor.child(self, index: Int) -> Cursor? fails Damaged {
 
   var start = @node.header_end, end = @bytes.size, steps = @steps
   if @node.table_width > 0 {
-    start = @listed_start(index)
-    end = @listed_end(index, @listed_start(@node.child_count - 1))
+    (start, end) = @listed_span(index)
   } else if index > 0 {
     start = skip_nodes(@bytes, start, index, edit steps)
   }
@@ -96,31 +95,48 @@ inline fn Cursor.listed_start(self, index: Size) -> Size fails Damaged {
   if index == 0 { @node.header_end } else { read_table(@bytes, @node, index) }
 }
 
-// Where the table says that a child ends. Only the last child may go past `last_start`, since a
-// scan doesn't look at the others.
-inline fn Cursor.listed_end(self, index: Size, last_start: Size) -> Size fails Damaged {
-  if index + 1 == @node.child_count { return @bytes.size }
-  end = read_table(@bytes, @node, index + 1)
-  if end > last_start { fail Damaged { offset: @node.table_start } }
-  end
+// Where the table says that a child starts and ends.
+//
+// A damaged table could give two children the same bytes, and reading all of it to check would take
+// too long. But any two children part at some entry of a binary search, so it's enough that those
+// entries are in order. The search leaves out the last child, since a scan goes straight to that.
+inline fn Cursor.listed_span(self, index: Size) -> (Size, Size) fails Damaged {
+  require index < @node.child_count
+
+  spec expected = @spot().listed_span(index)
+  claim if succeeds { @node.header_end <= result.0 <= result.1 <= @bytes.size }
+  claim if succeeds {
+    expected == Span { start: result.0, end: result.1 }
+  } else {
+    expected is none
+  }
+
+  var low: Size = 0, high: Size = @node.child_count - 1
+  var start = @node.header_end, end = @listed_start(high)
+  if index == high { return (end, @bytes.size) }
+  while high - low > 1 {
+    decreases high - low
+    invariant @spot().narrowed(index, low, high, Span { start, end }) == expected
+
+    middle = (low + high) / 2
+    cut = @listed_start(middle)
+    if not start <= cut <= end { fail Damaged { offset: @node.table_start } }
+    if index < middle { (high, end) = (middle, cut) } else { (low, start) = (middle, cut) }
+  }
+
+  (start, end)
 }
 
 // Calls `visit` with each child's index, and the cursor that `child` would return for it. This
 // takes one pass, where calling `child` for each index may start from the first child every time.
 pub fn Cursor.each_child<E>(self, visit: fn(Int, Cursor) fails E) fails Damaged | E {
-  if @node.child_count == 0 { return }
-
-  var start = @node.header_end, steps = @steps
   if @node.table_width > 0 {
-    last_start = @listed_start(@node.child_count - 1)
     for index in 0..@node.child_count {
-      invariant index == @node.child_count or listed_start(@bytes, @node, index) == start
-
-      end = @listed_end(index, last_start)
-      visit(index, enter(@bytes[..end], start, steps))
-      start = end
+      (start, end) = @listed_span(index)
+      visit(index, enter(@bytes[..end], start, @steps))
     }
   } else {
+    var start = @node.header_end, steps = @steps
     spec first = Scan { at: start, steps }
     for index in 0..@node.child_count {
       invariant pass(@bytes, first, index - 1) == Scan { at: start, steps }

@@ -129,7 +129,7 @@ pub inline fn read_table(bytes: [u8], parent: Header, index: Size) -> Size fails
   parent.header_end + Int(offset)
 }
 
-// A lookup reads up to three entries of each table, and one load is quicker than a loop.
+// A lookup reads several entries of each table, and one load is quicker than a loop.
 inline fn read_entry(bytes: [u8], at: Int, width: Width) -> u64 {
   require 0 <= at <= bytes.size - width
 

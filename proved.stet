@@ -1,7 +1,7 @@
 // Laws about several calls. This file has no `pub module` line, so users can't import it.
 part proofs/walks
 
-import ./reading { Scan, Spot, listed_start, pass, pass_in_two, root_of, spot_at }
+import ./reading { Scan, Span, Spot, listed_start, pass, pass_in_two, root_of, spot_at }
 import ./proofs/needed
 import ./proofs/round_trip
 import ./skiptree { Cursor, Shortcut, Tree }

@@ -8,6 +8,9 @@ pub spec data Spot { bytes: List<u8>, node: Header, steps: Int }
 // Where a scan has got to, and the headers read so far.
 pub spec data Scan { at: Int, steps: Int }
 
+// Where some children start and end.
+pub spec data Span { start: Int, end: Int }
+
 // No program can hold more bytes than this.
 pub const most_bytes = 1 << 48
 
@@ -82,12 +85,29 @@ pub spec fn Spot.value(self) -> [u8]? {
 
 pub spec fn Spot.has_child(self, index: Int) -> Bool { 0 <= index < @node.child_count }
 
-// Where the table says that a child ends.
-pub spec fn Spot.listed_end(self, index: Int) -> Int? {
-  if index + 1 == @node.child_count { return @bytes.size }
-  end = try listed_start(@bytes, @node, index + 1)
-  if end > (try listed_start(@bytes, @node, @node.child_count - 1)) { return none }
-  end
+// The bytes that the table gives a child.
+pub spec fn Spot.listed_span(self, index: Int) -> Span? {
+  last = @node.child_count - 1
+  last_start = try listed_start(@bytes, @node, last)
+  if index == last { return Span { start: last_start, end: @bytes.size } }
+  @narrowed(index, 0, last, Span { start: @node.header_end, end: last_start })
+}
+
+// The same, given the bytes of the children in `low..high`.
+pub spec fn Spot.narrowed(self, index: Int, low: Int, high: Int, span: Span) -> Span? {
+  decreases high - low
+  claim if result is some(part) { span.start <= part.start and part.end <= span.end }
+  claim if result is some(part) and span.start <= span.end { part.start <= part.end }
+
+  if high - low <= 1 { return span }
+  middle = (low + high) / 2
+  cut = try listed_start(@bytes, @node, middle)
+  if not span.start <= cut <= span.end { return none }
+  if index < middle {
+    @narrowed(index, low, middle, Span { ..span, end: cut })
+  } else {
+    @narrowed(index, middle, high, Span { ..span, start: cut })
+  }
 }
 
 pub spec fn Spot.child(self, index: Int) -> Spot? {
@@ -95,8 +115,8 @@ pub spec fn Spot.child(self, index: Int) -> Spot? {
     return spot_at(@bytes, try pass(@bytes, Scan { at: @node.header_end, steps: @steps }, index))
   }
 
-  start = try listed_start(@bytes, @node, index)
-  spot_at(@bytes[..try @listed_end(index)], Scan { at: start, steps: @steps })
+  span = try @listed_span(index)
+  spot_at(@bytes[..span.end], Scan { at: span.start, steps: @steps })
 }
 
 pub spec type Outcome = found(Spot) | missing | damaged

@@ -2,7 +2,7 @@
 import leb128
 import ../format { Header }
 import ../reading {
-  Scan, Spot, header_at, listed_start, most_bytes, pass, pass_in_two, root_of, spot_at,
+  Scan, Span, Spot, header_at, listed_start, most_bytes, pass, pass_in_two, root_of, spot_at,
 }
 import ../subtree {
   Subtree, after_value, child_layout, digit_count, digit_count_rises, digits, entries,
@@ -267,6 +267,36 @@ pub proof fn value_shows(spot: Spot, tree: Subtree) {
   claim spot.value() == tree.value, spot.node.child_count == tree.children.size
 }
 
+spec fn span_of(spot: Spot, tree: Subtree, low: Int, high: Int) -> Span {
+  require 0 <= low <= high <= tree.children.size
+
+  Span {
+    start: spot.node.header_end + tree.offset(low),
+    end: spot.node.header_end + tree.offset(high),
+  }
+}
+
+// A tree's table is in order, so a search of it finds any child.
+proof fn search_shows(spot: Spot, tree: Subtree, index: Int, low: Int, high: Int) {
+  require shows(spot, tree), tree.shortcuts.has_table, 0 <= low <= index < high < tree.children.size
+  decreases high - low
+
+  claim spot.narrowed(index, low, high, span_of(spot, tree, low, high))
+    == span_of(spot, tree, index, index + 1)
+
+  if high - low > 1 {
+    middle = (low + high) / 2
+    table_reads(spot.bytes, spot.node.header_end - tree.header().size, tree, spot.node, middle)
+    offsets_rise(tree, low, middle)
+    offsets_rise(tree, middle, high)
+    if index < middle {
+      search_shows(spot, tree, index, low, middle)
+    } else {
+      search_shows(spot, tree, index, middle, high)
+    }
+  }
+}
+
 pub proof fn child_shows(spot: Spot, tree: Subtree, index: Int) {
   require shows(spot, tree), 0 <= index < tree.children.size
 
@@ -286,11 +316,17 @@ pub proof fn child_shows(spot: Spot, tree: Subtree, index: Int) {
       tree.children[index],
     )
   } else {
-    table_reads(spot.bytes, at, tree, spot.node, index)
-    if index + 1 < count { offsets_rise(tree, index + 1, count - 1) }
+    table_reads(spot.bytes, at, tree, spot.node, count - 1)
+    layout_of(tree)
+    child_layout(tree, index)
+    if index + 1 < count { search_shows(spot, tree, index, 0, count - 1) }
 
-    if spot.listed_end(index) is some(end) {
-      spot_shows(spot.bytes[..end], Scan { at: start, steps: spot.steps }, tree.children[index])
+    if spot.listed_span(index) is some(span) {
+      spot_shows(
+        spot.bytes[..span.end],
+        Scan { at: start, steps: spot.steps },
+        tree.children[index],
+      )
     }
   }
 }

@@ -99,11 +99,23 @@ pub fn Cursor.child(self, index: Int) -> Cursor? fails Damaged {
   }
 
   last = @node.child_count - 1
-  start = if index == 0 { @node.header_end } else { read_table(@bytes, @node, index) }
-  if index == last { return enter(@bytes, start, steps) }
-  end = read_table(@bytes, @node, index + 1)
-  if end > read_table(@bytes, @node, last) { fail Damaged { offset: @node.table_start } }
-  enter(@bytes[..end], start, steps)
+  last_start = if last == 0 { @node.header_end } else { read_table(@bytes, @node, last) }
+  if index == last { return enter(@bytes, last_start, steps) }
+  @search(index, 0, last, @node.header_end, last_start)
+}
+
+// Finds a child among those in `low..high`, which have the bytes in `start..end`.
+fn Cursor.search(self, index: Int, low: Int, high: Int, start: Size, end: Size) -> Cursor
+    fails Damaged {
+  if high == low + 1 { return enter(@bytes[..end], start, @steps) }
+  middle = (low + high) / 2
+  cut = read_table(@bytes, @node, middle)
+  if cut < start or cut > end { fail Damaged { offset: @node.table_start } }
+  if index < middle {
+    @search(index, low, middle, start, cut)
+  } else {
+    @search(index, middle, high, cut, end)
+  }
 }
 
 // Calls `visit` with each child's index, and the cursor that `child` would return for it. This
