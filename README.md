@@ -108,7 +108,8 @@ on a check of the answer at run time.
   just when that does. This covers the tuned scan.
 - Unless it fails with `Damaged`, `child` returns a cursor exactly when the index is from 0 to one
   less than `child_count`.
-- `each_child` visits what `child` returns, in order, up to the first child that's damaged.
+- `each_child` visits what `child` returns, in order, up to the first child that's damaged. It fails
+  if there is one, and not otherwise.
 - A walk of the whole tree, by `each_child` or `child`, visits no more nodes than there are bytes,
   even if it carries on after a call fails.
 

@@ -48,13 +48,17 @@ pub fn look_up(bytes: [u8], tree: ProofOnly<Subtree>, path: [Int]) -> Cursor? {
   skiptree.open(bytes).find(path)
 }
 
-// `each_child` visits just what `child` returns, in order, up to the first child that's damaged.
-pub fn visited_children(parent: Cursor) -> ProofOnly<List<Spot>> {
+// `each_child` visits just what `child` returns, in order, up to the first child that's damaged. It
+// fails if there is one, and not otherwise.
+pub fn visited_children(parent: Cursor) -> (ProofOnly<List<Spot>>, Bool) {
+  spec spots = result.0
+  spec has_failed = result.1
   claim never panics
   claim terminates
-  claim result.size <= parent.child_count()
-  claim every index, spot in result { parent.spot().child(index) == spot }
-  claim result.size == parent.child_count() or parent.spot().child(result.size) is none
+  claim spots.size <= parent.child_count()
+  claim every index, spot in spots { parent.spot().child(index) == spot }
+  claim has_failed == (spots.size < parent.child_count())
+  claim not has_failed or parent.spot().child(spots.size) is none
 
   var visited: ProofOnly<List<Spot>> = proof_only([])
   parent.each_child((index, child) => {
@@ -62,9 +66,11 @@ pub fn visited_children(parent: Cursor) -> ProofOnly<List<Spot>> {
     invariant every k, spot in visited { parent.spot().child(k) == spot }
 
     visited = followed_by(visited, child)
-  }) catch _ {}
+  }) catch _ {
+    return (visited, true)
+  }
 
-  visited
+  (visited, false)
 }
 
 fn followed_by(spots: ProofOnly<List<Spot>>, next: Cursor) -> ProofOnly<List<Spot>> {
