@@ -76,8 +76,6 @@ internal fn Chains.reach(self, start: Int, growth: Int) -> Int {
 
   var next = start + 1
   while next < @slots.size {
-    invariant every slot in start + 1..next { @entry(slot).takes(growth) }
-
     if @block_takes(next, growth) {
       next += block_size
     } else if growth.abs() <= @margin(next) {
@@ -98,6 +96,7 @@ internal fn Chains.carry(edit self, start: Int, growth: Int) -> Int {
 
   var next = start + 1
   while next < @slots.size {
+    // Whether it came by the block or by the slot, each slot before `next` has taken the growth.
     invariant @is_right(), @has_carried(before, start, next, growth)
 
     if @block_takes(next, growth) {

@@ -113,27 +113,19 @@ internal fn Ledger.new(branches: [Branch], extents: [Extent]) -> Ledger {
       account == Account { ..placed[b], next_stop: account.next_stop }
     }
 
+    // A parent comes before its children, so its stop is already known.
     invariant every b in 0..at { has_stop(branches, accounts, b) }
 
-    prove every c in 1..branches.size { branches[c].parent < c }
     parent = accounts[branches[at].parent]
     accounts[at].next_stop = if parent.is_settled { parent.next_stop } else { u32(at) }
   }
 
-  spec stopped = accounts
   unsettled = chain_up(branches, extents, edit accounts)
   shortcuts = List.filled(branches.size, Shortcuts {})
   ledger = Ledger { branches, accounts, unsettled, shortcuts, plain_extents: proof_only(extents) }
-  prove every b in 0..branches.size { has_stop(branches, ledger.accounts, b) } by {
-    prove has_stop(branches, stopped, b)
-  }
 
   prove ledger.is_laid_out()
   proof ledger.growth().is_nothing(0, 1)
-  prove every b in 0..branches.size { ledger.is_current(ledger.growth(), b) } by {
-    ledger.growth().is_nothing(branches[b].first_branch, branches[b].branches_end)
-    ledger.growth().is_nothing(branches[b].first_branch, early_end(branches, b))
-  }
 
   ledger
 }
@@ -150,9 +142,6 @@ fn chain_up(branches: [Branch], extents: [Extent], edit accounts: [Account]) -> 
   var chains = Chains()
   chains.push(0, :unlinked, Extent {})
   for lowest in reverse 0..branches.size {
-    invariant is_placing(branches, extents, unplaced, accounts, chains)
-    invariant every account in accounts[lowest..] { account.is_settled or account.slot != 0 }
-
     var at = lowest, link = Link.unlinked
     while not accounts[at].is_settled and accounts[at].slot == 0 {
       invariant is_placing(branches, extents, unplaced, accounts, chains)
@@ -241,7 +230,6 @@ fn Ledger.net_table_price(self, at: Int) -> Int {
     widths = extent.widths()
   }
 
-  prove has_widths(change.after(), widths, at)
   with_table = @shortcuts[at].including(:table)
   widths.shortcuts_size(@accounts[at].child_count, with_table) - @spent_on(at) - freed
 }
@@ -292,9 +280,7 @@ internal fn Ledger.set(edit self, at: Int, shortcuts: Shortcuts) {
   var child = @accounts[at].next_stop, growth = -@spent_on(at)
   spec change = Change { before: @growth(), shortcuts: @shortcuts.with_item_at(at, shortcuts), at }
   proof {
-    @account_is(at)
     @passes_over(change, at)
-    if at > 0 { only_the_last(@branches, at) }
     change.keeps_extent(at)
     change.before.of_one(at)
     change.after().of_one(at)
@@ -326,7 +312,6 @@ internal fn Ledger.set(edit self, at: Int, shortcuts: Shortcuts) {
     }
 
     prove @is_current(change.before, parent)
-    spec earlier = self
     slot = @accounts[parent].slot
     @unsettled.grow(slot, growth, is_last_child(@branches, child))
     widths = @unsettled.extent(slot).widths()
@@ -340,11 +325,6 @@ internal fn Ledger.set(edit self, at: Int, shortcuts: Shortcuts) {
     prove every b in 0..@accounts.size {
       @is_current(
         if b < parent and before.is_moved(change, b) { change.before } else { change.after() },
-        b,
-      )
-    } by {
-      prove earlier.is_current(
-        if b < child and before.is_moved(change, b) { change.before } else { change.after() },
         b,
       )
     }

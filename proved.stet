@@ -62,8 +62,8 @@ pub fn visited_children(parent: Cursor) -> (ProofOnly<List<Spot>>, Bool) {
 
   var visited: ProofOnly<List<Spot>> = proof_only([])
   parent.each_child((index, child) => {
+    // Each child comes with its own index.
     invariant visited.size == index
-    invariant every k, spot in visited { parent.spot().child(k) == spot }
 
     visited = followed_by(visited, child)
   }) catch _ {

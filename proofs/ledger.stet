@@ -275,9 +275,7 @@ proof fn Ledger.passes_along(self, change: Change, c: Int, last: Int) {
 
   @slot_is(last)
   @account_is(top)
-  if last == first {
-    @account_is(c)
-  } else {
+  if first < last {
     @passes_along(change, c, last - 1)
     child = Int(@accounts[@unsettled.entry(last - 1).branch].next_stop)
     change.goes_up(child)
@@ -316,13 +314,6 @@ proof fn Ledger.has_carried(
   prove every b in 0..@accounts.size {
     @is_current(
       if b < stop and before.is_moved(change, b) { change.before } else { change.after() },
-      b,
-    )
-  } by {
-    stepped.account_is(b)
-    prove before.is_moved(change, b) == stepped.is_moved(change, b)
-    prove stepped.is_current(
-      if b < c and before.is_moved(change, b) { change.before } else { change.after() },
       b,
     )
   }

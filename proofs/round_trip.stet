@@ -317,8 +317,6 @@ pub proof fn child_shows(spot: Spot, tree: Subtree, index: Int) {
     )
   } else {
     table_reads(spot.bytes, at, tree, spot.node, count - 1)
-    layout_of(tree)
-    child_layout(tree, index)
     if index + 1 < count { search_shows(spot, tree, index, 0, count - 1) }
 
     if spot.listed_span(index) is some(span) {

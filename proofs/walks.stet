@@ -76,7 +76,6 @@ proof fn listed_children_fit(parent: Spot, low: Int, high: Int, span: Span) {
 
   middle = (low + high) / 2
   if high - low == 1 {
-    prove parent.listed_span(low) == span
     node_fits(parent.bytes[..span.end], Scan { at: span.start, steps: parent.steps })
   } else if listed_start(parent.bytes, parent.node, middle) is some(cut)
       and span.start <= cut <= span.end {
