@@ -8,6 +8,15 @@
   store several stories, make them the children of an empty root.
 - **May a sample lookup name a node that isn't there?** Here it may, as it can on the device. It
   counts for the steps that it takes before it finds that out.
+- **Should the package have its own walk of the whole tree?** SPEC.md asks only for lookups, so a
+  caller writes the walk, and rule 6 is kept only as far as the number of nodes goes. On very deep
+  bytes, sound or damaged, a walk can take quadratic time (43 s for 360 KB), and one by recursion
+  can run out of stack (600 KB does it). A new call could list every node in one pass with no
+  recursion, at the cost of a list as long as the tree is deep.
+- **Is a greedy choice good enough?** SPEC.md doesn't ask for the best one. Here a path through two
+  menus of 201 choices, past one small branch, takes 204 steps with a budget of 400, where two
+  tables would fit and make it 8. A larger budget can also give more steps: a third more, on one
+  random tree. Trying more starting points would narrow both, and make packing slower.
 
 ## Rules that must always hold
 1. Every path gives the same value with or without shortcuts, and it's the value that I stored. A
@@ -27,6 +36,6 @@
 - A negative budget is the caller's bug, and panics. A NodeId from another tree may panic, or name
   some other node.
 - A node that reaches past its length, or past where its parent's table puts the next or the last
-  child, is `Damaged`. So is a child if the entries that a binary search for it reads in its parent's
-  table are out of order, and so one bad entry can cost many children.
+  child, is `Damaged`. So is a child if a binary search of its parent's table meets entries that are
+  out of order, and so one bad entry can cost many children.
 - Bytes after the root's last descendant are ignored.

@@ -32,7 +32,7 @@ fn main() {
 | `open(bytes)` | Returns a cursor at the root. |
 | `cursor.value()`, `cursor.child_count()` | Read the node. |
 | `cursor.child(index)`, `cursor.find(path)` | Return a new cursor, or none if there's no such node. |
-| `cursor.each_child(visit)` | Visits the children in one pass. |
+| `cursor.each_child(visit)` | Visits the children in one pass. It only lends each cursor, so use `child` for one that you'll keep. |
 | `cursor.steps` | The headers that were read on the way from the root. |
 
 Opening or moving fails with `Damaged` if it meets bytes that can't be a tree. There's no checksum,
@@ -47,10 +47,12 @@ A step is one node whose header a lookup reads. A node can have either of these,
 Without them, a small leaf takes one byte more than its value, and a small branch two.
 [format.stet](format.stet) describes the bytes.
 
-`pack` keeps buying the shortcut that saves the most steps for each byte, counting the bytes by which
-enclosing lengths and tables would grow. It takes back any that a later one makes useless. The
+`pack` keeps buying the shortcut that saves the most steps for each byte, counting the bytes by
+which enclosing lengths and tables would grow. It takes back any that a later one makes useless. The
 choice isn't always the best possible. Against an exhaustive search of 1,500 small trees, it was the
-best for 98% of them, saved 99.9% of the possible steps in all, and saved 75% at worst.
+best for 98% of them, saved 99.9% of the possible steps in all, and saved 75% at worst. Other trees
+can do worse: where two large tables would just fit, it may save only half of what they would. A
+larger budget now and then gives more steps, so compare `steps` if you try several.
 
 ## Speed
 `pack` uses several cores for a large tree, and gives the same bytes on any number of them. Cursors
@@ -83,6 +85,9 @@ bench/main.stet tries other shapes. Each tree has a million nodes, and packs int
 | | 10,000 | 0.06 s | 8 | 0.1 µs |
 | 333,000 children of one root | 1,419,605 | 0.1 s | 3 | 0.4 µs |
 | 333,000 levels deep | 321,803 | 0.3 s | 207,238 | 4.5 ms |
+
+Buying a shortcut at every level of a very deep tree takes longer for each level as it gets deeper.
+That's up to about 3 s for a third of a million levels, and 45 s for two million.
 
 ## How it's checked
 The claims are on `pack`, `open`, the cursor's calls and `Tree`'s, and in
@@ -119,10 +124,11 @@ The compiler also checks that `open`, `value`, `child_count`, `child` and `find`
 - That `pack` and `Tree.add` return, without a panic, is only tested. Their indexes, sums and
   `require` lines are checked at run time.
 - A `pack` that added no shortcuts would meet every claim, so how well it chooses is only tested.
+  So is how long it takes, by test/deep.stet.
 - `each_child` is proved with a closure that lists the children. Yours may still panic or loop, and
   a walk by recursion may run out of stack on a deep tree.
-- The limit on a walk counts nodes. Without shortcuts, a walk of a deep tree can take time that's
-  quadratic in its size.
+- The limit on a walk counts nodes. Where there are no shortcuts, a walk of a deep tree can take
+  time that's quadratic in its size, and so can a walk of a wide one by `child`.
 - reading.stet decodes a header or a table's entry with the cursor's own code in format.stet. That's
   proved right for the bytes of a tree. Which other bytes it refuses, and the offset in `Damaged`,
   are only tested.

@@ -1,4 +1,4 @@
-// Packing must take time in proportion to a tree's size, however deep the tree is.
+// Packing a tree of half a million nodes must take seconds, even if it's one long corridor.
 import random
 import skiptree { Tree }
 
