@@ -1,22 +1,11 @@
 # Notes
 
 ## Open questions
-- **What is a step?** SPEC.md doesn't say. Here it's one node whose header a lookup reads, whether
-  the node is on the path or in the way. A jump by a length or by a table adds no step of its own.
-- **One tree or several?** SPEC.md speaks of "trees back to back", and then of "one tightly packed
-  tree". Here the trees that lie back to back are a node's children, and a pack has one root. To
-  store several stories, make them the children of an empty root.
-- **May a sample lookup name a node that isn't there?** Here it may, as it can on the device. It
-  counts for the steps that it takes before it finds that out.
 - **Should the package have its own walk of the whole tree?** SPEC.md asks only for lookups, so a
   caller writes the walk, and rule 6 is kept only as far as the number of nodes goes. On very deep
   bytes, sound or damaged, a walk can take quadratic time (43 s for 360 KB), and one by recursion
   can run out of stack (600 KB does it). A new call could list every node in one pass with no
   recursion, at the cost of a list as long as the tree is deep.
-- **Is a greedy choice good enough?** SPEC.md doesn't ask for the best one. Here a path through two
-  menus of 201 choices, past one small branch, takes 204 steps with a budget of 400, where two
-  tables would fit and make it 8. A larger budget can also give more steps: a third more, on one
-  random tree. Trying more starting points would narrow both, and make packing slower.
 
 ## Rules that must always hold
 1. Every path gives the same value with or without shortcuts, and it's the value that I stored. A
@@ -30,6 +19,11 @@
 6. Damaged bytes can't crash or hang my device, even in a walk of the whole tree.
 
 ## Other rules
+- A step is one header read, whether its node is on the path or in the way. A jump by a length or by
+  a table adds no step of its own.
+- A pack has one root. To store several stories, make them the children of an empty root.
+- A sample that leads to no node counts for the steps that it takes before it finds that out.
+- The choice of shortcuts is greedy, and needn't be the best. README.md gives its limits.
 - The same tree, samples and budget always give the same bytes.
 - If two shortcuts save the same steps for each byte, the one nearer the root is tried first.
 - Budget that can't save a sample lookup a step is left unspent.
