@@ -77,6 +77,14 @@ fn followed_by(spots: ProofOnly<List<Spot>>, next: Cursor) -> ProofOnly<List<Spo
   proof_only(spots + [next.spot()])
 }
 
+// No bytes can crash a walk of the whole tree, or keep it going forever.
+pub fn walk_to_the_end(start: Cursor) {
+  claim never panics
+  claim terminates
+
+  start.each_child((_, child) => walk_to_the_end(child))
+}
+
 // How many descendants a walk can visit, starting with the child at `first`. It may use `child` or
 // `each_child`, go in any order, and carry on after a call that fails.
 spec fn visited_below(parent: Spot, first: Int) -> Int {
