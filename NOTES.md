@@ -1,11 +1,7 @@
 # Notes
 
 ## Open questions
-- **Should the package have its own walk of the whole tree?** SPEC.md asks only for lookups, so a
-  caller writes the walk, and rule 6 is kept only as far as the number of nodes goes. On very deep
-  bytes, sound or damaged, a walk can take quadratic time (43 s for 360 KB), and one by recursion
-  can run out of stack (600 KB does it). A new call could list every node in one pass with no
-  recursion, at the cost of a list as long as the tree is deep.
+There are none.
 
 ## Rules that must always hold
 1. Every path gives the same value with or without shortcuts, and it's the value that I stored. A
@@ -16,7 +12,11 @@
    steps.
 4. No lookup takes more steps because of a shortcut, even if it wasn't among my samples.
 5. The bytes and steps that I'm told about are the ones that I get.
-6. Damaged bytes can't crash or hang my device, even in a walk of the whole tree.
+6. No bytes, sound or damaged, can crash or hang my device in a lookup or in the package's walk of
+   the whole tree. A walk of my own meets no more nodes than there are bytes.
+7. Walking a packed tree from its root gives every node that I stored, once and in order, with or
+   without shortcuts.
+8. The walk never shows me a value that a lookup of that node's path wouldn't give.
 
 ## Other rules
 - A step is one header read, whether its node is on the path or in the way. A jump by a length or by
@@ -32,4 +32,5 @@
 - A node that reaches past its length, or past where its parent's table puts the next or the last
   child, is `Damaged`. So is a child if a binary search of its parent's table meets entries that are
   out of order, and so one bad entry can cost many children.
+- If a length covers more bytes than its node's children need, the rest are ignored.
 - Bytes after the root's last descendant are ignored.

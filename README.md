@@ -22,6 +22,12 @@ fn main() {
   // A device needs only the bytes.
   scene = skiptree.open(packed.bytes).find([1]) else panic("there's no such scene")
   Console.print(scene.value().utf8_lossy())  // Go home.
+
+  // To check or search a whole story, walk it.
+  for visit in skiptree.open(packed.bytes).walk() {
+    Console.print("{"  ".repeat(visit.depth)}{visit.value.utf8_lossy()}")
+    if visit.value == "Gold." { break }
+  }
 }
 ```
 
@@ -33,10 +39,27 @@ fn main() {
 | `cursor.value()`, `cursor.child_count()` | Read the node. |
 | `cursor.child(index)`, `cursor.find(path)` | Return a new cursor, or none if there's no such node. |
 | `cursor.each_child(visit)` | Visits the children in one pass. It only lends each cursor, so use `child` for one that you'll keep. |
+| `cursor.walk()` | Returns an iterator over the node and all its descendants. Each visit has a `depth`, a `value` and a `child_count`. |
 | `cursor.steps` | The headers that were read on the way from the root. |
 
 Opening or moving fails with `Damaged` if it meets bytes that can't be a tree. There's no checksum,
 so damage can also give a wrong value. demo/main.stet packs and plays a longer story.
+
+## Walking a whole tree
+**Use `walk` for bytes that you don't trust.** A walk of your own, by `each_child` or `child`, can
+take quadratic time on a deep tree, and if it recurses it can run out of stack.
+
+- A node comes before its children, and they come in order. Depths count from 0 at the cursor, and
+  the walk never goes on to that node's siblings.
+- It makes the same visits as a recursion by `each_child`, and fails with `Damaged` just when that
+  would. After that, each call of `next` fails again.
+- Values are read in place. You can stop at any visit, and nothing that's further on is checked.
+- Its time grows in step with the bytes, whatever the shape and the shortcuts. A million nodes take
+  5 to 60 ms.
+- It takes 96 bytes for each level of depth that it reaches, on a 64-bit machine, and none for each
+  node. They're in a list that doubles as it fills, so allow for up to three times that while it
+  moves. A level can be just two packed bytes, so if memory is short, stop at a `depth` that you can
+  afford.
 
 ## The shortcuts
 A step is one node whose header a lookup reads. A node can have either of these, or both:

@@ -1,5 +1,5 @@
 // Reads a packed tree in place, using whatever shortcuts it has.
-part proofs/cursor
+part walk, proofs/cursor
 
 import ./format { Damaged, Header, read_header, read_table }
 import ./reading { Scan, Span, Spot, header_at, listed_start, pass, pass_in_two, root_of, spot_at }
@@ -22,6 +22,7 @@ pub type Cursor {
   pub readonly steps: Size,
 }
   where node.value_start <= node.value_end <= node.header_end <= bytes.size,
+    (node.node_end else bytes.size) == bytes.size,
     steps <= node.header_end
 
 // Where the cursor is, for claims to speak of.
@@ -129,6 +130,7 @@ inline fn Cursor.listed_span(self, index: Size) -> (Size, Size) fails Damaged {
 
 // Calls `visit` with each child's index, and the cursor that `child` would return for it. This
 // takes one pass, where calling `child` for each index may start from the first child every time.
+// For a whole tree use `walk`, since a recursion can run out of stack or take quadratic time.
 pub fn Cursor.each_child<E>(self, visit: fn(Int, Cursor) fails E) fails Damaged | E {
   if @node.table_width > 0 {
     for index in 0..@node.child_count {

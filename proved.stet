@@ -82,7 +82,7 @@ pub fn walk_to_the_end(start: Cursor) {
   claim never panics
   claim terminates
 
-  start.each_child((_, child) => walk_to_the_end(child))
+  for _ in start.walk() {}
 }
 
 // How many descendants a walk can visit, starting with the child at `first`. It may use `child` or

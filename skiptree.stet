@@ -19,6 +19,8 @@ pub type NodeId = tree.NodeId
 pub type Shortcut = tree.Shortcut
 pub type ShortcutKind = format.ShortcutKind
 pub type Cursor = cursor.Cursor
+pub type Walk = cursor.Walk
+pub type Visit = cursor.Visit
 pub type Damaged = format.Damaged
 
 pub data Packed {

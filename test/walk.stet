@@ -1,7 +1,7 @@
 // A walk of a whole tree must take a moment, however deep or wide the tree is.
 import leb128
 import random
-import skiptree { Cursor }
+import skiptree
 
 // This is over ten times what the slowest walk here takes, so that a slow machine passes too.
 const time_for_a_walk = 1s
@@ -9,16 +9,18 @@ const time_for_a_walk = 1s
 // The depth and the number of children of each node that a walk meets, and how it ends.
 data Route { nodes: List<(Int, Int)>, is_damaged: Bool = false }
 
-fn walk_from(node: Cursor, depth: Int, edit route: Route) {
-  if not node.value().is_empty() { panic("a value isn't empty") }
-  route.nodes.push((depth, node.child_count()))
-  node.each_child((_, child) => walk_from(child, depth + 1, edit route))
-}
-
 fn walk_in_time(name: Str, bytes: [u8], expected: Route) {
   var route = Route { nodes: [] }
   start = Clock.monotonic()
-  walk_from(skiptree.open(bytes), 0, edit route) catch _ { route.is_damaged = true }
+  {
+    for visit in skiptree.open(bytes).walk() {
+      if not visit.value.is_empty() { panic("a value isn't empty") }
+      route.nodes.push((visit.depth, visit.child_count))
+    }
+  } catch _ {
+    route.is_damaged = true
+  }
+
   time = Clock.monotonic() - start
   Console.print("{name}: {route.nodes.size} visits in {time.ms()} ms")
   if route != expected { panic("the walk met the wrong nodes") }
