@@ -1,8 +1,10 @@
 // Reads a packed tree in place, using whatever shortcuts it has.
-part walk, proofs/cursor
+part walk, proofs/cursor, proofs/levels
 
 import ./format { Damaged, Header, read_header, read_table }
-import ./reading { Scan, Span, Spot, header_at, listed_start, pass, pass_in_two, root_of, spot_at }
+import ./reading {
+  Scan, Span, Spot, Stop, header_at, listed_start, pass, pass_in_two, root_of, spot_at,
+}
 
 // Each call claims that it never panics, and `each_child` does so in proved.stet. `must not panic`
 // would also cover the closure that a caller gives it, and so rule out a recursive walk.

@@ -82,7 +82,12 @@ pub fn walk_to_the_end(start: Cursor) {
   claim never panics
   claim terminates
 
-  for _ in start.walk() {}
+  var walk = start.walk()
+  loop {
+    decreases walk.remaining().size
+
+    if walk.next() is none { return }
+  }
 }
 
 // How many descendants a walk can visit, starting with the child at `first`. It may use `child` or

@@ -129,3 +129,25 @@ pub spec fn Spot.find(self, path: [Int]) -> Outcome {
   next = @child(path[0]) else return :damaged
   next.find(path[1..])
 }
+
+// A node that a walk meets, and its path from where the walk started.
+pub spec data Stop { path: List<Int>, value: List<u8>, child_count: Int }
+
+pub spec fn Spot.stop(self, path: [Int]) -> Stop {
+  Stop { path, value: @value() else [], child_count: @node.child_count }
+}
+
+// What a recursion by `each_child` meets, with none for a damaged child. It gets no further than
+// the first of those.
+pub spec fn Spot.walk(self) -> List<Stop?> { [some(@stop([]))] + @walk_below([], 0) }
+
+// The same below the node at this path, starting with the child at `first`.
+pub spec fn Spot.walk_below(self, path: [Int], first: Int) -> List<Stop?> {
+  decreases (@bytes.size - @node.header_end, @node.child_count - first)
+
+  if not @has_child(first) { return [] }
+  child = @child(first) else return [none]
+  [some(child.stop(path + [first]))]
+    + child.walk_below(path + [first], 0)
+    + @walk_below(path, first + 1)
+}
