@@ -1,10 +1,10 @@
 // Laws about several calls. This file has no `pub module` line, so users can't import it.
-part proofs/walks
+part proofs/stops, proofs/walks
 
-import ./reading { Scan, Span, Spot, listed_start, pass, pass_in_two, root_of, spot_at }
+import ./reading { Scan, Span, Spot, Stop, listed_start, pass, pass_in_two, root_of, spot_at }
 import ./proofs/needed
 import ./proofs/round_trip
-import ./skiptree { Cursor, Shortcut, Tree }
+import ./skiptree { Cursor, Shortcut, Tree, Visit }
 import ./subtree { Subtree }
 
 // Whatever the samples and the budget are, every path gives the value that was stored, and a path
@@ -77,17 +77,77 @@ fn followed_by(spots: ProofOnly<List<Spot>>, next: Cursor) -> ProofOnly<List<Spo
   proof_only(spots + [next.spot()])
 }
 
-// No bytes can crash a walk of the whole tree, or keep it going forever.
-pub fn walk_to_the_end(start: Cursor) {
+// No bytes can crash the package's walk, or keep it going forever. It visits what a recursion by
+// `each_child` would, and fails just when that would.
+pub fn walk_to_the_end(start: Cursor) -> (ProofOnly<List<Visit>>, Bool) {
+  spec visits = result.0
+  spec has_failed = result.1
+  spec stops = start.spot().walk()
   claim never panics
   claim terminates
+  claim are_first_of(visits, stops)
+  claim has_failed == (visits.size < stops.size)
+  claim not has_failed or stops[visits.size] is none
 
-  var walk = start.walk()
+  // It never shows a value that a lookup of that node's path wouldn't give.
+  claim every index, visit in visits {
+    stops[index] is some(stop)
+      and start.spot().find(stop.path) is :found(found)
+      and found.value() == visit.value
+  }
+
+  proof stops_are_found(start.spot(), [], start.spot(), 0)
+  var walk = start.walk(), visited: ProofOnly<List<Visit>> = proof_only([])
   loop {
     decreases walk.remaining().size
+    invariant are_first_of(visited, stops) and walk.remaining() == stops[visited.size..]
 
-    if walk.next() is none { return }
+    next = walk.next() catch _ { return (visited, true) }
+    visit = next else return (visited, false)
+    visited = proof_only(visited + [visit])
   }
+}
+
+spec fn are_first_of(visits: [Visit], stops: [Stop?]) -> Bool {
+  visits.size <= stops.size
+    and every index, visit in visits { stops[index] is some(stop) and visit.is_of(stop) }
+}
+
+// Whatever the samples and the budget are, a walk from the root gives every node that was stored,
+// once and in order.
+pub fn pack_and_walk(
+  tree: Tree,
+  lookups: [List<Int>],
+  budget: Int,
+) -> (ProofOnly<List<Visit>>, Bool) {
+  require budget >= 0
+
+  spec stored = stored_from(tree, 0, [])
+  claim succeeds
+    and not result.1
+    and result.0.size == stored.size
+    and are_first_of(result.0, stored)
+
+  packed = skiptree.pack(tree, lookups, budget)
+  proof stored_are_met(packed.bytes, tree, packed.shortcuts)
+  walk_to_the_end(skiptree.open(packed.bytes))
+}
+
+// A stored node, and then each of its children's subtrees.
+spec fn stored_from(tree: Tree, id: Int, path: [Int]) -> List<Stop?> {
+  decreases (max(tree.node_count() - id, 0), tree.children_of(id).size + 1)
+  claim every stop in result { stop is not none }
+
+  stop = Stop { path, value: tree.value_of(id), child_count: tree.children_of(id).size }
+  [some(stop)] + stored_below(tree, id, path, 0)
+}
+
+spec fn stored_below(tree: Tree, id: Int, path: [Int], first: Int) -> List<Stop?> {
+  decreases (max(tree.node_count() - id, 0), tree.children_of(id).size - max(first, 0))
+  claim every stop in result { stop is not none }
+
+  child = tree.children_of(id).get(first) else return []
+  stored_from(tree, child, path + [first]) + stored_below(tree, id, path, first + 1)
 }
 
 // How many descendants a walk can visit, starting with the child at `first`. It may use `child` or
