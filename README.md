@@ -113,7 +113,7 @@ Buying a shortcut at every level of a very deep tree takes longer for each level
 That's up to about 3 s for a third of a million levels, and 45 s for two million.
 
 ## How it's checked
-The claims are on `pack`, `open`, the cursor's calls and `Tree`'s, and in
+The claims are on `pack`, `open`, the cursor's calls, the walk's and `Tree`'s, and in
 [proved.stet](proved.stet). They speak of two plain descriptions: [subtree.stet](subtree.stet) has a
 tree's bytes and steps, and [reading.stet](reading.stet) has what any bytes read as. No claim rests
 on a check of the answer at run time.
@@ -121,6 +121,7 @@ on a check of the answer at run time.
 **Proved,** for any tree, samples and budget, whenever `pack` returns:
 - Every path gives the value that was stored, and never `Damaged`. A path that isn't in the tree
   gives nothing. That holds with any shortcuts, and with any bytes after the tree's.
+- `walk` from the root gives every stored node, once and in order, and never `Damaged`.
 - The bytes are longer than they'd be with no shortcuts by exactly `added_bytes`, which is within
   the budget.
 - The bytes have just the reported shortcuts, and without any one of those the samples would take
@@ -138,8 +139,12 @@ on a check of the answer at run time.
   less than `child_count`.
 - `each_child` visits what `child` returns, in order, up to the first child that's damaged. It fails
   if there is one, and not otherwise.
-- A walk of the whole tree, by `each_child` or `child`, visits no more nodes than there are bytes,
-  even if it carries on after a call fails.
+- A walk of your own, by `each_child` or `child`, visits no more nodes than there are bytes, even if
+  it carries on after a call fails.
+- `walk`, from any cursor, makes the same visits as a recursion by `each_child`, and fails just when
+  that would. Each value is the one that `find` gives for that node's path.
+- `walk` never panics or runs out of stack, and keeps one level for each depth down to its latest
+  visit. Its work is linear: at most about 250 turns of a loop for each byte, as Stet counts them.
 
 The compiler also checks that `open`, `value`, `child_count`, `child` and `find` never allocate.
 
@@ -150,12 +155,15 @@ The compiler also checks that `open`, `value`, `child_count`, `child` and `find`
   So is how long it takes, by test/deep.stet.
 - `each_child` is proved with a closure that lists the children. Yours may still panic or loop, and
   a walk by recursion may run out of stack on a deep tree.
-- The limit on a walk counts nodes. Where there are no shortcuts, a walk of a deep tree can take
-  time that's quadratic in its size, and so can a walk of a wide one by `child`.
+- The limit on your own walk counts nodes. Where there are no shortcuts, it can take time that's
+  quadratic in the size of a deep tree, or of a wide one if it uses `child`.
+- No claim covers running out of memory. The 96 bytes for a level of `walk` were measured by hand,
+  and its real time is only tested, by test/walk.stet.
 - reading.stet decodes a header or a table's entry with the cursor's own code in format.stet. That's
   proved right for the bytes of a tree. Which other bytes it refuses, and the offset in `Damaged`,
   are only tested.
-- The proofs assume std's claims, and that a parallel loop gives the result of a plain one.
+- The proofs assume std's claims, Stet's way of counting work, and that a parallel loop gives the
+  result of a plain one.
 
 **Only tested:**
 - On random trees, no shortcut that would fit and help is left out. `pack` makes the same choices as

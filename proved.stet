@@ -1,6 +1,7 @@
 // Laws about several calls. This file has no `pub module` line, so users can't import it.
 part proofs/stops, proofs/walks
 
+import cost
 import ./reading { Scan, Span, Spot, Stop, listed_start, pass, pass_in_two, root_of, spot_at }
 import ./proofs/needed
 import ./proofs/round_trip
@@ -89,6 +90,10 @@ pub fn walk_to_the_end(start: Cursor) -> (ProofOnly<List<Visit>>, Bool) {
   claim has_failed == (visits.size < stops.size)
   claim not has_failed or stops[visits.size] is none
 
+  // Its work grows in step with the bytes. These steps are Stet's: about one for each turn of a
+  // loop.
+  claim cost.steps() <= 250 * (start.spot().bytes.size + 2)
+
   // It never shows a value that a lookup of that node's path wouldn't give.
   claim every index, visit in visits {
     stops[index] is some(stop)
@@ -96,11 +101,18 @@ pub fn walk_to_the_end(start: Cursor) -> (ProofOnly<List<Visit>>, Bool) {
       and found.value() == visit.value
   }
 
-  proof stops_are_found(start.spot(), [], start.spot(), 0)
+  proof {
+    stops_are_found(start.spot(), [], start.spot(), 0)
+    stops_are_few(start.spot())
+  }
+
   var walk = start.walk(), visited: ProofOnly<List<Visit>> = proof_only([])
   loop {
     decreases walk.remaining().size
     invariant are_first_of(visited, stops) and walk.remaining() == stops[visited.size..]
+    invariant visited.size + walk.remaining().count(met => met is not none)
+      <= start.spot().bytes.size + 1
+    invariant cost.steps() + walk.level_count() <= 250 * visited.size + 30
 
     next = walk.next() catch _ { return (visited, true) }
     visit = next else return (visited, false)
@@ -154,6 +166,7 @@ spec fn stored_below(tree: Tree, id: Int, path: [Int], first: Int) -> List<Stop?
 // `each_child`, go in any order, and carry on after a call that fails.
 spec fn visited_below(parent: Spot, first: Int) -> Int {
   decreases (parent.bytes.size - parent.node.header_end, parent.node.child_count - first)
+  claim result >= 0
 
   if not parent.has_child(first) { return 0 }
   later = visited_below(parent, first + 1)

@@ -71,3 +71,23 @@ proof fn stored_are_met(bytes: [u8], tree: Tree, shortcuts: [Shortcut]) {
     stored_below_are_met(root, tree, shortcuts, 0, [], 0)
   }
 }
+
+proof fn stops_are_visited(parent: Spot, path: [Int], first: Int) {
+  decreases (parent.bytes.size - parent.node.header_end, parent.node.child_count - first)
+
+  claim parent.walk_below(path, first).count(met => met is not none) <= visited_below(parent, first)
+
+  if parent.has_child(first) and parent.child(first) is some(child) {
+    stops_are_visited(child, path + [first], 0)
+    stops_are_visited(parent, path, first + 1)
+  }
+}
+
+proof fn stops_are_few(start: Spot) {
+  require start.node.header_end <= start.bytes.size
+
+  claim start.walk().count(met => met is not none) <= start.bytes.size + 1
+
+  stops_are_visited(start, [], 0)
+  descendants_fit(start)
+}

@@ -95,3 +95,24 @@ proof fn none_visited(parent: Spot, low: Int, high: Int) {
 
   if low < high { none_visited(parent, low + 1, high) }
 }
+
+proof fn descendants_fit(spot: Spot) {
+  require spot.node.header_end <= spot.bytes.size
+
+  claim visited_below(spot, 0) <= spot.bytes.size - spot.node.header_end
+
+  last = spot.node.child_count - 1
+  if spot.node.table_width == 0 {
+    scanned_children_fit(spot, 0, Scan { at: spot.node.header_end, steps: spot.steps })
+  } else if listed_start(spot.bytes, spot.node, last) is some(last_start) {
+    if last > 0 {
+      listed_children_fit(spot, 0, last, Span { start: spot.node.header_end, end: last_start })
+    }
+
+    prove spot.child(last) == spot_at(spot.bytes, Scan { at: last_start, steps: spot.steps })
+    node_fits(spot.bytes, Scan { at: last_start, steps: spot.steps })
+    prove visited_below(spot, last + 1) == 0
+  } else {
+    none_visited(spot, 0, spot.node.child_count)
+  }
+}
