@@ -83,6 +83,8 @@ inline fn Walk.advance(edit self) fails Damaged {
 
   while @levels.last() is some(level) {
     decreases @levels.size
+
+    // Leaving a finished level changes nothing that's left to meet, and takes one turn.
     invariant is_in_step(@levels, Scan { at: @at, steps: @steps })
     invariant left_below(@levels) == before
     invariant cost.steps() + @levels.size <= old @levels.size

@@ -69,10 +69,13 @@ proof fn leaving_ends_there(parent: Spot, index: Int, child: Spot, scan: Scan) {
     }
   } else if index + 1 == parent.node.child_count
       and listed_start(parent.bytes, parent.node, index) is some(at) {
+    // A scan passes over a node with a table by way of its last child.
     passing_ends_there(parent.bytes, Scan { at, steps: parent.steps }, child, scan)
   }
 }
 
+// Whether the levels are cursors that `child` would give, and the scan is where the last one's
+// would be.
 spec fn is_in_step(levels: [Level], scan: Scan) -> Bool {
   last = levels.last() else return true
   is_chain(levels)
@@ -110,10 +113,4 @@ proof fn going_down(before: [Level], after: [Level]) {
 
   claim is_in_step(after, Scan { at: child.node.header_end, steps: child.steps })
   claim left_below(before) == latest(after) + left_below(after)
-
-  path = path_through(before[..depth])
-  prove path_through(after[..depth + 1]) == path + [index]
-  prove is_chain(after[..depth + 1])
-  prove left_below(after[..depth + 1])
-    == parent.walk_below(path, index + 1) + left_below(before[..depth])
 }

@@ -52,7 +52,6 @@ proof fn stored_below_are_met(
     round_trip.child_shows(spot, tree.subtree(shortcuts, id), first)
     if spot.child(first) is some(child) {
       tree.subtree_is(shortcuts, child_id)
-      round_trip.value_shows(child, tree.subtree(shortcuts, child_id))
       stored_below_are_met(child, tree, shortcuts, child_id, path + [first], 0)
       stored_below_are_met(spot, tree, shortcuts, id, path, first + 1)
     }
@@ -67,7 +66,6 @@ proof fn stored_are_met(bytes: [u8], tree: Tree, shortcuts: [Shortcut]) {
   round_trip.root_shows(bytes, tree.subtree(shortcuts, 0))
   if root_of(bytes) is some(root) {
     tree.subtree_is(shortcuts, 0)
-    round_trip.value_shows(root, tree.subtree(shortcuts, 0))
     stored_below_are_met(root, tree, shortcuts, 0, [], 0)
   }
 }

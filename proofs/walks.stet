@@ -96,6 +96,7 @@ proof fn none_visited(parent: Spot, low: Int, high: Int) {
   if low < high { none_visited(parent, low + 1, high) }
 }
 
+// The same limit holds below any cursor.
 proof fn descendants_fit(spot: Spot) {
   require spot.node.header_end <= spot.bytes.size
 
@@ -109,10 +110,6 @@ proof fn descendants_fit(spot: Spot) {
       listed_children_fit(spot, 0, last, Span { start: spot.node.header_end, end: last_start })
     }
 
-    prove spot.child(last) == spot_at(spot.bytes, Scan { at: last_start, steps: spot.steps })
     node_fits(spot.bytes, Scan { at: last_start, steps: spot.steps })
-    prove visited_below(spot, last + 1) == 0
-  } else {
-    none_visited(spot, 0, spot.node.child_count)
   }
 }
