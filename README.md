@@ -144,7 +144,8 @@ on a check of the answer at run time.
 - `walk`, from any cursor, makes the same visits as a recursion by `each_child`, and fails just when
   that would. Each value is the one that `find` gives for that node's path.
 - `walk` never panics or runs out of stack, and keeps one level for each depth down to its latest
-  visit. Its work is linear: at most about 250 turns of a loop for each byte, as Stet counts them.
+  visit. It ends, with no more visits below its start than there are bytes, and each call of `next`
+  reads at most one header.
 
 The compiler also checks that `open`, `value`, `child_count`, `child` and `find` never allocate.
 
@@ -157,13 +158,13 @@ The compiler also checks that `open`, `value`, `child_count`, `child` and `find`
   a walk by recursion may run out of stack on a deep tree.
 - The limit on your own walk counts nodes. Where there are no shortcuts, it can take time that's
   quadratic in the size of a deep tree, or of a wide one if it uses `child`.
-- No claim covers running out of memory. The 96 bytes for a level of `walk` were measured by hand,
-  and its real time is only tested, by test/walk.stet.
+- No claim covers running out of memory. The 96 bytes for a level of `walk` were measured by hand.
+- The limit on `walk` counts headers. Its time, which includes a binary search for each child of a
+  node with a table, is only tested, by test/walk.stet.
 - reading.stet decodes a header or a table's entry with the cursor's own code in format.stet. That's
   proved right for the bytes of a tree. Which other bytes it refuses, and the offset in `Damaged`,
   are only tested.
-- The proofs assume std's claims, Stet's way of counting work, and that a parallel loop gives the
-  result of a plain one.
+- The proofs assume std's claims, and that a parallel loop gives the result of a plain one.
 
 **Only tested:**
 - On random trees, no shortcut that would fit and help is left out. `pack` makes the same choices as

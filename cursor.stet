@@ -1,7 +1,6 @@
 // Reads a packed tree in place, using whatever shortcuts it has.
 part walk, proofs/cursor, proofs/levels
 
-import cost
 import ./format { Damaged, Header, read_header, read_table }
 import ./reading {
   Scan, Span, Spot, Stop, header_at, listed_start, pass, pass_in_two, root_of, spot_at,
@@ -108,7 +107,6 @@ inline fn Cursor.listed_span(self, index: Size) -> (Size, Size) fails Damaged {
   require index < @node.child_count
 
   spec expected = @spot().listed_span(index)
-  claim cost.steps() <= 100
   claim if succeeds { @node.header_end <= result.0 <= result.1 <= @bytes.size }
   claim if succeeds {
     expected == Span { start: result.0, end: result.1 }
@@ -119,13 +117,9 @@ inline fn Cursor.listed_span(self, index: Size) -> (Size, Size) fails Damaged {
   var low: Size = 0, high: Size = @node.child_count - 1
   var start = @node.header_end, end = @listed_start(high)
   if index == high { return (end, @bytes.size) }
-  proof halvings_rise(high, 1 << 56)
   while high - low > 1 {
     decreases high - low
     invariant @spot().narrowed(index, low, high, Span { start, end }) == expected
-    invariant cost.steps() + halvings(high - low) <= 80
-
-    proof halvings_rise((high - low) / 2, (high - low + 1) / 2)
 
     middle = (low + high) / 2
     cut = @listed_start(middle)

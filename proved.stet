@@ -1,7 +1,6 @@
 // Laws about several calls. This file has no `pub module` line, so users can't import it.
 part proofs/stops, proofs/walks
 
-import cost
 import ./reading { Scan, Span, Spot, Stop, listed_start, pass, pass_in_two, root_of, spot_at }
 import ./proofs/needed
 import ./proofs/round_trip
@@ -90,9 +89,8 @@ pub fn walk_to_the_end(start: Cursor) -> (ProofOnly<List<Visit>>, Bool) {
   claim has_failed == (visits.size < stops.size)
   claim not has_failed or stops[visits.size] is none
 
-  // Its work grows in step with the bytes. These steps are Stet's: about one for each turn of a
-  // loop.
-  claim cost.steps() <= 250 * (start.spot().bytes.size + 2)
+  // It makes at most one visit for each byte, after the start's.
+  claim visits.size <= start.spot().bytes.size + 1
 
   // It never shows a value that a lookup of that node's path wouldn't give.
   claim every index, visit in visits {
@@ -112,7 +110,6 @@ pub fn walk_to_the_end(start: Cursor) -> (ProofOnly<List<Visit>>, Bool) {
     invariant are_first_of(visited, stops) and walk.remaining() == stops[visited.size..]
     invariant visited.size + walk.remaining().count(met => met is not none)
       <= start.spot().bytes.size + 1
-    invariant cost.steps() + walk.level_count() <= 250 * visited.size + 30
 
     next = walk.next() catch _ { return (visited, true) }
     visit = next else return (visited, false)

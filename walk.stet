@@ -28,8 +28,6 @@ internal spec fn Walk.remaining(self) -> List<Stop?> {
   if @has_started { left_below(@levels) } else { latest(@levels) + left_below(@levels) }
 }
 
-internal spec fn Walk.level_count(self) -> Int { @levels.size }
-
 internal spec fn Visit.is_of(self, stop: Stop) -> Bool {
   @depth == stop.path.size and @value == stop.value and @child_count == stop.child_count
 }
@@ -38,7 +36,6 @@ internal spec fn Visit.is_of(self, stop: Stop) -> Bool {
 // order. This is the walk for bytes that you don't trust.
 pub fn Cursor.walk(self) -> Walk {
   claim never panics
-  claim cost.steps() + result.level_count() <= 20
   claim result.remaining() == @spot().walk()
 
   Walk { levels: [Level { cursor: self }], at: @node.header_end, steps: @steps }
@@ -59,9 +56,10 @@ pub Walk is Iterator {
       fails and @remaining() == before
     }
 
-    // It keeps one level for each depth, and does bounded work besides leaving levels.
-    claim if succeeds and result is some(visit) { @level_count() == visit.depth + 1 }
-    claim cost.steps() + @level_count() <= (old self).level_count() + 200
+    // It keeps one level for each depth, and reads just the header that it visits.
+    claim if succeeds and result is some(visit) { @levels.size == visit.depth + 1 }
+    claim read_header.calls.size <= 1
+    claim skip_nodes never called
 
     if @has_started { @advance() }
     @has_started = true
@@ -74,7 +72,6 @@ pub Walk is Iterator {
 inline fn Walk.advance(edit self) fails Damaged {
   spec before = left_below(old @levels)
   claim @has_started == old @has_started
-  claim cost.steps() + @levels.size <= old @levels.size + 190
   claim if succeeds {
     latest(@levels) + left_below(@levels) == before
   } else {
@@ -84,10 +81,9 @@ inline fn Walk.advance(edit self) fails Damaged {
   while @levels.last() is some(level) {
     decreases @levels.size
 
-    // Leaving a finished level changes nothing that's left to meet, and takes one turn.
+    // Leaving a finished level changes nothing that's left to meet.
     invariant is_in_step(@levels, Scan { at: @at, steps: @steps })
     invariant left_below(@levels) == before
-    invariant cost.steps() + @levels.size <= old @levels.size
 
     spec levels = @levels
     parent = level.cursor

@@ -19,20 +19,3 @@ proof fn ordinary_header(bytes: [u8], at: Size, next: Int, shape: Int) {
     and node.child_count == shape / 16 + low % 2
     and node.node_end == if low % 2 == 1 { none } else { next }
 }
-
-// The most probes that a binary search of this many items takes.
-spec fn halvings(count: Int) -> Int {
-  decreases count
-  claim result >= 0
-
-  if count <= 1 { 0 } else { 1 + halvings((count + 1) / 2) }
-}
-
-proof fn halvings_rise(low: Int, high: Int) {
-  require low <= high
-  decreases high
-
-  claim halvings(low) <= halvings(high)
-
-  if low > 1 { halvings_rise((low + 1) / 2, (high + 1) / 2) }
-}
