@@ -9,7 +9,7 @@ There are none.
 2. The shortcuts never make my bytes longer by more than my budget, counting any growth in the
    lengths and tables around them.
 3. Every shortcut that I pay for helps. Without any one of them, my sample lookups would take more
-   steps.
+   steps or, if I gave a ceiling, some path would pass it.
 4. No lookup takes more steps because of a shortcut, even if it wasn't among my samples.
 5. The bytes and steps that I'm told about are the ones that I get.
 6. No bytes, sound or damaged, can crash or hang my device in a lookup or in the package's walk of
@@ -17,6 +17,9 @@ There are none.
 7. Walking a packed tree from its root gives every node that I stored, once and in order, with or
    without shortcuts.
 8. The walk never shows me a value that a lookup of that node's path wouldn't give.
+9. If I give a ceiling and get a pack, no lookup in it takes more steps than my ceiling, and the
+   worst steps that I'm told are the true worst.
+10. If I ask again with the number that a refusal named, I'm not refused for that reason again.
 
 ## Other rules
 - A step is one header read, whether its node is on the path or in the way. A jump by a length or by
@@ -24,9 +27,18 @@ There are none.
 - A pack has one root. To store several stories, make them the children of an empty root.
 - A sample that leads to no node counts for the steps that it takes before it finds that out.
 - The choice of shortcuts is greedy, and needn't be the best. README.md gives its limits.
-- The same tree, samples and budget always give the same bytes.
+- The same tree, samples, budget and ceiling always give the same bytes, or the same refusal.
 - If two shortcuts save the same steps for each byte, the one nearer the root is tried first.
-- Budget that can't save a sample lookup a step is left unspent.
+- Budget that no ceiling needs, and that can't save a sample lookup a step, is left unspent.
+- A ceiling is paid for first, even if the samples are slower for it. No shortcut that would still
+  fit, and save them a step, is left out.
+- If packing without a ceiling already meets it, I get exactly those bytes. So a budget that's below
+  the one that a refusal named can still succeed, with some samples.
+- A ceiling is too low if it's less than the number of nodes on the tree's longest path. That
+  refusal comes first, whatever the budget, and names that number.
+- A refusal for the budget names the bytes that the ceiling adds with no samples. That budget, or
+  any larger one, is enough with any samples.
+- Of the nodes that take the worst steps, I'm told the path of the first in the walk's order.
 - A negative budget is the caller's bug, and panics. A NodeId from another tree may panic, or name
   some other node.
 - A node that reaches past its length, or past where its parent's table puts the next or the last
