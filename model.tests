@@ -80,6 +80,10 @@ pub fn in_model_order(outline: Outline, shortcuts: [Shortcuts]) -> List<Shortcut
   reordered
 }
 
+pub fn in_branch_order(outline: Outline, shortcuts: [Shortcuts]) -> List<Shortcuts> {
+  List.filled_by(outline.branches.size, at => shortcuts[Int(outline.id_of(at))])
+}
+
 fn varint(n: Int) -> List<u8> {
   if n < 128 { [u8(n)] } else { [u8(n % 128 + 128)] + varint(n / 128) }
 }
@@ -126,6 +130,21 @@ pub fn Model.steps(self, shortcuts: [Shortcuts], path: [Int]) -> Int {
 
 pub fn Model.total_steps(self, shortcuts: [Shortcuts], lookups: [List<Int>]) -> Int {
   lookups.sum(path => @steps(shortcuts, path))
+}
+
+pub fn Model.worst_steps(self, shortcuts: [Shortcuts]) -> Int {
+  @nodes.map(node => @steps(shortcuts, node.path)).max() else panic("there's always a root")
+}
+
+// A walk meets the paths in the order in which they sort.
+pub fn Model.worst_path(self, shortcuts: [Shortcuts]) -> List<Int> {
+  worst = @worst_steps(shortcuts)
+  @nodes.map(node => node.path).filter(path => @steps(shortcuts, path) == worst).sorted()[0]
+}
+
+// The number of nodes on the longest path.
+pub fn Model.height(self) -> Int {
+  @nodes.map(node => node.path.size + 1).max() else panic("there's always a root")
 }
 
 fn Model.steps_to_skip(self, shortcuts: [Shortcuts], id: Int) -> Int {

@@ -1,0 +1,14 @@
+import random
+import ./model { in_branch_order, random_model }
+
+test "the worst steps and their first path are those of a lookup of every node" (seed: u32) {
+  var rng = random.new(seed)
+  model = random_model(edit rng, rng.between(1, 60))
+  shortcuts = model.random_shortcuts(edit rng)
+  (outline, _) = model.tree().outline()
+  by_branch = in_branch_order(outline, shortcuts)
+  survey = Survey(outline, by_branch)
+  expect survey.worst_steps() == model.worst_steps(shortcuts)
+  expect survey.worst_path() == model.worst_path(shortcuts)
+  expect lowest_ceiling(outline) == model.height()
+}
