@@ -154,14 +154,21 @@ fn Model.steps_to_skip(self, shortcuts: [Shortcuts], id: Int) -> Int {
   1 + @nodes[id].children.sum(child => @steps_to_skip(shortcuts, child))
 }
 
-// Whether the lookups would take more steps without any one of the shortcuts.
-pub fn Model.needs_each(self, shortcuts: [Shortcuts], lookups: [List<Int>]) -> Bool {
+// Whether, without any one of the shortcuts, the lookups would take more steps or some path would
+// pass the ceiling.
+pub fn Model.needs_each(
+  self,
+  shortcuts: [Shortcuts],
+  lookups: [List<Int>],
+  ceiling: Int? = none,
+) -> Bool {
   steps = @total_steps(shortcuts, lookups)
   for id, kept in shortcuts {
     for fewer in [Shortcuts { ..kept, has_length: false }, Shortcuts { ..kept, has_table: false }] {
       if fewer == kept { continue }
       var without = copy shortcuts
       without[id] = fewer
+      if ceiling is some(most) and @worst_steps(without) > most { continue }
       if @total_steps(without, lookups) <= steps { return false }
     }
   }

@@ -5,14 +5,21 @@ import ./tree { Outline }
 // What lookups take in a node, or in a row of siblings that they scan, from its first header on.
 pub data Steps { to_pass: Int = 0, worst: Int = 0 }
 
-const leaf = Steps { to_pass: 1, worst: 1 }
+pub const leaf = Steps { to_pass: 1, worst: 1 }
 
-fn Steps.followed_by(self, later: Steps) -> Steps {
+pub fn Steps.followed_by(self, later: Steps) -> Steps {
   Steps { to_pass: @to_pass + later.to_pass, worst: max(@worst, @to_pass + later.worst) }
 }
 
 // All that a branch's steps depend on, apart from its own shortcuts.
 pub data Children { row: Steps = Steps {}, last_to_pass: Int = 0, worst_alone: Int = 0 }
+
+// Accounts for a child that comes before the others.
+pub fn Children.put_first(edit self, child: Steps) {
+  if @row.to_pass == 0 { @last_to_pass = child.to_pass }
+  @row = child.followed_by(@row)
+  @worst_alone = max(@worst_alone, child.worst)
+}
 
 // The steps of their parent, if it has these shortcuts.
 pub fn Children.under(self, own: Shortcuts) -> Steps {
@@ -21,7 +28,11 @@ pub fn Children.under(self, own: Shortcuts) -> Steps {
 }
 
 // The steps in each part of a tree that has some shortcuts. The lists have an item for each branch.
-pub type Survey { outline: read Outline, shortcuts: [Shortcuts], children: List<Children> }
+pub type Survey {
+  pub readonly outline: read Outline,
+  pub readonly shortcuts: [Shortcuts],
+  pub readonly children: List<Children>,
+}
 
 internal fn Survey.new(outline: Outline, shortcuts: [Shortcuts]) -> Survey {
   var survey = Survey { outline, shortcuts, children: List.filled(shortcuts.size, Children {}) }
@@ -29,10 +40,7 @@ internal fn Survey.new(outline: Outline, shortcuts: [Shortcuts]) -> Survey {
     branch = outline.branches[at]
     var children = Children {}
     for node in reverse Int(branch.first_child)..branch.children_end() {
-      child = survey.steps_of(node)
-      if node + 1 == branch.children_end() { children.last_to_pass = child.to_pass }
-      children.row = child.followed_by(children.row)
-      children.worst_alone = max(children.worst_alone, child.worst)
+      children.put_first(survey.steps_of(node))
     }
 
     survey.children[at] = children
@@ -42,7 +50,7 @@ internal fn Survey.new(outline: Outline, shortcuts: [Shortcuts]) -> Survey {
 }
 
 // The node isn't the root.
-inline fn Survey.steps_of(self, node: Int) -> Steps {
+internal inline fn Survey.steps_of(self, node: Int) -> Steps {
   at = @outline.nodes[node].branch
   if at == 0 { leaf } else { @children[at].under(@shortcuts[at]) }
 }

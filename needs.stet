@@ -1,0 +1,112 @@
+// Works out which shortcuts a ceiling needs.
+//
+// A branch's limit is the most steps that it may take, if the rest of the tree stays as it is and
+// no lookup is to pass the ceiling. A shortcut is needed if its branch would pass that without it.
+import ./format { Shortcuts }
+import ./worst { Children, Steps, Survey, leaf }
+
+fn is_within(steps: Steps, limit: Steps) -> Bool {
+  steps.to_pass <= limit.to_pass and steps.worst <= limit.worst
+}
+
+// A child's limit, given its parent's limit and shortcuts, the steps that it takes to scan the
+// earlier children, and the row of the later ones. Passing a node never takes more than its worst
+// steps, so those are also the limit for one that nothing passes.
+fn child_limit(limit: Steps, own: Shortcuts, earlier: Int, later: Steps) -> Steps {
+  spent = if own.has_table { 1 } else { 1 + earlier }
+  worst = limit.worst - spent
+  if own.has_table and later.to_pass > 0 { return Steps { to_pass: worst, worst } }
+
+  var to_pass = worst - later.worst
+  if not own.has_length {
+    to_pass = min(to_pass, limit.to_pass - spent - later.to_pass)
+  }
+
+  Steps { to_pass, worst }
+}
+
+// Returns each branch's limit.
+internal fn limits(survey: Survey, ceiling: Int) -> List<Steps> {
+  var all = List.filled(survey.shortcuts.size, Steps { to_pass: ceiling, worst: ceiling })
+  for at, own in survey.shortcuts {
+    branch = survey.outline.branches[at]
+    var earlier = survey.children[at].row.to_pass, later = Steps {}
+    for node in reverse Int(branch.first_child)..branch.children_end() {
+      child = survey.steps_of(node)
+      earlier -= child.to_pass
+      below = survey.outline.nodes[node].branch
+      if below != 0 { all[below] = child_limit(all[at], own, earlier, later) }
+      later = child.followed_by(later)
+    }
+  }
+
+  all
+}
+
+// Drops those of a branch's shortcuts that aren't wanted, and that its limit can do without. A
+// table tends to take more bytes, so it's tried first.
+fn needed(children: Children, own: Shortcuts, wanted: Shortcuts, limit: Steps) -> Shortcuts {
+  var kept = own
+  no_table = Shortcuts { ..kept, has_table: false }
+  if not wanted.has_table and is_within(children.under(no_table), limit) { kept = no_table }
+  no_length = Shortcuts { ..kept, has_length: false }
+  if not wanted.has_length and is_within(children.under(no_length), limit) { kept = no_length }
+  kept
+}
+
+// A branch that's being trimmed. Its children from `node` on are done.
+type Level { at: Int, limit: Steps, node: Int, earlier: Int, done: Children = Children {} }
+
+// Drops shortcuts until each that's left is either wanted or needed. The survey has to meet the
+// ceiling, and the result does too.
+//
+// Each one that's dropped lowers the limits of others. So this goes depth first, where it knows
+// each branch's limit exactly when it gets there.
+internal fn trim(survey: Survey, wanted: [Shortcuts], ceiling: Int) -> List<Shortcuts> {
+  branches = survey.outline.branches[..]
+  var kept = copy survey.shortcuts, above = List<Level>()
+  var level = enter(survey, 0, Steps { to_pass: ceiling, worst: ceiling }, wanted, edit kept)
+  loop {
+    if level.node == branches[level.at].first_child {
+      steps = level.done.under(kept[level.at])
+      level = above.pop() else return kept
+      level.done.put_first(steps)
+      continue
+    }
+
+    level.node -= 1
+    level.earlier -= survey.steps_of(level.node).to_pass
+    below = survey.outline.nodes[level.node].branch
+    if below == 0 {
+      level.done.put_first(leaf)
+    } else {
+      above.push(level)
+      limit = child_limit(level.limit, kept[level.at], level.earlier, level.done.row)
+      level = enter(survey, below, limit, wanted, edit kept)
+    }
+  }
+}
+
+// Trims a branch's own shortcuts, before any of its descendants'.
+inline fn enter(
+  survey: Survey,
+  at: Int,
+  limit: Steps,
+  wanted: [Shortcuts],
+  edit kept: [Shortcuts],
+) -> Level {
+  children = survey.children[at]
+  kept[at] = needed(children, kept[at], wanted[at], limit)
+  node = survey.outline.branches[at].children_end()
+  Level { at, limit, node, earlier: children.row.to_pass }
+}
+
+// Whether each shortcut is either wanted or needed.
+internal fn is_trim(survey: Survey, wanted: [Shortcuts], ceiling: Int) -> Bool {
+  for at, limit in limits(survey, ceiling) {
+    own = survey.shortcuts[at]
+    if needed(survey.children[at], own, wanted[at], limit) != own { return false }
+  }
+
+  true
+}
