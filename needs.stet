@@ -3,19 +3,14 @@
 // A branch's limit is the most steps that it may take, if the rest of the tree stays as it is and
 // no lookup is to pass the ceiling. A shortcut is needed if its branch would pass that without it.
 import ./format { Shortcuts }
-import ./worst { Children, Steps, Survey, leaf }
-
-fn is_within(steps: Steps, limit: Steps) -> Bool {
-  steps.to_pass <= limit.to_pass and steps.worst <= limit.worst
-}
+import ./worst { Children, Steps, Survey, leaf, never_passed }
 
 // A child's limit, given its parent's limit and shortcuts, the steps that it takes to scan the
-// earlier children, and the row of the later ones. Passing a node never takes more than its worst
-// steps, so those are also the limit for one that nothing passes.
+// earlier children, and the row of the later ones.
 fn child_limit(limit: Steps, own: Shortcuts, earlier: Int, later: Steps) -> Steps {
   spent = if own.has_table { 1 } else { 1 + earlier }
   worst = limit.worst - spent
-  if own.has_table and later.to_pass > 0 { return Steps { to_pass: worst, worst } }
+  if own.has_table and later.to_pass > 0 { return never_passed(worst) }
 
   var to_pass = worst - later.worst
   if not own.has_length {
@@ -27,7 +22,7 @@ fn child_limit(limit: Steps, own: Shortcuts, earlier: Int, later: Steps) -> Step
 
 // Returns each branch's limit.
 internal fn limits(survey: Survey, ceiling: Int) -> List<Steps> {
-  var all = List.filled(survey.shortcuts.size, Steps { to_pass: ceiling, worst: ceiling })
+  var all = List.filled(survey.shortcuts.size, never_passed(ceiling))
   for at, own in survey.shortcuts {
     branch = survey.outline.branches[at]
     var earlier = survey.children[at].row.to_pass, later = Steps {}
@@ -48,9 +43,9 @@ internal fn limits(survey: Survey, ceiling: Int) -> List<Steps> {
 fn needed(children: Children, own: Shortcuts, wanted: Shortcuts, limit: Steps) -> Shortcuts {
   var kept = own
   no_table = Shortcuts { ..kept, has_table: false }
-  if not wanted.has_table and is_within(children.under(no_table), limit) { kept = no_table }
+  if not wanted.has_table and children.under(no_table).is_within(limit) { kept = no_table }
   no_length = Shortcuts { ..kept, has_length: false }
-  if not wanted.has_length and is_within(children.under(no_length), limit) { kept = no_length }
+  if not wanted.has_length and children.under(no_length).is_within(limit) { kept = no_length }
   kept
 }
 
@@ -65,7 +60,7 @@ type Level { at: Int, limit: Steps, node: Int, earlier: Int, done: Children = Ch
 internal fn trim(survey: Survey, wanted: [Shortcuts], ceiling: Int) -> List<Shortcuts> {
   branches = survey.outline.branches[..]
   var kept = copy survey.shortcuts, above = List<Level>()
-  var level = enter(survey, 0, Steps { to_pass: ceiling, worst: ceiling }, wanted, edit kept)
+  var level = enter(survey, 0, never_passed(ceiling), wanted, edit kept)
   loop {
     if level.node == branches[level.at].first_child {
       steps = level.done.under(kept[level.at])

@@ -11,6 +11,18 @@ pub fn Steps.followed_by(self, later: Steps) -> Steps {
   Steps { to_pass: @to_pass + later.to_pass, worst: max(@worst, @to_pass + later.worst) }
 }
 
+pub fn Steps.is_within(self, limit: Steps) -> Bool {
+  @to_pass <= limit.to_pass and @worst <= limit.worst
+}
+
+// What's left of a limit after some headers are read.
+pub fn Steps.less(self, headers: Int) -> Steps {
+  Steps { to_pass: @to_pass - headers, worst: @worst - headers }
+}
+
+// The limit for a node that no lookup passes. That never takes more than the node's worst steps.
+pub fn never_passed(worst: Int) -> Steps { Steps { to_pass: worst, worst } }
+
 // All that a branch's steps depend on, apart from its own shortcuts.
 pub data Children { row: Steps = Steps {}, last_to_pass: Int = 0, worst_alone: Int = 0 }
 

@@ -1,0 +1,92 @@
+// A menu lists the ways to give shortcuts to a part of the tree, which is either a branch or a row
+// of siblings. They trade bytes against the part's worst steps, and against the steps to pass it.
+import ./worst { Steps }
+
+pub data Choice {
+  steps: Steps = Steps {},
+  bytes: Int = 0,
+  // For a branch, the width of its table's entries, or 0 if it has none.
+  table_width: u8 = 0,
+  // For a row, the steps to pass the branch that it starts with. It's 1 if that has a length.
+  first_to_pass: u32 = 0,
+}
+
+// What a part's place in the tree says about the choices that are worth keeping.
+pub data Bounds {
+  // The limit on its worst steps is somewhere in this range.
+  least_room: Int,
+  most_room: Int,
+  // This many bytes buy a length that passes all of it.
+  length_price: Int,
+}
+
+// The menu for a row that has no nodes.
+pub fn nothing() -> List<Choice> { [Choice {}] }
+
+pub fn cheapest(menu: [Choice], limit: Steps) -> Choice {
+  var best: Choice? = none
+  for choice in menu {
+    if not choice.steps.is_within(limit) { continue }
+    if best is some(found) and found.cost() <= choice.cost() { continue }
+    best = choice
+  }
+
+  best else panic("a part is only given a limit that one of its choices meets")
+}
+
+fn Choice.cost(self) -> (Int, Int) { (@bytes, @steps.to_pass) }
+
+// Each way to follow one part with another. The choices keep what they say about the first.
+pub fn in_a_row(first: [Choice], later: [Choice]) -> List<Choice> {
+  var menu = List<Choice>()
+  menu.reserve(first.size * later.size)
+  for front in first {
+    for back in later {
+      steps = front.steps.followed_by(back.steps)
+      menu.push(Choice { ..front, steps, bytes: front.bytes + back.bytes })
+    }
+  }
+
+  menu
+}
+
+// Accounts for some headers that are read before the part.
+pub fn delay(edit menu: [Choice], headers: Int) {
+  for edit choice in menu {
+    choice.steps = Steps { to_pass: headers, worst: headers }.followed_by(choice.steps)
+  }
+}
+
+// Puts a menu in order of worst steps, and drops each choice that can never be the best.
+pub fn tidy(edit menu: List<Choice>, bounds: Bounds) {
+  menu.retain(choice => choice.steps.worst <= bounds.most_room)
+  for edit choice in menu {
+    choice.steps.worst = max(choice.steps.worst, bounds.least_room)
+  }
+
+  menu.sort_by(choice => (choice.steps.worst, choice.bytes, choice.steps.to_pass))
+
+  var kept = 0
+  for at in 0..menu.size {
+    if is_beaten(menu[at], menu[..kept], bounds.length_price) { continue }
+    menu[kept] = menu[at]
+    kept += 1
+  }
+
+  menu.truncate(kept)
+}
+
+// Whether one of some tidy choices, which take no more room, is as good with or without a length.
+fn is_beaten(choice: Choice, others: [Choice], length_price: Int) -> Bool {
+  for other in reverse others {
+    saved = choice.bytes - other.bytes
+    if saved >= length_price or (saved >= 0 and other.steps.to_pass <= choice.steps.to_pass) {
+      return true
+    }
+
+    // Any earlier one that was as cheap as `choice` would have beaten this one.
+    if saved <= -length_price { break }
+  }
+
+  false
+}

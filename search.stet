@@ -1,0 +1,181 @@
+// Searches for a cheap set of shortcuts that meets a ceiling, without regard to any samples.
+//
+// It goes up from the leaves, and makes a menu for each branch, and for each row of siblings that
+// starts with a branch and runs to the last. Then it goes down from the root, and gives each of
+// those the cheapest choice that's within its limit.
+import ./format { Shortcuts }
+import ./menu { Bounds, Choice, cheapest, delay, in_a_row, nothing, tidy }
+import ./needs { limits, trim }
+import ./sizes { Extent, Widths }
+import ./tree { Branch, Outline, is_last_child }
+import ./worst { Steps, Survey, leaf, never_passed, tables_everywhere }
+
+// Where a menu is among the choices.
+type Place { start: Int = 0, end: Int = 0 }
+
+// Each list but `choices` has an item for each branch.
+type Search {
+  branches: [Branch],
+  // With no shortcuts.
+  extents: [Extent],
+  // The room that a branch would have with no shortcuts in the tree, and with tables everywhere.
+  least_room: List<Int>,
+  most_room: List<Int>,
+  choices: List<Choice> = [],
+  // A branch's own menu leaves out its length, which is its row's to choose.
+  own_menus: List<Place>,
+  row_menus: List<Place>,
+}
+
+// Returns shortcuts that meet the ceiling, each of which it needs. The ceiling can't be too low,
+// and the extents are those with no shortcuts.
+internal fn meet(outline: Outline, extents: [Extent], ceiling: Int) -> List<Shortcuts> {
+  bare = List.filled(outline.branches.size, Shortcuts {})
+  var search = Search {
+    branches: outline.branches,
+    extents,
+    least_room: rooms(outline, bare, ceiling),
+    most_room: rooms(outline, tables_everywhere(outline), ceiling),
+    own_menus: List.filled(bare.size, Place {}),
+    row_menus: List.filled(bare.size, Place {}),
+  }
+
+  for at in reverse 0..bare.size { search.add_menus(at) }
+  chosen = search.choose(ceiling)
+  trim(Survey(outline, chosen), bare, ceiling)
+}
+
+fn rooms(outline: Outline, shortcuts: [Shortcuts], ceiling: Int) -> List<Int> {
+  limits(Survey(outline, shortcuts), ceiling).map(limit => limit.worst)
+}
+
+fn Search.menu(self, place: Place) -> [Choice] { @choices[place.start..place.end] }
+
+fn Search.store(edit self, menu: [Choice]) -> Place {
+  @choices.extend(menu)
+  Place { start: @choices.size - menu.size, end: @choices.size }
+}
+
+// Makes a branch's menu, and those of the rows among its children.
+fn Search.add_menus(edit self, at: Int) {
+  var menu = @without_table(at)
+  if @branches[at].child_count > 1 { menu.append(@with_table(at)) }
+  tidy(edit menu, @bounds(at))
+  @own_menus[at] = @store(menu)
+}
+
+fn Search.bounds(self, at: Int) -> Bounds {
+  Bounds {
+    least_room: @least_room[at],
+    most_room: @most_room[at],
+    length_price: @extents[at].widths().length,
+  }
+}
+
+fn Search.without_table(edit self, at: Int) -> List<Choice> {
+  branch = @branches[at]
+  var row = nothing(), row_start = branch.children_end()
+  for child in reverse Int(branch.first_branch)..Int(branch.branches_end) {
+    node = Int(@branches[child].node)
+    delay(edit row, row_start - node - 1)
+    row = in_a_row(@as_first(child), row)
+
+    // Each earlier sibling takes at least a step.
+    most_room = @most_room[child] - (node - branch.first_child)
+    tidy(edit row, Bounds { ..@bounds(at), least_room: @least_room[child], most_room })
+    @row_menus[child] = @store(row)
+    row_start = node
+  }
+
+  delay(edit row, 1 + row_start - branch.first_child)
+  row
+}
+
+// A branch's choices, with and without a length.
+fn Search.as_first(self, at: Int) -> List<Choice> {
+  var menu = List<Choice>()
+  for own in @menu(@own_menus[at]) {
+    length = @widths(at, own.bytes - @table_size(at, own.table_width)).length
+    menu.push(Choice { steps: own.steps, bytes: own.bytes, first_to_pass: u32(own.steps.to_pass) })
+    menu.push(Choice {
+      steps: Steps { ..own.steps, to_pass: 1 },
+      bytes: own.bytes + length,
+      first_to_pass: 1,
+    })
+  }
+
+  menu
+}
+
+// With a table, the children before the last are like a row that takes no steps to pass.
+fn Search.with_table(self, at: Int) -> List<Choice> {
+  branch = @branches[at]
+  bounds = @bounds(at)
+  var early = nothing(), last: List<Choice> = [Choice { steps: leaf }]
+  for child in branch.first_branch..branch.branches_end {
+    if is_last_child(@branches, child) {
+      last = @as_first(child)
+      break
+    }
+
+    jumped = @menu(@own_menus[child])
+      .map(own => Choice { ..own, steps: Steps { ..own.steps, to_pass: 0 } })
+    early = in_a_row(jumped, early)
+    tidy(edit early, Bounds { ..bounds, least_room: bounds.least_room - 1 })
+  }
+
+  for edit choice in early {
+    choice.table_width = @widths(at, choice.bytes).table
+    choice.bytes += @table_size(at, choice.table_width)
+  }
+
+  var menu = in_a_row(early, last)
+  delay(edit menu, 1)
+  menu
+}
+
+// The widths of a branch's numbers, if the children that they measure have grown by this much.
+fn Search.widths(self, at: Int, growth: Int) -> Widths {
+  var extent = @extents[at]
+  extent.grow(growth, is_last: false)
+  extent.widths()
+}
+
+fn Search.table_size(self, at: Int, width: u8) -> Int {
+  (Int(@branches[at].child_count) - 1) * width
+}
+
+// Each branch is handed a limit by its parent. Only a length meets a limit of one step to pass it.
+fn Search.choose(self, ceiling: Int) -> List<Shortcuts> {
+  var shortcuts = List<Shortcuts>(), handed = List.filled(@branches.size, never_passed(ceiling))
+  for at, branch in @branches {
+    has_length = handed[at].to_pass == 1
+    limit = if has_length { never_passed(handed[at].worst) } else { handed[at] }
+    own = cheapest(@menu(@own_menus[at]), limit)
+    shortcuts.push(Shortcuts { has_length, has_table: own.table_width > 0 })
+    if own.table_width == 0 {
+      @hand_along_row(branch, limit.less(1), edit handed)
+      continue
+    }
+
+    for child in branch.first_branch..branch.branches_end {
+      handed[child] = never_passed(limit.worst - 1)
+      if is_last_child(@branches, child) { handed[child].to_pass = own.steps.to_pass - 1 }
+    }
+  }
+
+  shortcuts
+}
+
+// Shares a limit among the children of a branch that has no table.
+fn Search.hand_along_row(self, branch: Branch, limit: Steps, edit handed: [Steps]) {
+  var left = limit, row_start = Int(branch.first_child)
+  for child in branch.first_branch..branch.branches_end {
+    node = Int(@branches[child].node)
+    left = left.less(node - row_start)
+    to_pass = Int(cheapest(@menu(@row_menus[child]), left).first_to_pass)
+    handed[child] = Steps { ..left, to_pass }
+    left = left.less(to_pass)
+    row_start = node + 1
+  }
+}
