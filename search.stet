@@ -10,6 +10,14 @@ import ./sizes { Extent, Widths }
 import ./tree { Branch, Outline, is_last_child }
 import ./worst { Steps, Survey, leaf, never_passed, tables_everywhere }
 
+// The menus share memory for this many choices, and for a few more each. What the short menus near
+// the leaves don't use is left for those above them.
+const shared_choices = 1 << 21
+const choices_for_each_menu = 4
+
+// Joining two menus takes the product of their sizes, and longer ones save only a percent or so.
+const usual_longest_menu = 48
+
 // Where a menu is among the choices.
 type Place { start: Int = 0, end: Int = 0 }
 
@@ -21,6 +29,7 @@ type Search {
   // The room that a branch would have with no shortcuts in the tree, and with tables everywhere.
   least_room: List<Int>,
   most_room: List<Int>,
+  longest_menu: Int,
   choices: List<Choice> = [],
   // A branch's own menu leaves out its length, which is its row's to choose.
   own_menus: List<Place>,
@@ -29,13 +38,19 @@ type Search {
 
 // Returns shortcuts that meet the ceiling, each of which it needs. The ceiling can't be too low,
 // and the extents are those with no shortcuts.
-internal fn meet(outline: Outline, extents: [Extent], ceiling: Int) -> List<Shortcuts> {
+internal fn meet(
+  outline: Outline,
+  extents: [Extent],
+  ceiling: Int,
+  longest_menu: Int = usual_longest_menu,
+) -> List<Shortcuts> {
   bare = List.filled(outline.branches.size, Shortcuts {})
   var search = Search {
     branches: outline.branches,
     extents,
     least_room: rooms(outline, bare, ceiling),
     most_room: rooms(outline, tables_everywhere(outline), ceiling),
+    longest_menu,
     own_menus: List.filled(bare.size, Place {}),
     row_menus: List.filled(bare.size, Place {}),
   }
@@ -58,21 +73,27 @@ fn Search.store(edit self, menu: [Choice]) -> Place {
 
 // Makes a branch's menu, and those of the rows among its children.
 fn Search.add_menus(edit self, at: Int) {
-  var menu = @without_table(at)
-  if @branches[at].child_count > 1 { menu.append(@with_table(at)) }
-  tidy(edit menu, @bounds(at))
+  bounds = @bounds(at)
+  var menu = @without_table(at, bounds)
+  if @branches[at].child_count > 1 { menu.append(@with_table(at, bounds)) }
+  tidy(edit menu, bounds)
   @own_menus[at] = @store(menu)
 }
 
 fn Search.bounds(self, at: Int) -> Bounds {
+  // Each branch up to this one has its own menu to come, and each up to its last child has its
+  // row's. None takes more than an even share of what's unused, so the share never falls.
+  menus_left = at + Int(@branches[at].branches_end)
+  unused = shared_choices + choices_for_each_menu * (2 * @branches.size - 1) - @choices.size
   Bounds {
     least_room: @least_room[at],
     most_room: @most_room[at],
     length_price: @extents[at].widths().length,
+    most_choices: min(unused / menus_left, @longest_menu),
   }
 }
 
-fn Search.without_table(edit self, at: Int) -> List<Choice> {
+fn Search.without_table(edit self, at: Int, bounds: Bounds) -> List<Choice> {
   branch = @branches[at]
   var row = nothing(), row_start = branch.children_end()
   for child in reverse Int(branch.first_branch)..Int(branch.branches_end) {
@@ -82,7 +103,7 @@ fn Search.without_table(edit self, at: Int) -> List<Choice> {
 
     // Each earlier sibling takes at least a step.
     most_room = @most_room[child] - (node - branch.first_child)
-    tidy(edit row, Bounds { ..@bounds(at), least_room: @least_room[child], most_room })
+    tidy(edit row, Bounds { ..bounds, least_room: @least_room[child], most_room })
     @row_menus[child] = @store(row)
     row_start = node
   }
@@ -108,9 +129,8 @@ fn Search.as_first(self, at: Int) -> List<Choice> {
 }
 
 // With a table, the children before the last are like a row that takes no steps to pass.
-fn Search.with_table(self, at: Int) -> List<Choice> {
+fn Search.with_table(self, at: Int, bounds: Bounds) -> List<Choice> {
   branch = @branches[at]
-  bounds = @bounds(at)
   var early = nothing(), last: List<Choice> = [Choice { steps: leaf }]
   for child in branch.first_branch..branch.branches_end {
     if is_last_child(@branches, child) {

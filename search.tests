@@ -2,9 +2,9 @@ import random
 import ./format { ShortcutKind }
 import ./model { Model, in_model_order, random_model }
 
-fn met(model: Model, ceiling: Int) -> List<Shortcuts> {
+fn met(model: Model, ceiling: Int, longest_menu: Int = usual_longest_menu) -> List<Shortcuts> {
   (outline, extents) = model.tree().outline()
-  in_model_order(outline, meet(outline, extents, ceiling))
+  in_model_order(outline, meet(outline, extents, ceiling, longest_menu))
 }
 
 fn Model.added_bytes(self, shortcuts: [Shortcuts]) -> Int {
@@ -38,7 +38,7 @@ test "any ceiling that isn't too low is met, by shortcuts that it needs" (seed: 
   var rng = random.new(seed)
   model = random_model(edit rng, rng.between(1, 60))
   for ceiling in [model.height(), model.height() + 1, model.height() + rng.below(40)] {
-    shortcuts = met(model, ceiling)
+    shortcuts = met(model, ceiling, [2, 3, 5, usual_longest_menu][rng.below(4)])
     expect model.worst_steps(shortcuts) <= ceiling and model.needs_each(shortcuts, [], ceiling)
   }
 }
@@ -53,4 +53,20 @@ test "on small trees, every ceiling costs the fewest bytes that any shortcuts co
       expect model.added_bytes(met(model, ceiling)) == fewest[ceiling]
     }
   }
+}
+
+test "thinning the menus of larger trees adds little to what a ceiling costs" {
+  set_time_limit(120s)
+  var rng = random.new(1), total = 0, total_least = 0
+  for _ in 0..40 {
+    model = random_model(edit rng, rng.between(500, 2000))
+    ceiling = model.height() + rng.below([10, 100, 500][rng.below(3)])
+    added = model.added_bytes(met(model, ceiling))
+    least = model.added_bytes(met(model, ceiling, longest_menu: Int.max_value()))
+    expect least <= added <= least + max(least / 20, 2)
+    total += added
+    total_least += least
+  }
+
+  expect total * 100 <= total_least * 101
 }
