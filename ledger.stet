@@ -15,6 +15,7 @@ import ./proofs/growth { Growth }
 import ./sizes { Extent, Widths }
 import ./subtree { digit_count, digit_count_rises, varint, varint_rises }
 import ./tree { Branch, early_end, is_last_child, is_ordered, only_the_last }
+import ./writer { make_room }
 
 // The planner prices every branch several times, so all that a price needs is kept small and in one
 // place.
@@ -128,6 +129,24 @@ internal fn Ledger.new(branches: [Branch], extents: [Extent]) -> Ledger {
   proof ledger.growth().is_nothing(0, 1)
 
   ledger
+}
+
+// Replaces every node's shortcuts at once, which in a deep tree is far quicker than one at a time.
+// The extents are those with no shortcuts.
+internal fn Ledger.adopt(edit self, shortcuts: [Shortcuts], extents: [Extent]) {
+  proved require @is_right(), extents == @plain_extents, shortcuts.size == extents.size
+  claim @is_right(), @growth() == Growth { ..(old self).growth(), shortcuts }
+
+  var grown = copy extents
+  make_room(@branches, shortcuts, edit grown)
+  for at, own in shortcuts {
+    (@accounts[at].widths, @accounts[at].slot) = (grown[at].widths(), 0)
+    if own.has_length { @accounts[@branches[at].parent].had_lengths_below = true }
+  }
+
+  @unsettled = chain_up(@branches, grown, edit @accounts)
+  @shortcuts = shortcuts
+  @added_bytes = grown[0].children_size - extents[0].children_size + @spent_on(0)
 }
 
 // Gives each unsettled node a slot. It's followed by its nearest unsettled ancestor if it holds

@@ -1,5 +1,5 @@
 import random
-import ./model { Model, in_model_order, random_model }
+import ./model { Model, in_branch_order, in_model_order, random_model }
 
 test "one byte can widen a length, which widens a table" {
   var model = Model("")
@@ -35,6 +35,10 @@ test "prices and totals are those of the model's bytes" (seed: u32) {
   (outline, extents) = model.tree().outline()
   plain_size = model.bytes(model.no_shortcuts()).size
   var ledger = Ledger(outline.branches, extents)
+  if each(false, true) {
+    ledger.adopt(in_branch_order(outline, model.random_shortcuts(edit rng)), extents)
+  }
+
   for _ in 0..40 {
     at = rng.below(outline.branches.size)
     node = outline.branches[at]

@@ -132,6 +132,48 @@ internal fn Traffic.new(outline: Outline, lookups: [List<Int>]) -> Traffic {
   Traffic { branches, loads, steps, demand: known, costs: proof_only(costs) }
 }
 
+// Goes from no shortcuts to these, whether or not any lookup uses them.
+internal fn Traffic.adopt(edit self, shortcuts: [Shortcuts]) {
+  proved require @is_right(no_shortcuts(shortcuts.size))
+  proved require every b, own in shortcuts { not own.has_table or @demand.count(b) > 1 }
+  claim @demand == old @demand, @is_right(shortcuts)
+
+  // After this, a branch's `scans` is the number of lookups that go to a later sibling.
+  for at in reverse 1..@loads.size {
+    parent = Int(@branches[at].parent)
+    passes = @loads[at].scans - @loads[parent].scans
+    fall = @loads[at].scan_cost - @cost_with(at, shortcuts[at])
+    @loads[at].scans = passes
+    @loads[at].scan_cost -= fall
+    if not is_last_child(@branches, at) { @loads[parent].early_cost -= fall }
+    @loads[parent].passing_cost -= passes * fall
+    @steps -= passes * fall
+  }
+
+  for at, own in shortcuts {
+    if own.has_table { @steps -= @loads[at].passing_cost }
+    if at == 0 { continue }
+    parent = Int(@branches[at].parent)
+    if shortcuts[parent].has_table { @loads[at].scans = 0 }
+    if not shortcuts[parent].has_table or is_last_child(@branches, at) {
+      @loads[at].scans += @loads[parent].scans_inside(shortcuts[parent])
+    }
+  }
+}
+
+// What it would take to get past a branch with these shortcuts.
+fn Traffic.cost_with(self, at: Int, own: Shortcuts) -> u32 {
+  if own.has_length { return 1 }
+  (first, end) = (@branches[at].first_branch, @branches[at].branches_end)
+  last = if first < end and is_last_child(@branches, end - 1) {
+    @loads[end - 1].scan_cost
+  } else {
+    1
+  }
+
+  1 + last + if own.has_table { 0 } else { @loads[at].early_cost }
+}
+
 // Returns the position of the last node that a lookup reaches.
 fn last_node(outline: Outline, path: [Int], demand: ProofOnly<Demand>) -> u32 {
   proved require demand.is_valid(), demand.outline == outline

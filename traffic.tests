@@ -1,5 +1,5 @@
 import random
-import ./model { Model, in_model_order, random_model }
+import ./model { Model, in_branch_order, in_model_order, random_model }
 
 test "savings, worked by hand" {
   var model = Model("r")
@@ -41,5 +41,28 @@ test "steps and usefulness are the model's, as shortcuts are added and dropped" 
     }
 
     expect model.needs_each(in_model_order(outline, shortcuts), lookups)
+  }
+}
+
+test "steps and savings are the model's, starting from shortcuts that may be of no use" (
+  seed: u32,
+) {
+  var rng = random.new(seed)
+  model = random_model(edit rng, rng.between(2, 30))
+  lookups = model.random_lookups(edit rng, rng.below(8))
+  (outline, _) = model.tree().outline()
+  var traffic = Traffic(outline, lookups)
+  var shortcuts = in_branch_order(outline, model.random_shortcuts(edit rng))
+  traffic.adopt(shortcuts)
+  for _ in 0..20 {
+    expect traffic.steps == model.total_steps(in_model_order(outline, shortcuts), lookups)
+    (at, kind) = (rng.below(outline.branches.size), ShortcutKind.all[rng.below(2)])
+    var with_it = copy shortcuts
+    with_it[at] = shortcuts[at].including(kind)
+    saving = traffic.steps - model.total_steps(in_model_order(outline, with_it), lookups)
+    expect traffic.saving(at, shortcuts[at], kind) == saving
+    if saving == 0 { continue }
+    _ = traffic.add(shortcuts, at, kind)
+    shortcuts = with_it
   }
 }

@@ -53,7 +53,7 @@ fn tree_size(tree: Tree, outline: Outline, shortcuts: Shortcuts, extent: Extent)
 }
 
 // Grows extents that were measured with no shortcuts.
-fn make_room(branches: [Branch], shortcuts: [Shortcuts], edit extents: [Extent]) {
+internal fn make_room(branches: [Branch], shortcuts: [Shortcuts], edit extents: [Extent]) {
   proved require is_ordered(branches),
     shortcuts.size == branches.size,
     extents.size == branches.size
