@@ -1,7 +1,7 @@
 // A slow, plain version of a tree, its bytes and its steps, for the other tests to compare with. It
 // calls none of the package's code, except to hand its tree over in `Model.tree`.
 import random
-import ./format { Shortcuts }
+import ./format { ShortcutKind, Shortcuts }
 import ./tree { Outline, Tree }
 
 pub data ModelNode { value: List<u8>, path: List<Int> = [], children: List<Int> = [] }
@@ -174,4 +174,28 @@ pub fn Model.needs_each(
   }
 
   true
+}
+
+pub fn Model.added_bytes(self, shortcuts: [Shortcuts]) -> Int {
+  @bytes(shortcuts).size - @bytes(@no_shortcuts()).size
+}
+
+// The fewest steps that the lookups could take with one more shortcut, or none, within a budget.
+pub fn Model.steps_with_one_more(
+  self,
+  shortcuts: [Shortcuts],
+  lookups: [List<Int>],
+  budget: Int,
+) -> Int {
+  var fewest = @total_steps(shortcuts, lookups)
+  for id in 0..@nodes.size {
+    for kind in ShortcutKind.all {
+      var more = copy shortcuts
+      more[id] = more[id].including(kind)
+      steps = @total_steps(more, lookups)
+      if steps < fewest and @added_bytes(more) <= budget { fewest = steps }
+    }
+  }
+
+  fewest
 }

@@ -1,14 +1,18 @@
 // Chooses shortcuts within a budget. It keeps buying the one that saves the most steps for each
 // byte, and takes back the bytes of any that a later one leaves with nothing to do.
+part under_ceiling
+
 import parallel
 import ./format { ShortcutKind, Shortcuts }
 import ./ledger { Ledger, is_jumped_over }
+import ./needs
 import ./proofs/demand { Demand }
 import ./proofs/growth { grows_branch }
 import ./queue { Offer, Queue }
 import ./sizes { Extent }
 import ./traffic { Traffic, no_shortcuts }
-import ./tree { Outline, Packing, Tree, plain_packing }
+import ./tree { Outline, Packing, Tree, is_last_child, plain_packing }
+import ./worst { Survey }
 
 // One shortcut can make thousands of offers stale. Pricing the whole queue again costs about as
 // much as popping one offer in this many.
@@ -25,14 +29,14 @@ pub data Plan {
   steps: Int,
 }
 
-type Planner { ledger: Ledger, traffic: Traffic, budget: Int }
+type Planner { ledger: Ledger, traffic: Traffic, budget: Int, ceiling: Ceiling? = none }
 
-// Whether the bytes and steps are counted exactly, the budget is kept, and some lookup uses each
-// shortcut.
+// Whether the bytes and steps are counted exactly, the budget is kept, and, unless there's a
+// ceiling, some lookup uses each shortcut.
 spec fn Planner.is_right(self) -> Bool {
   @counts_exactly()
     and @ledger.added_bytes <= @budget
-    and every b, own in @ledger.shortcuts { @traffic.uses(b, own) }
+    and (@ceiling is not none or every b, own in @ledger.shortcuts { @traffic.uses(b, own) })
 }
 
 spec fn Planner.counts_exactly(self) -> Bool {
@@ -46,6 +50,7 @@ spec fn Planner.follows(self, before: Planner) -> Bool {
   @is_right()
     and @traffic.demand == before.traffic.demand
     and @budget == before.budget
+    and (@ceiling is none) == (before.ceiling is none)
     and @ledger.plain_extents == before.ledger.plain_extents
 }
 
@@ -81,29 +86,19 @@ internal fn plan(
   }
 
   proof demand.is_for(tree)
-  var by_rate = Planner {
+  start = Planner {
     ledger: Ledger(outline.branches, extents),
     traffic: Traffic(outline, lookups),
     budget,
   }
 
-  plain_steps = by_rate.traffic.steps
+  plain_steps = start.traffic.steps
   proof {
-    by_rate.traffic.steps_are_real(Packing { ..plain, shortcuts: by_rate.ledger.shortcuts })
-    Packing { ..plain, shortcuts: by_rate.ledger.shortcuts }.is_plain()
+    start.traffic.steps_are_real(Packing { ..plain, shortcuts: start.ledger.shortcuts })
+    Packing { ..plain, shortcuts: start.ledger.shortcuts }.is_plain()
   }
 
-  // Going by rate alone, one cheap shortcut can leave no room for a table that saves far more. So a
-  // second plan starts with the largest saving that fits.
-  var largest_first = copy by_rate
-  if outline.branches.size < branches_worth_a_core {
-    largest_first.spend_largest_first()
-    by_rate.spend()
-  } else {
-    _ = parallel.both_complete(() => largest_first.spend_largest_first(), () => by_rate.spend())
-  }
-
-  best = if largest_first.outcome() < by_rate.outcome() { largest_first } else { by_rate }
+  best = start.best_plan()
   proof {
     best.traffic.steps_are_real(Packing { ..plain, shortcuts: best.ledger.shortcuts })
     best.traffic.uses_all(best.ledger.shortcuts)
@@ -118,15 +113,29 @@ internal fn plan(
   }
 }
 
+// Going by rate alone, one cheap shortcut can leave no room for a table that saves far more. So a
+// second plan starts with the largest saving that fits.
+fn Planner.best_plan(take self) -> Planner {
+  proved require @is_right()
+  claim result.follows(self)
+
+  var largest_first = copy self, by_rate = self
+  if by_rate.ledger.shortcuts.size < branches_worth_a_core {
+    largest_first.spend_largest_first()
+    by_rate.spend()
+  } else {
+    _ = parallel.both_complete(() => largest_first.spend_largest_first(), () => by_rate.spend())
+  }
+
+  if largest_first.outcome() < by_rate.outcome() { largest_first } else { by_rate }
+}
+
 // The lower the better.
 fn Planner.outcome(self) -> (Int, Int) { (@traffic.steps, @ledger.added_bytes) }
 
-// Buys the largest saving that fits, and then goes by rate. It has to be the first purchase, since
-// only then is an offer's own price its full price.
+// Buys the largest saving that fits, and then goes by rate.
 fn Planner.spend_largest_first(edit self) {
-  require @ledger.added_bytes == 0
-
-  proved require @is_right(), every own in @ledger.shortcuts { own == Shortcuts {} }
+  proved require @is_right()
   claim @follows(old self)
 
   var largest: Offer? = none, most = 0
@@ -134,15 +143,28 @@ fn Planner.spend_largest_first(edit self) {
     invariant if largest is some(found) { @may_buy(found.at, found.kind) }
 
     for kind in ShortcutKind.all {
-      proof @ledger.purchase(at, kind).is_the_first(at)
-
       saving = @saving(at, kind)
-      if saving > most and @offer(at, kind) is some(offer) { (largest, most) = (offer, saving) }
+      if saving > most and @offer(at, kind) is some(offer) and @fits(offer) {
+        (largest, most) = (offer, saving)
+      }
     }
   }
 
   if largest is some(offer) { @buy(offer.at, offer.kind) }
   @spend()
+}
+
+// Whether an offer's full price fits. Without a ceiling this is only asked before the first
+// purchase, when that's the same as its own price.
+fn Planner.fits(self, offer: Offer) -> Bool {
+  proved require @is_right()
+
+  var price = @ledger.own_price(offer.at, offer.kind)
+  if @ceiling is not none {
+    price = @ledger.full_price(offer.at, price, proof_only(offer.kind))
+  }
+
+  price <= @spare_bytes()
 }
 
 fn rate(saving: Int, price: Int) -> F64 {
@@ -164,6 +186,8 @@ fn Planner.spare_bytes(self) -> Int { @budget - @ledger.added_bytes }
 fn Planner.spend(edit self) {
   proved require @is_right()
   claim @follows(old self)
+
+  if @ceiling is not none { return @spend_under_ceiling() }
 
   loop {
     steps_before = @traffic.steps
@@ -271,6 +295,7 @@ fn Planner.buy(edit self, at: Int, kind: ShortcutKind) {
   spec priced = @ledger.purchase(at, kind).after()
   all_affected = @traffic.add(@ledger.shortcuts, at, kind)
   @ledger.set(at, @ledger.shortcuts[at].including(kind))
+  if kind == :table and @ceiling is not none { @replace_lengths(at) }
   spec bought = @ledger.shortcuts
   for done, affected in all_affected {
     invariant @counts_exactly(), @ledger.plain_extents == priced.extents
@@ -279,7 +304,7 @@ fn Planner.buy(edit self, at: Int, kind: ShortcutKind) {
       @traffic.uses(b, own) or all_affected[done..].has(b)
     }
 
-    useful = @traffic.still_useful(affected, @ledger.shortcuts[affected])
+    useful = @worth_keeping(affected)
     proof {
       @traffic.load_is(@ledger.shortcuts, affected)
       @traffic.drops_unused(@ledger.shortcuts, affected)

@@ -1,5 +1,5 @@
 import random
-import ./model { Model, random_model }
+import ./model { Model, in_branch_order, in_model_order, random_model }
 
 fn planned_steps(model: Model, lookups: [List<Int>], budget: Size) -> Int {
   built = model.tree()
@@ -77,4 +77,25 @@ test "on small trees, plans save nearly all that the best choice would" {
 
   expect total_saved * 1000 >= total_possible * 999
   expect best_plans * 100 >= 1500 * 98
+}
+
+test "a plan keeps its ceiling, has only shortcuts that help, and leaves out none that fits" (
+  seed: u32,
+) {
+  var rng = random.new(seed)
+  model = random_model(edit rng, rng.between(2, 40))
+  lookups = model.random_lookups(edit rng, rng.below(12))
+  start = model.random_shortcuts(edit rng)
+  ceiling = model.worst_steps(start) + rng.below(3)
+  budget = model.added_bytes(start) + rng.below(6)
+  (outline, extents) = model.tree().outline()
+  planned =
+    plan_under_ceiling(outline, extents, lookups, budget, ceiling, in_branch_order(outline, start))
+  shortcuts = in_model_order(outline, planned.shortcuts)
+  expect model.worst_steps(shortcuts) <= ceiling and model.needs_each(shortcuts, lookups, ceiling)
+  expect planned.added_bytes == model.added_bytes(shortcuts) <= budget
+  expect planned.plain_steps == model.total_steps(model.no_shortcuts(), lookups)
+  expect planned.steps == model.total_steps(shortcuts, lookups)
+  expect planned.steps == model.steps_with_one_more(shortcuts, lookups, budget)
+  expect planned.steps <= model.steps_with_one_more(start, lookups, budget)
 }

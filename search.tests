@@ -7,10 +7,6 @@ fn met(model: Model, ceiling: Int, longest_menu: Int = usual_longest_menu) -> Li
   in_model_order(outline, meet(outline, extents, ceiling, longest_menu))
 }
 
-fn Model.added_bytes(self, shortcuts: [Shortcuts]) -> Int {
-  @bytes(shortcuts).size - @bytes(@no_shortcuts()).size
-}
-
 // Returns the fewest bytes that meet each ceiling, by trying every set of shortcuts.
 fn fewest_bytes(model: Model) -> List<Int> {
   var sets: List<List<Shortcuts>> = [model.no_shortcuts()]

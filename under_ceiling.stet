@@ -1,0 +1,95 @@
+// Spends what's left of a budget on the samples, once some shortcuts meet a ceiling.
+//
+// A purchase can leave a shortcut that the ceiling needed with nothing to do, but it takes a pass
+// over the whole tree to find out. So this goes in rounds. Each buys what it can, keeping all that
+// it started with, and then takes back whatever neither the samples nor the ceiling need.
+part of planner
+
+type Ceiling {
+  outline: read Outline,
+  steps: Int,
+  // Those of each branch's shortcuts that stay until the round ends. They meet the ceiling.
+  pinned: List<Shortcuts>,
+}
+
+// The shortcuts that meet a ceiling take this many bytes, which is over the budget.
+pub data OverBudget { price: Int }
+
+// Like `plan`, but it starts from shortcuts that meet a ceiling, and goes on meeting it.
+internal fn plan_under_ceiling(
+  outline: Outline,
+  extents: [Extent],
+  lookups: [List<Int>],
+  budget: Int,
+  ceiling: Int,
+  take pinned: List<Shortcuts>,
+) -> Plan fails OverBudget {
+  var ledger = Ledger(outline.branches, extents)
+  ledger.adopt(pinned, extents)
+  if ledger.added_bytes > budget { fail OverBudget { price: ledger.added_bytes } }
+
+  var traffic = Traffic(outline, lookups)
+  plain_steps = traffic.steps
+  traffic.adopt(pinned)
+  best = Planner {
+    ledger,
+    traffic,
+    budget,
+    ceiling: Ceiling { outline, steps: ceiling, pinned },
+  }.best_plan()
+
+  Plan {
+    shortcuts: best.ledger.shortcuts,
+    added_bytes: best.ledger.added_bytes,
+    plain_steps,
+    steps: best.traffic.steps,
+  }
+}
+
+// Goes round until there's nothing to buy and nothing to take back.
+fn Planner.spend_under_ceiling(edit self) {
+  loop {
+    before = @outcome()
+    @buy_best_first(@offers())
+    @take_back()
+    if @outcome() == before { break }
+  }
+}
+
+// Drops each shortcut that doesn't help, and pins the rest.
+fn Planner.take_back(edit self) {
+  edit ceiling = @ceiling else return
+  used = used_shortcuts(@traffic, @ledger.shortcuts)
+  ceiling.pinned = needs.trim(Survey(ceiling.outline, @ledger.shortcuts), used, ceiling.steps)
+  for at, kept in ceiling.pinned {
+    if kept != @ledger.shortcuts[at] { @ledger.set(at, kept) }
+  }
+}
+
+fn used_shortcuts(traffic: Traffic, shortcuts: [Shortcuts]) -> List<Shortcuts> {
+  List.filled_by(shortcuts.size, at => traffic.still_useful(at, shortcuts[at]))
+}
+
+// Those of a branch's shortcuts that are used or pinned.
+fn Planner.worth_keeping(self, at: Int) -> Shortcuts {
+  own = @ledger.shortcuts[at]
+  used = @traffic.still_useful(at, own)
+  ceiling = @ceiling else return used
+  Shortcuts {
+    has_length: used.has_length or (own.has_length and ceiling.pinned[at].has_length),
+    has_table: used.has_table or (own.has_table and ceiling.pinned[at].has_table),
+  }
+}
+
+// A new table's price counts on taking back the lengths that it jumps over. No lookup can miss them
+// while it stays, so it's pinned in their place.
+fn Planner.replace_lengths(edit self, at: Int) {
+  edit ceiling = @ceiling else return
+  branches = ceiling.outline.branches[..]
+  for child in branches[at].first_branch..branches[at].branches_end {
+    own = @ledger.shortcuts[child]
+    if not own.has_length or is_last_child(branches, child) { continue }
+    @ledger.set(child, Shortcuts { ..own, has_length: false })
+    if replace(edit ceiling.pinned[child].has_length, false) { ceiling.pinned[at].has_table = true }
+  }
+}
