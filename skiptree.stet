@@ -11,7 +11,10 @@ import ./format
 import ./planner
 import ./proofs/needed
 import ./reading { root_of }
+import ./search
+import ./sizes { Extent }
 import ./tree
+import ./worst { Survey, lowest_ceiling }
 import ./writer
 
 pub type Tree = tree.Tree
@@ -53,13 +56,79 @@ pub fn pack(source: Tree, lookups: [List<Int>], budget: Int) -> Packed {
 
   (outline, extents) = source.outline()
   plan = planner.plan(outline, extents, lookups, budget, proof_only(source))
+  proof needed.each_is_needed(
+    tree.Packing { tree: source, outline, shortcuts: plan.shortcuts },
+    lookups,
+    plan.shortcuts.size,
+  )
+  carry_out(plan, source, outline, extents)
+}
+
+pub data PackedWithCeiling {
+  packed: Packed,
+  // The most steps that any lookup takes, and the first node in a walk's order that takes them.
+  worst_steps: Int,
+  worst_path: List<Int>,
+}
+
+pub type Refusal =
+  // No shortcuts could meet the ceiling. It holds the lowest one that can be met.
+  | too_low(Int)
+  // No way was found within the budget. It holds a budget that's enough, whatever the samples are.
+  | over_budget(Int)
+
+pub Refusal is Shown {
+  fn text(self) -> Text {
+    match self {
+      :too_low(lowest) => "the ceiling is too low: the lowest that this tree can meet is {lowest}"
+      :over_budget(enough) =>
+        "the ceiling wasn't met within the budget: a budget of {enough} is enough"
+    }
+  }
+}
+
+// Packs a tree so that no lookup from the root takes more steps than `ceiling`, whether or not it's
+// a sample. What's left of the budget speeds up the samples. If `pack` would meet the ceiling, this
+// gives the same bytes.
+pub fn pack_with_ceiling(
+  source: Tree,
+  lookups: [List<Int>],
+  budget: Int,
+  ceiling: Int,
+) -> PackedWithCeiling fails Refusal {
+  require budget >= 0
+
+  (outline, extents) = source.outline()
+  lowest = lowest_ceiling(outline)
+  if ceiling < lowest { fail :too_low(lowest) }
+
+  var plan = planner.plan(outline, extents, lookups, budget, proof_only(source))
+  if Survey(outline, plan.shortcuts).worst_steps() > ceiling {
+    start = search.meet(outline, extents, ceiling)
+    plan = planner.plan_under_ceiling(
+      outline, extents, lookups, budget, ceiling, start,
+    ) catch over {
+      fail :over_budget(over.price)
+    }
+  }
+
+  survey = Survey(outline, plan.shortcuts)
+  (worst_steps, worst_path) = (survey.worst_steps(), survey.worst_path())
+  PackedWithCeiling { packed: carry_out(plan, source, outline, extents), worst_steps, worst_path }
+}
+
+// The extents are those with no shortcuts.
+fn carry_out(
+  plan: planner.Plan,
+  source: Tree,
+  outline: tree.Outline,
+  take extents: List<Extent>,
+) -> Packed {
   bytes = writer.write(source, outline, extents, plan.shortcuts)
   shortcuts = outline.list(plan.shortcuts)
   proof {
-    packing = tree.Packing { tree: source, outline, shortcuts: plan.shortcuts }
-    packing.is_subtree(shortcuts)
+    tree.Packing { tree: source, outline, shortcuts: plan.shortcuts }.is_subtree(shortcuts)
     tree.plain_packing(source, outline).is_subtree([])
-    needed.each_is_needed(packing, lookups, plan.shortcuts.size)
   }
 
   Packed {
