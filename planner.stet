@@ -29,7 +29,14 @@ pub data Plan {
   steps: Int,
 }
 
-type Planner { ledger: Ledger, traffic: Traffic, budget: Int, ceiling: Ceiling? = none }
+type Planner {
+  ledger: Ledger,
+  traffic: Traffic,
+  budget: Int,
+  // The most that any one purchase may add.
+  highest_price: Int = Int.max_value(),
+  ceiling: Ceiling? = none,
+}
 
 // Whether the bytes and steps are counted exactly, the budget is kept, and, unless there's a
 // ceiling, some lookup uses each shortcut.
@@ -179,7 +186,7 @@ inline fn Planner.saving(self, at: Int, kind: ShortcutKind) -> Int {
   @traffic.saving(at, @ledger.shortcuts[at], kind)
 }
 
-fn Planner.spare_bytes(self) -> Int { @budget - @ledger.added_bytes }
+fn Planner.spare_bytes(self) -> Int { min(@budget - @ledger.added_bytes, @highest_price) }
 
 // Buys until nothing that fits would save a step. Bytes that are taken back can make room for an
 // offer that was turned down, so it goes round again after any purchase.

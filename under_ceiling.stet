@@ -5,6 +5,9 @@
 // it started with, and then takes back whatever neither the samples nor the ceiling need.
 part of planner
 
+// How fast a round's loan grows while it's repaid, and shrinks while it isn't.
+const loan_ratio = 4
+
 type Ceiling {
   outline: read Outline,
   steps: Int,
@@ -47,12 +50,31 @@ internal fn plan_under_ceiling(
 }
 
 // Goes round until there's nothing to buy and nothing to take back.
+//
+// If each purchase frees just the bytes for the next, that could take a round for each. So a round
+// may borrow, on the chance that it takes back enough to repay. If it does, the next one borrows
+// more, and otherwise it's undone and tried with less.
 fn Planner.spend_under_ceiling(edit self) {
+  var loan = 0
   loop {
-    before = @outcome()
-    @buy_best_first(@offers())
-    @take_back()
-    if @outcome() == before { break }
+    // The loan is for more purchases, and not for dearer ones. One that could never be repaid might
+    // otherwise spoil every round that borrows.
+    var next = Planner {
+      ..self,
+      budget: @budget.saturating_add(loan),
+      highest_price: @spare_bytes(),
+    }
+
+    next.buy_best_first(next.offers())
+    next.take_back()
+    if next.ledger.added_bytes > @budget {
+      loan /= loan_ratio
+      continue
+    }
+
+    if next.outcome() == @outcome() { break }
+    self = Planner { ..next, budget: @budget, highest_price: @highest_price }
+    loan = min(loan * loan_ratio + 1, @ledger.added_bytes)
   }
 }
 

@@ -86,10 +86,36 @@ fn pack_with_samples(work: bench.Workload, headroom: Int) {
   }
 }
 
+// In each long chapter, the ceiling gets a table on the inner scene. The samples then want one on
+// the chapter itself, which frees that byte for the next chapter. A short one has nothing to free.
+fn pack_chapters_that_pay_for_the_next(spare_bytes: Int, short_one_in: Int) {
+  chapters = 140_000
+  var tree = Tree("")
+  for number in 1..=chapters + 1 {
+    chapter = tree.add(tree.root(), "")
+    tree.add(chapter, "")
+    inner = tree.add(chapter, "")
+    if number % short_one_in == 0 { continue }
+    tree.add(tree.add(inner, ""), "")
+    tree.add(inner, "")
+  }
+
+  // The last chapter has no sample, so `pack` wouldn't meet the ceiling.
+  lookups = List.filled_by(chapters, index => copy [index, 1][..])
+  budget = named(tree, 6) + spare_bytes
+  packed = pack_in_time("chapters", tree, lookups, budget, 6).packed
+  if packed.added_bytes < budget and packed.steps > 3 * chapters {
+    panic("a table that would fit was left out")
+  }
+}
+
 fn main() {
   if pack_a_full_tree(10, 2000) > 1500 { panic("it can be done in 1,500 bytes") }
   pack_a_full_tree(13, 1_000_000)
   pack_a_corridor_of_first_choices()
+  pack_chapters_that_pay_for_the_next(spare_bytes: 1, short_one_in: 1_000_000)
+  pack_chapters_that_pay_for_the_next(spare_bytes: 1, short_one_in: 130_000)
+  pack_chapters_that_pay_for_the_next(spare_bytes: 1000, short_one_in: 100)
 
   pack_with_samples(bench.story(1_000_000, 100_000), headroom: 20)
   pack_with_samples(bench.wide(1_000_000, 100_000), headroom: 20)
