@@ -58,10 +58,14 @@ type Level { at: Int, limit: Steps, node: Int, earlier: Int, done: Children = Ch
 // Each one that's dropped lowers the limits of others. So this goes depth first, where it knows
 // each branch's limit exactly when it gets there.
 internal fn trim(survey: Survey, wanted: [Shortcuts], ceiling: Int) -> List<Shortcuts> {
+  claim is_trimmed(result, survey.shortcuts, wanted)
+
   branches = survey.outline.branches[..]
   var kept = copy survey.shortcuts, above = List<Level>()
   var level = enter(survey, 0, never_passed(ceiling), wanted, edit kept)
   loop {
+    invariant is_trimmed(kept, survey.shortcuts, wanted)
+
     if level.node == branches[level.at].first_child {
       steps = level.done.under(kept[level.at])
       level = above.pop() else return kept
@@ -79,6 +83,14 @@ internal fn trim(survey: Survey, wanted: [Shortcuts], ceiling: Int) -> List<Shor
       limit = child_limit(level.limit, kept[level.at], level.earlier, level.done.row)
       level = enter(survey, below, limit, wanted, edit kept)
     }
+  }
+}
+
+// Whether only shortcuts that aren't wanted have been dropped.
+pub spec fn is_trimmed(kept: [Shortcuts], all: [Shortcuts], wanted: [Shortcuts]) -> Bool {
+  kept.size == all.size and every at, own in kept {
+    used = wanted.get(at) else Shortcuts {}
+    own.is_within(all[at]) and if used.is_within(all[at]) { used.is_within(own) }
   }
 }
 

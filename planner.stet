@@ -7,7 +7,7 @@ import ./format { ShortcutKind, Shortcuts }
 import ./ledger { Ledger, is_jumped_over }
 import ./needs
 import ./proofs/demand { Demand }
-import ./proofs/growth { grows_branch }
+import ./proofs/growth { Growth, grows_branch }
 import ./queue { Offer, Queue }
 import ./sizes { Extent }
 import ./traffic { Traffic, no_shortcuts }
@@ -27,6 +27,15 @@ pub data Plan {
   added_bytes: Int,
   plain_steps: Int,
   steps: Int,
+}
+
+// Whether a plan's numbers are those of its shortcuts, and it keeps to the budget.
+pub spec fn Plan.is_exact(self, plain: Packing, lookups: [List<Int>], budget: Int) -> Bool {
+  planned = Packing { ..plain, shortcuts: @shortcuts }.branch(0)
+  @shortcuts.size == plain.outline.branches.size
+    and planned.bytes().size - plain.branch(0).bytes().size == @added_bytes <= budget
+    and @plain_steps == plain.branch(0).total_steps(lookups)
+    and @steps == planned.total_steps(lookups)
 }
 
 type Planner {
@@ -50,6 +59,11 @@ spec fn Planner.counts_exactly(self) -> Bool {
   @ledger.is_right()
     and @traffic.is_right(@ledger.shortcuts)
     and @ledger.growth().branches == @traffic.demand.outline.branches
+    and if @ceiling is some(ceiling) { ceiling.outline == @traffic.demand.outline }
+}
+
+spec fn Planner.is_bare(self) -> Bool {
+  every own in @ledger.shortcuts { own == Shortcuts {} }
 }
 
 // Whether it's right, and is still working on the same problem.
@@ -72,14 +86,7 @@ internal fn plan(
   spec demand = Demand { outline, lookups }
   spec plain = plain_packing(tree, outline)
   proved require plain.is_valid(), plain.has_extents(extents), budget >= 0
-  claim result.shortcuts.size == outline.branches.size, demand.uses_all(result.shortcuts)
-  claim Packing { ..plain, shortcuts: result.shortcuts }.branch(0).bytes().size
-      - plain.branch(0).bytes().size
-    == result.added_bytes
-    <= budget
-  claim result.plain_steps == plain.branch(0).total_steps(lookups)
-  claim result.steps
-    == Packing { ..plain, shortcuts: result.shortcuts }.branch(0).total_steps(lookups)
+  claim result.is_exact(plain, lookups, budget), demand.uses_all(result.shortcuts)
 
   if outline.branches[0].child_count == 0 {
     proof plain.branch_is(0)
@@ -100,30 +107,36 @@ internal fn plan(
   }
 
   plain_steps = start.traffic.steps
-  proof {
-    start.traffic.steps_are_real(Packing { ..plain, shortcuts: start.ledger.shortcuts })
-    Packing { ..plain, shortcuts: start.ledger.shortcuts }.is_plain()
-  }
-
+  proof start.traffic.starts_plain(plain)
   best = start.best_plan()
+  proof best.traffic.uses_all(best.ledger.shortcuts)
+  best.into_plan(plain_steps, tree)
+}
+
+fn Planner.into_plan(take self, plain_steps: Int, tree: ProofOnly<Tree>) -> Plan {
+  spec plain = plain_packing(tree, (old @traffic).demand.outline)
+  spec lookups = (old @traffic).demand.lookups
+  proved require @is_right(), plain.is_valid(), plain.has_extents(@ledger.plain_extents)
+  proved require plain_steps == plain.branch(0).total_steps(lookups)
+  claim result.is_exact(plain, lookups, @budget), result.shortcuts == @ledger.shortcuts
+
   proof {
-    best.traffic.steps_are_real(Packing { ..plain, shortcuts: best.ledger.shortcuts })
-    best.traffic.uses_all(best.ledger.shortcuts)
-    grows_branch(Packing { ..plain, shortcuts: best.ledger.shortcuts }, extents, 0)
+    @traffic.steps_are_real(Packing { ..plain, shortcuts: @ledger.shortcuts })
+    grows_branch(Packing { ..plain, shortcuts: @ledger.shortcuts }, @ledger.plain_extents, 0)
   }
 
   Plan {
-    shortcuts: best.ledger.shortcuts,
-    added_bytes: best.ledger.added_bytes,
+    shortcuts: @ledger.shortcuts,
+    added_bytes: @ledger.added_bytes,
     plain_steps,
-    steps: best.traffic.steps,
+    steps: @traffic.steps,
   }
 }
 
 // Going by rate alone, one cheap shortcut can leave no room for a table that saves far more. So a
 // second plan starts with the largest saving that fits.
 fn Planner.best_plan(take self) -> Planner {
-  proved require @is_right()
+  proved require @is_right(), @ceiling is not none or @is_bare()
   claim result.follows(self)
 
   var largest_first = copy self, by_rate = self
@@ -142,7 +155,7 @@ fn Planner.outcome(self) -> (Int, Int) { (@traffic.steps, @ledger.added_bytes) }
 
 // Buys the largest saving that fits, and then goes by rate.
 fn Planner.spend_largest_first(edit self) {
-  proved require @is_right()
+  proved require @is_right(), @ceiling is not none or @is_bare()
   claim @follows(old self)
 
   var largest: Offer? = none, most = 0
@@ -164,7 +177,14 @@ fn Planner.spend_largest_first(edit self) {
 // Whether an offer's full price fits. Without a ceiling this is only asked before the first
 // purchase, when that's the same as its own price.
 fn Planner.fits(self, offer: Offer) -> Bool {
-  proved require @is_right()
+  proved require @is_right(), @ceiling is not none or @is_bare()
+  claim if result {
+    @ledger.purchase(offer.at, offer.kind).after().of(0, 1) <= @budget
+  }
+
+  proof if @ceiling is none and offer.at < @ledger.shortcuts.size {
+    @ledger.purchase(offer.at, offer.kind).is_the_first(offer.at)
+  }
 
   var price = @ledger.own_price(offer.at, offer.kind)
   if @ceiling is not none {
@@ -308,13 +328,13 @@ fn Planner.buy(edit self, at: Int, kind: ShortcutKind) {
     invariant @counts_exactly(), @ledger.plain_extents == priced.extents
     invariant every b, own in @ledger.shortcuts { own.is_within(bought[b]) }
     invariant every b, own in @ledger.shortcuts {
-      @traffic.uses(b, own) or all_affected[done..].has(b)
+      @ceiling is not none or @traffic.uses(b, own) or all_affected[done..].has(b)
     }
 
     useful = @worth_keeping(affected)
     proof {
       @traffic.load_is(@ledger.shortcuts, affected)
-      @traffic.drops_unused(@ledger.shortcuts, affected)
+      @traffic.drops_unused(@ledger.shortcuts, affected, useful)
     }
 
     if useful != @ledger.shortcuts[affected] { @ledger.set(affected, useful) }

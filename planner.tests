@@ -88,9 +88,17 @@ test "a plan keeps its ceiling, has only shortcuts that help, and leaves out non
   start = model.random_shortcuts(edit rng)
   ceiling = model.worst_steps(start) + rng.below(3)
   budget = model.added_bytes(start) + rng.below(6)
-  (outline, extents) = model.tree().outline()
-  planned =
-    plan_under_ceiling(outline, extents, lookups, budget, ceiling, in_branch_order(outline, start))
+  built = model.tree()
+  (outline, extents) = built.outline()
+  planned = plan_under_ceiling(
+    outline,
+    extents,
+    lookups,
+    budget,
+    ceiling,
+    in_branch_order(outline, start),
+    proof_only(built),
+  )
   shortcuts = in_model_order(outline, planned.shortcuts)
   expect model.worst_steps(shortcuts) <= ceiling and model.needs_each(shortcuts, lookups, ceiling)
   expect planned.added_bytes == model.added_bytes(shortcuts) <= budget

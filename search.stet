@@ -44,6 +44,8 @@ internal fn meet(
   ceiling: Int,
   longest_menu: Int = usual_longest_menu,
 ) -> List<Shortcuts> {
+  claim result.size == outline.branches.size
+
   bare = List.filled(outline.branches.size, Shortcuts {})
   var search = Search {
     branches: outline.branches,
@@ -167,6 +169,8 @@ fn Search.table_size(self, at: Int, width: u8) -> Int {
 
 // Each branch is handed a limit by its parent. Only a length meets a limit of one step to pass it.
 fn Search.choose(self, ceiling: Int) -> List<Shortcuts> {
+  claim result.size == @branches.size
+
   var shortcuts = List<Shortcuts>(), handed = List.filled(@branches.size, never_passed(ceiling))
   for at, branch in @branches {
     has_length = handed[at].to_pass == 1

@@ -10,6 +10,7 @@ import ./cursor
 import ./format
 import ./planner
 import ./proofs/needed
+import ./proofs/paths { no_path_is_worse }
 import ./reading { root_of }
 import ./search
 import ./sizes { Extent }
@@ -71,6 +72,15 @@ pub data PackedWithCeiling {
   worst_path: List<Int>,
 }
 
+// What `pack` claims of its bytes, their size and the samples' steps.
+spec fn Packed.is_of(self, source: Tree, lookups: [List<Int>], budget: Int) -> Bool {
+  (top, plain) = (source.subtree(@shortcuts, 0), source.subtree([], 0))
+  @bytes == top.bytes()
+    and @bytes.size - plain.bytes().size == @added_bytes <= budget
+    and @steps == top.total_steps(lookups)
+    and @plain_steps == plain.total_steps(lookups)
+}
+
 pub type Refusal =
   // No shortcuts could meet the ceiling. It holds the lowest one that can be met.
   | too_low(Int)
@@ -98,22 +108,49 @@ pub fn pack_with_ceiling(
 ) -> PackedWithCeiling fails Refusal {
   require budget >= 0
 
+  spec height = source.subtree([], 0).height()
+  claim (fails :too_low(_)) == (ceiling < height), if fails :too_low(lowest) { lowest == height }
+
+  // The report is as true as the one from `pack`.
+  claim if succeeds { result.packed.is_of(source, lookups, budget) }
+
+  // No lookup passes my ceiling, and the worst steps that I'm told are the true worst.
+  claim if succeeds {
+    top = source.subtree(result.packed.shortcuts, 0)
+    (every path: List<Int> { top.steps(path) <= result.worst_steps <= ceiling })
+      and top.steps(result.worst_path) == result.worst_steps
+      and top.is_first_worst(result.worst_path)
+  }
+
   (outline, extents) = source.outline()
-  lowest = lowest_ceiling(outline)
+  lowest = lowest_ceiling(outline, proof_only(source))
   if ceiling < lowest { fail :too_low(lowest) }
 
   var plan = planner.plan(outline, extents, lookups, budget, proof_only(source))
   if Survey(outline, plan.shortcuts).worst_steps() > ceiling {
+    proof {
+      tree.Packing { tree: source, outline, shortcuts: plan.shortcuts }.branch_is(0)
+    }
+
     start = search.meet(outline, extents, ceiling)
     plan = planner.plan_under_ceiling(
-      outline, extents, lookups, budget, ceiling, start,
+      outline,
+      extents,
+      lookups,
+      budget,
+      ceiling,
+      start,
+      proof_only(source),
     ) catch over {
       fail :over_budget(over.price)
     }
   }
 
   survey = Survey(outline, plan.shortcuts)
-  (worst_steps, worst_path) = (survey.worst_steps(), survey.worst_path())
+  (worst_steps, worst_path) = (survey.worst_steps(), survey.worst_path(proof_only(source)))
+  if worst_steps > ceiling { panic("the plan passes the ceiling") }
+  spec top = tree.Packing { tree: source, outline, shortcuts: plan.shortcuts }.branch(0)
+  prove every path: List<Int> { top.steps(path) <= worst_steps } by { no_path_is_worse(top, path) }
   PackedWithCeiling { packed: carry_out(plan, source, outline, extents), worst_steps, worst_path }
 }
 
@@ -124,6 +161,16 @@ fn carry_out(
   outline: tree.Outline,
   take extents: List<Extent>,
 ) -> Packed {
+  spec plain = tree.plain_packing(source, outline)
+  proved require plain.is_valid(), plain.has_extents(extents), plan.shortcuts.size == extents.size
+  claim result.shortcuts == outline.listing(plan.shortcuts, plan.shortcuts.size)
+  claim source.subtree(result.shortcuts, 0)
+    == tree.Packing { ..plain, shortcuts: plan.shortcuts }.branch(0)
+  claim source.subtree([], 0) == plain.branch(0)
+  claim result.bytes == source.subtree(result.shortcuts, 0).bytes()
+  claim (result.added_bytes, result.plain_steps, result.steps)
+    == (plan.added_bytes, plan.plain_steps, plan.steps)
+
   bytes = writer.write(source, outline, extents, plan.shortcuts)
   shortcuts = outline.list(plan.shortcuts)
   proof {

@@ -42,6 +42,46 @@ pub spec fn Subtree.steps_to_pass(self) -> Int {
   1 + @children.sum(child => child.steps_to_pass())
 }
 
+// The most steps that any lookup takes. proofs/paths.stet shows that some path takes just these.
+pub spec fn Subtree.worst_steps(self) -> Int {
+  claim result >= 1
+
+  1 + worst_among(@children, @shortcuts.has_table)
+}
+
+// The same for some siblings, from the first one's header on.
+pub spec fn worst_among(nodes: [Subtree], has_table: Bool) -> Int {
+  claim result >= 0
+
+  if nodes.size == 0 { return 0 }
+  passing = if has_table { 0 } else { nodes[0].steps_to_pass() }
+  max(nodes[0].worst_steps(), passing + worst_among(nodes[1..], has_table))
+}
+
+// Whether a path leads to the first node, in a walk's order, that takes the worst steps.
+pub spec fn Subtree.is_first_worst(self, path: [Int]) -> Bool {
+  @at(path) is not none and @steps(path) == @worst_steps() and every other: List<Int> {
+    not comes_before(other, path) or @steps(other) < @steps(path)
+  }
+}
+
+// A walk meets a node before its descendants, and those before its later siblings.
+pub spec fn comes_before(one: [Int], other: [Int]) -> Bool {
+  decreases one.size
+
+  if other.size == 0 { return false }
+  one.size == 0 or one[0] < other[0] or (one[0] == other[0] and comes_before(one[1..], other[1..]))
+}
+
+// The number of nodes on the longest path.
+pub spec fn Subtree.height(self) -> Int { 1 + tallest(@children) }
+
+pub spec fn tallest(nodes: [Subtree]) -> Int {
+  claim result >= 0
+
+  if nodes.size == 0 { 0 } else { max(nodes[0].height(), tallest(nodes[1..])) }
+}
+
 // The bytes that format.stet describes.
 pub spec fn Subtree.bytes(self) -> List<u8> {
   claim result.size >= 1

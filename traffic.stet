@@ -134,35 +134,104 @@ internal fn Traffic.new(outline: Outline, lookups: [List<Int>]) -> Traffic {
 
 // Goes from no shortcuts to these, whether or not any lookup uses them.
 internal fn Traffic.adopt(edit self, shortcuts: [Shortcuts]) {
-  proved require @is_right(no_shortcuts(shortcuts.size))
-  proved require every b, own in shortcuts { not own.has_table or @demand.count(b) > 1 }
+  require shortcuts.size == @branches.size
+  require every b, own in shortcuts { not own.has_table or @branches[b].child_count > 1 }
+
+  spec bare = no_shortcuts(shortcuts.size)
+  proved require @is_right(bare)
   claim @demand == old @demand, @is_right(shortcuts)
 
   // After this, a branch's `scans` is the number of lookups that go to a later sibling.
+  spec plain = self
   for at in reverse 1..@loads.size {
+    invariant @demand == plain.demand,
+      @branches == plain.branches,
+      has_costs(@demand, @loads, @costs)
+    invariant @steps == @demand.lookups.size + @demand.total(@costs, bare, 0)
+    invariant every b in 0..at { @scans(b) == plain.scans(b) }
+    invariant every b in at..@loads.size { b == 0 or @has_adopted(shortcuts, b) }
+
+    proof @demand.branch_is(at)
+    spec before = self
     parent = Int(@branches[at].parent)
     passes = @loads[at].scans - @loads[parent].scans
+    prove passes == @demand.later(parent, @demand.index(at)) by {
+      prove is_balanced(@demand, plain.loads, bare, at, 0)
+    }
+
     fall = @loads[at].scan_cost - @cost_with(at, shortcuts[at])
+    @costs = proof_only(@costs.with_item_at(at, @costs[at] - fall))
     @loads[at].scans = passes
     @loads[at].scan_cost -= fall
     if not is_last_child(@branches, at) { @loads[parent].early_cost -= fall }
     @loads[parent].passing_cost -= passes * fall
     @steps -= passes * fall
+    proof {
+      @demand.one_falls(before.costs, at, fall, bare, 0)
+      @demand.between_is_positive(before.costs, at, 0, @demand.count(at) - 1)
+    }
+
+    prove every b, load in @loads {
+      has_sums(@demand, load, @costs, b) and (b < at or @has_adopted(shortcuts, b))
+    } by {
+      @demand.one_falls(before.costs, at, fall, bare, b)
+      prove has_sums(@demand, before.loads[b], before.costs, b)
+      prove b <= at or before.has_adopted(shortcuts, b)
+    }
   }
 
+  spec costed = self
+  prove is_balanced(@demand, plain.loads, bare, 0, 0)
   for at, own in shortcuts {
+    invariant @demand == costed.demand,
+      @branches == costed.branches,
+      @costs == costed.costs,
+      @loads.size == shortcuts.size
+    invariant every b, load in @loads {
+      load
+        == Load { ..costed.loads[b], scans: if 0 < b < at { load.scans } else { costed.scans(b) } }
+    }
+
+    invariant every c in 0..at { is_balanced(@demand, @loads, shortcuts, c, 0) }
+    invariant @steps - @demand.total(@costs, bare, at) + @demand.total(@costs, shortcuts, at)
+      == @demand.lookups.size + @demand.total(@costs, shortcuts, 0)
+
+    prove has_sums(@demand, costed.loads[at], @costs, at),
+      every c in 1..@loads.size { @demand.parent(c) < c }
     if own.has_table { @steps -= @loads[at].passing_cost }
     if at == 0 { continue }
+    proof @demand.branch_is(at)
+    prove costed.has_adopted(shortcuts, at)
     parent = Int(@branches[at].parent)
     if shortcuts[parent].has_table { @loads[at].scans = 0 }
     if not shortcuts[parent].has_table or is_last_child(@branches, at) {
       @loads[at].scans += @loads[parent].scans_inside(shortcuts[parent])
     }
   }
+
+  prove has_costs(@demand, @loads, @costs)
+  prove every b in 0..@loads.size { is_current(@demand, @loads, @costs, shortcuts, b, 0) } by {
+    prove b == 0 or costed.has_adopted(shortcuts, b)
+  }
 }
 
 // What it would take to get past a branch with these shortcuts.
 fn Traffic.cost_with(self, at: Int, own: Shortcuts) -> u32 {
+  proved require @branches == @demand.outline.branches,
+    has_costs(@demand, @loads, @costs),
+    0 < at < @loads.size
+  claim result == @demand.own_cost(@costs, at, own)
+
+  proof {
+    children_are(@branches, at)
+    @demand.branch_is(at)
+    @demand.child_is(at, @demand.count(at) - 1)
+    @demand.branch_is(@branches[at].branches_end - 1)
+    if @demand.below(at, @demand.count(at) - 1) != 0 {
+      only_the_last(@branches, @demand.below(at, @demand.count(at) - 1))
+    }
+  }
+
   if own.has_length { return 1 }
   (first, end) = (@branches[at].first_branch, @branches[at].branches_end)
   last = if first < end and is_last_child(@branches, end - 1) {

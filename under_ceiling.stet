@@ -26,27 +26,29 @@ internal fn plan_under_ceiling(
   budget: Int,
   ceiling: Int,
   take pinned: List<Shortcuts>,
+  tree: ProofOnly<Tree>,
 ) -> Plan fails OverBudget {
+  spec plain = plain_packing(tree, outline)
+  spec price = Growth { branches: outline.branches, extents, shortcuts: old pinned }.of(0, 1)
+  proved require plain.is_valid(), plain.has_extents(extents), pinned.size == extents.size
+  proved require outline.branches[0].child_count > 0
+  claim if price <= budget {
+    succeeds and result.is_exact(plain, lookups, budget)
+  } else {
+    fails OverBudget(over) and over.price == price
+  }
+
+  proof Demand { outline, lookups }.is_for(tree)
   var ledger = Ledger(outline.branches, extents)
   ledger.adopt(pinned, extents)
   if ledger.added_bytes > budget { fail OverBudget { price: ledger.added_bytes } }
 
   var traffic = Traffic(outline, lookups)
   plain_steps = traffic.steps
+  proof traffic.starts_plain(plain)
   traffic.adopt(pinned)
-  best = Planner {
-    ledger,
-    traffic,
-    budget,
-    ceiling: Ceiling { outline, steps: ceiling, pinned },
-  }.best_plan()
-
-  Plan {
-    shortcuts: best.ledger.shortcuts,
-    added_bytes: best.ledger.added_bytes,
-    plain_steps,
-    steps: best.traffic.steps,
-  }
+  start = Planner { ledger, traffic, budget, ceiling: Ceiling { outline, steps: ceiling, pinned } }
+  start.best_plan().into_plan(plain_steps, tree)
 }
 
 // Goes round until there's nothing to buy and nothing to take back.
@@ -55,8 +57,13 @@ internal fn plan_under_ceiling(
 // may borrow, on the chance that it takes back enough to repay. If it does, the next one borrows
 // more, and otherwise it's undone and tried with less.
 fn Planner.spend_under_ceiling(edit self) {
+  proved require @is_right(), @ceiling is not none
+  claim @follows(old self)
+
   var loan = 0
   loop {
+    invariant @follows(old self), loan >= 0
+
     // The loan is for more purchases, and not for dearer ones. One that could never be repaid might
     // otherwise spoil every round that borrows.
     var next = Planner {
@@ -78,22 +85,56 @@ fn Planner.spend_under_ceiling(edit self) {
   }
 }
 
+// Whether all that has changed is the pins, and that some shortcuts which no sample used are gone.
+spec fn Planner.has_dropped_some(self, before: Planner) -> Bool {
+  @counts_exactly()
+    and identical(@traffic, before.traffic)
+    and @budget == before.budget
+    and (@ceiling is none) == (before.ceiling is none)
+    and @ledger.plain_extents == before.ledger.plain_extents
+    and @ledger.shortcuts.size == before.ledger.shortcuts.size
+    and every b, own in @ledger.shortcuts { own.is_within(before.ledger.shortcuts[b]) }
+}
+
 // Drops each shortcut that doesn't help, and pins the rest.
 fn Planner.take_back(edit self) {
+  proved require @counts_exactly()
+  claim @has_dropped_some(old self)
+
   edit ceiling = @ceiling else return
   used = used_shortcuts(@traffic, @ledger.shortcuts)
   ceiling.pinned = needs.trim(Survey(ceiling.outline, @ledger.shortcuts), used, ceiling.steps)
   for at, kept in ceiling.pinned {
+    invariant @ledger.is_right(), @traffic.is_right(@ledger.shortcuts)
+    invariant @ledger.growth()
+      == Growth { ..(old self).ledger.growth(), shortcuts: @ledger.shortcuts }
+    invariant every b, own in @ledger.shortcuts {
+      own == if b < at { ceiling.pinned[b] } else { (old self).ledger.shortcuts[b] }
+    }
+
+    proof @traffic.drops_unused(@ledger.shortcuts, at, kept)
     if kept != @ledger.shortcuts[at] { @ledger.set(at, kept) }
   }
 }
 
 fn used_shortcuts(traffic: Traffic, shortcuts: [Shortcuts]) -> List<Shortcuts> {
-  List.filled_by(shortcuts.size, at => traffic.still_useful(at, shortcuts[at]))
+  proved require traffic.is_right(shortcuts)
+  claim result.size == shortcuts.size,
+    every at, used in result { used == traffic.used(at, shortcuts[at]) }
+
+  var used = List<Shortcuts>()
+  for at, own in shortcuts {
+    proof traffic.load_is(shortcuts, at)
+    used.push(traffic.still_useful(at, own))
+  }
+
+  used
 }
 
 // Those of a branch's shortcuts that are used or pinned.
-fn Planner.worth_keeping(self, at: Int) -> Shortcuts {
+inline fn Planner.worth_keeping(self, at: Int) -> Shortcuts {
+  claim 0 <= at < @ledger.shortcuts.size
+
   own = @ledger.shortcuts[at]
   used = @traffic.still_useful(at, own)
   ceiling = @ceiling else return used
@@ -106,11 +147,35 @@ fn Planner.worth_keeping(self, at: Int) -> Shortcuts {
 // A new table's price counts on taking back the lengths that it jumps over. No lookup can miss them
 // while it stays, so it's pinned in their place.
 fn Planner.replace_lengths(edit self, at: Int) {
+  proved require @counts_exactly(),
+    @ceiling is not none,
+    @ledger.shortcuts.get(at) is some(bought) and bought.has_table
+  claim @has_dropped_some(old self)
+  claim every b, own in @ledger.shortcuts {
+    not (own.has_length and is_jumped_over(@ledger.growth().branches, at, b))
+  }
+
   edit ceiling = @ceiling else return
   branches = ceiling.outline.branches[..]
   for child in branches[at].first_branch..branches[at].branches_end {
+    invariant @ledger.is_right(),
+      @traffic.is_right(@ledger.shortcuts),
+      @ledger.shortcuts[at].has_table
+    invariant ceiling.outline == @traffic.demand.outline
+    invariant @ledger.growth()
+      == Growth { ..(old self).ledger.growth(), shortcuts: @ledger.shortcuts }
+    invariant every b, own in @ledger.shortcuts {
+      own.is_within((old self).ledger.shortcuts[b])
+        and not (b < child and own.has_length and is_jumped_over(branches, at, b))
+    }
+
     own = @ledger.shortcuts[child]
     if not own.has_length or is_last_child(branches, child) { continue }
+    proof {
+      @traffic.is_jumped_over(@ledger.shortcuts, child)
+      @traffic.drops_unused(@ledger.shortcuts, child, Shortcuts { ..own, has_length: false })
+    }
+
     @ledger.set(child, Shortcuts { ..own, has_length: false })
     if replace(edit ceiling.pinned[child].has_length, false) { ceiling.pinned[at].has_table = true }
   }

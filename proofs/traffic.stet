@@ -129,12 +129,12 @@ pub proof fn Traffic.is_jumped_over(self, shortcuts: [Shortcuts], c: Int) {
   }
 }
 
-pub proof fn Traffic.drops_unused(self, shortcuts: [Shortcuts], at: Int) {
+pub proof fn Traffic.drops_unused(self, shortcuts: [Shortcuts], at: Int, kept: Shortcuts) {
   require @is_right(shortcuts), 0 <= at < shortcuts.size
+  require @used(at, shortcuts[at]).is_within(kept), kept.is_within(shortcuts[at])
 
-  kept = @used(at, shortcuts[at])
   after = shortcuts.with_item_at(at, kept)
-  claim @is_right(after), @uses(at, kept)
+  claim @is_right(after), if kept == @used(at, shortcuts[at]) { @uses(at, kept) }
 
   @load_is(shortcuts, at)
   @demand.one_is_set(@costs, shortcuts, at, kept, 0)
@@ -254,4 +254,19 @@ pub proof fn Traffic.uses_all(self, shortcuts: [Shortcuts]) {
   claim @demand.uses_all(shortcuts)
 
   prove every b in 0..shortcuts.size { @scans(b) == @demand.scans(shortcuts, b) }
+}
+
+// Whether the first pass of `adopt` is done with a branch.
+spec fn Traffic.has_adopted(self, shortcuts: [Shortcuts], b: Int) -> Bool {
+  @scans(b) == @demand.later(@demand.parent(b), @demand.index(b))
+    and (@costs.get(b) else 0) == @demand.own_cost(@costs, b, chosen(shortcuts, b))
+}
+
+pub proof fn Traffic.starts_plain(self, plain: Packing) {
+  require @is_right(no_shortcuts(@demand.size())), is_for(@demand, plain), plain.shortcuts == []
+
+  claim @steps == plain.branch(0).total_steps(@demand.lookups)
+
+  @steps_are_real(Packing { ..plain, shortcuts: no_shortcuts(@demand.size()) })
+  Packing { ..plain, shortcuts: no_shortcuts(@demand.size()) }.is_plain()
 }
