@@ -3,6 +3,7 @@ part proofs/stops, proofs/walks
 
 import ./reading { Scan, Span, Spot, Stop, listed_start, pass, pass_in_two, root_of, spot_at }
 import ./proofs/needed
+import ./proofs/paths
 import ./proofs/round_trip
 import ./skiptree { Cursor, Shortcut, Tree, Visit }
 import ./subtree { Subtree }
@@ -27,6 +28,66 @@ pub proof fn no_lookup_is_slower(tree: Tree, shortcuts: [Shortcut], path: [Int])
   claim tree.subtree(shortcuts, 0).steps(path) <= tree.subtree([], 0).steps(path)
 
   needed.no_lookup_is_slower(tree, shortcuts, 0, path)
+}
+
+// Under a ceiling too, every path gives the value that was stored. The cursor that finds it has
+// taken no more steps than the ceiling.
+pub fn pack_with_ceiling_and_look_up(
+  tree: Tree,
+  lookups: [List<Int>],
+  budget: Int,
+  ceiling: Int,
+  path: [Int],
+) -> (List<u8>, Int)? {
+  require budget >= 0
+
+  claim never (fails skiptree.Damaged(_))
+  claim if succeeds {
+    if tree.node_at(path, 0) is some(id) {
+      result is some((value, steps)) and value == tree.value_of(id) and steps <= ceiling
+    } else {
+      result is none
+    }
+  }
+
+  packed = skiptree.pack_with_ceiling(tree, lookups, budget, ceiling).packed
+  proof tree.path_leads_to(packed.shortcuts, path, 0)
+  found = try look_up(packed.bytes, proof_only(tree.subtree(packed.shortcuts, 0)), path)
+  (copy found.value(), found.steps)
+}
+
+// `worst_steps` is the most that any path takes, and no shortcuts can bring it below the number of
+// nodes on the longest path.
+pub proof fn no_ceiling_is_lower(tree: Tree, shortcuts: [Shortcut], path: [Int]) {
+  top = tree.subtree(shortcuts, 0)
+  claim top.steps(path) <= top.worst_steps() == top.steps(paths.first_worst_path(top))
+  claim tree.subtree([], 0).height() <= top.worst_steps()
+
+  paths.no_path_is_worse(top, path)
+  paths.is_the_first_worst(top)
+  paths.worst_is_at_least_height(tree, shortcuts, 0)
+}
+
+// If I ask again with the number that a refusal named, I'm not refused for that reason again. For
+// the budget, I'm not refused at all, even with other samples or a larger budget.
+pub proof fn asking_again(
+  tree: Tree,
+  lookups: [List<Int>],
+  budget: Int,
+  ceiling: Int,
+  other_lookups: [List<Int>],
+  other_budget: Int,
+) {
+  require budget >= 0, other_budget >= 0
+
+  claim if skiptree.pack_with_ceiling(tree, lookups, budget, ceiling) fails :too_low(lowest) {
+    not (skiptree.pack_with_ceiling(tree, other_lookups, other_budget, lowest) fails :too_low(_))
+  }
+
+  claim if skiptree.pack_with_ceiling(tree, lookups, budget, ceiling) fails :over_budget(enough)
+      and other_budget >= enough {
+    not (skiptree.pack_with_ceiling(tree, other_lookups, other_budget, ceiling) fails _)
+  }
 }
 
 // Bytes that start with a tree read as that tree, whichever shortcuts it has and whatever follows
@@ -138,6 +199,26 @@ pub fn pack_and_walk(
     and are_first_of(result.0, stored)
 
   packed = skiptree.pack(tree, lookups, budget)
+  proof stored_are_met(packed.bytes, tree, packed.shortcuts)
+  walk_to_the_end(skiptree.open(packed.bytes))
+}
+
+// The same holds under a ceiling.
+pub fn pack_with_ceiling_and_walk(
+  tree: Tree,
+  lookups: [List<Int>],
+  budget: Int,
+  ceiling: Int,
+) -> (ProofOnly<List<Visit>>, Bool) {
+  require budget >= 0
+
+  spec stored = stored_from(tree, 0, [])
+  claim never (fails skiptree.Damaged(_))
+  claim if succeeds {
+    not result.1 and result.0.size == stored.size and are_first_of(result.0, stored)
+  }
+
+  packed = skiptree.pack_with_ceiling(tree, lookups, budget, ceiling).packed
   proof stored_are_met(packed.bytes, tree, packed.shortcuts)
   walk_to_the_end(skiptree.open(packed.bytes))
 }

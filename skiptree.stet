@@ -9,8 +9,9 @@ pub module
 import ./cursor
 import ./format
 import ./planner
+import ./proofs/growth { Growth }
 import ./proofs/needed
-import ./proofs/paths { no_path_is_worse }
+import ./proofs/paths { no_path_is_worse, worst_is_at_least_height }
 import ./reading { root_of }
 import ./search
 import ./sizes { Extent }
@@ -111,6 +112,16 @@ pub fn pack_with_ceiling(
   spec height = source.subtree([], 0).height()
   claim (fails :too_low(_)) == (ceiling < height), if fails :too_low(lowest) { lowest == height }
 
+  // The budget that's named depends only on the tree and the ceiling, and is enough.
+  spec outlined = source.outline()
+  spec enough = Growth {
+    branches: outlined.0.branches,
+    extents: outlined.1,
+    shortcuts: search.meet(outlined.0, outlined.1, ceiling),
+  }.of(0, 1)
+
+  claim if fails :over_budget(named) { budget < named and named == enough }
+
   // The report is as true as the one from `pack`.
   claim if succeeds { result.packed.is_of(source, lookups, budget) }
 
@@ -120,6 +131,16 @@ pub fn pack_with_ceiling(
     (every path: List<Int> { top.steps(path) <= result.worst_steps <= ceiling })
       and top.steps(result.worst_path) == result.worst_steps
       and top.is_first_worst(result.worst_path)
+  }
+
+  // If `pack` meets the ceiling, I get just what it gives.
+  claim if pack(source, lookups, budget) returns usual
+      and source.subtree(usual.shortcuts, 0).worst_steps() <= ceiling {
+    succeeds and result.packed == usual
+  }
+
+  prove every listed: List<Shortcut> { height <= source.subtree(listed, 0).worst_steps() } by {
+    worst_is_at_least_height(source, listed, 0)
   }
 
   (outline, extents) = source.outline()

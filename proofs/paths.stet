@@ -1,5 +1,6 @@
 // A tree's worst steps are the most that any path takes, and they're at least its height.
 import ../subtree { Subtree, comes_before, tallest, worst_among }
+import ../tree { Shortcut, Tree }
 
 // A node's children from this one on.
 pub spec fn row_from(top: Subtree, index: Int) -> List<Subtree> {
@@ -131,4 +132,29 @@ pub proof fn is_the_first_worst(top: Subtree) {
   } by {
     it_is_first(top, other)
   }
+}
+
+pub proof fn worst_is_at_least_height(tree: Tree, shortcuts: [Shortcut], id: Int) {
+  decreases max(tree.node_count() - id, 0)
+
+  (top, plain) = (tree.subtree(shortcuts, id), tree.subtree([], id))
+  claim plain.height() <= top.worst_steps()
+
+  tree.subtree_is(shortcuts, id)
+  tree.subtree_is([], id)
+  prove every k, child in top.children { plain.children[k].height() <= child.worst_steps() } by {
+    worst_is_at_least_height(tree, shortcuts, tree.children_of(id)[k])
+  }
+
+  worst_is_at_least_tallest(top.children, plain.children, top.shortcuts.has_table)
+}
+
+proof fn worst_is_at_least_tallest(nodes: [Subtree], plain: [Subtree], has_table: Bool) {
+  require nodes.size == plain.size,
+    every k, node in nodes { plain[k].height() <= node.worst_steps() }
+  decreases nodes.size
+
+  claim tallest(plain) <= worst_among(nodes, has_table)
+
+  if nodes.size > 0 { worst_is_at_least_tallest(nodes[1..], plain[1..], has_table) }
 }
