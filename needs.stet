@@ -2,12 +2,27 @@
 //
 // A branch's limit is the most steps that it may take, if the rest of the tree stays as it is and
 // no lookup is to pass the ceiling. A shortcut is needed if its branch would pass that without it.
-import ./format { Shortcuts }
+part proofs/limits
+
+import ./format { ShortcutKind, Shortcuts }
+import ./proofs/paths { child_is_no_worse, later_is_no_worse, passing_is_no_worse, row_from }
+import ./subtree { Subtree, worst_among }
+import ./tree { Packing, Tree }
 import ./worst { Children, Steps, Survey, leaf, never_passed }
 
 // A child's limit, given its parent's limit and shortcuts, the steps that it takes to scan the
 // earlier children, and the row of the later ones.
 fn child_limit(limit: Steps, own: Shortcuts, earlier: Int, later: Steps) -> Steps {
+  claim every slow: Subtree, index: Int {
+    if slow.shortcuts.is_within(own)
+        and keeps_to(slow, limit)
+        and is_between(slow, index, earlier, later) {
+      keeps_to(slow.children[index], result)
+    }
+  } by {
+    child_takes_its_share(slow, index)
+  }
+
   spent = if own.has_table { 1 } else { 1 + earlier }
   worst = limit.worst - spent
   if own.has_table and later.to_pass > 0 { return never_passed(worst) }
@@ -22,15 +37,57 @@ fn child_limit(limit: Steps, own: Shortcuts, earlier: Int, later: Steps) -> Step
 
 // Returns each branch's limit.
 internal fn limits(survey: Survey, ceiling: Int) -> List<Steps> {
+  claim result.size == survey.shortcuts.size, are_limits(result, survey, ceiling)
+
   var all = List.filled(survey.shortcuts.size, never_passed(ceiling))
+  proof the_ceiling_is_a_limit(all, survey, ceiling)
   for at, own in survey.shortcuts {
+    invariant all.size == survey.shortcuts.size, are_limits(all, survey, ceiling)
+
     branch = survey.outline.branches[at]
     var earlier = survey.children[at].row.to_pass, later = Steps {}
+    prove every tree: Tree {
+      if survey.is_right(tree) {
+        survey.packing(tree).branch(at).children.size == branch.child_count
+      }
+    } by {
+      survey.packing(tree).branch_is(at)
+    }
+
     for node in reverse Int(branch.first_child)..branch.children_end() {
+      spec index = node - branch.first_child
+
+      invariant all.size == survey.shortcuts.size, are_limits(all, survey, ceiling)
+      invariant every tree: Tree {
+        if survey.is_right(tree) {
+          is_split(survey.packing(tree).branch(at), index, earlier, later)
+        }
+      }
+
       child = survey.steps_of(node)
+      prove every tree: Tree {
+        if survey.is_right(tree) {
+          top = survey.packing(tree).branch(at)
+          index < top.children.size and child.are_of(top.children[index])
+        }
+      } by {
+        survey.child_is(tree, at, index)
+      }
+
       earlier -= child.to_pass
       below = survey.outline.nodes[node].branch
-      if below != 0 { all[below] = child_limit(all[at], own, earlier, later) }
+      if below != 0 {
+        limit = child_limit(all[at], own, earlier, later)
+        prove every fewer: Packing {
+          if is_candidate(fewer, survey, ceiling) { keeps_to(fewer.branch(below), limit) }
+        } by {
+          prove keeps_to(fewer.branch(at), all[at])
+          stays_between(fewer, survey, at, index, earlier, later)
+        }
+
+        all[below] = limit
+      }
+
       later = child.followed_by(later)
     }
   }
@@ -109,10 +166,28 @@ inline fn enter(
 }
 
 // Whether each shortcut is either wanted or needed.
-internal fn is_trim(survey: Survey, wanted: [Shortcuts], ceiling: Int) -> Bool {
-  for at, limit in limits(survey, ceiling) {
+internal fn is_trim(
+  survey: Survey,
+  wanted: [Shortcuts],
+  ceiling: Int,
+  tree: ProofOnly<Tree>,
+) -> Bool {
+  spec packing = survey.packing(tree)
+  proved require survey.is_right(tree)
+  claim if result {
+    every at in 0..survey.shortcuts.size { is_trim_at(packing, at, wanted, ceiling) }
+  }
+
+  all = limits(survey, ceiling)
+  for at, limit in all {
+    invariant every b in 0..at { is_trim_at(packing, b, wanted, ceiling) }
+
     own = survey.shortcuts[at]
     if needed(survey.children[at], own, wanted[at], limit) != own { return false }
+    proof {
+      without_it(survey, tree, all, ceiling, at, :length)
+      without_it(survey, tree, all, ceiling, at, :table)
+    }
   }
 
   true

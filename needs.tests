@@ -6,14 +6,16 @@ test "trimming keeps the ceiling, and leaves only shortcuts that it needs" (seed
   model = random_model(edit rng, rng.between(1, 40))
   shortcuts = model.random_shortcuts(edit rng)
   ceiling = model.worst_steps(shortcuts) + rng.below(4)
-  (outline, _) = model.tree().outline()
+  built = model.tree()
+  (outline, _) = built.outline()
   (all, nothing) = (in_branch_order(outline, shortcuts), model.no_shortcuts())
-  expect is_trim(Survey(outline, all), nothing, ceiling) == model.needs_each(shortcuts, [], ceiling)
+  expect is_trim(Survey(outline, all), nothing, ceiling, proof_only(built))
+    == model.needs_each(shortcuts, [], ceiling)
 
   kept = trim(Survey(outline, all), nothing, ceiling)
   expect model.worst_steps(in_model_order(outline, kept)) <= ceiling
   expect model.needs_each(in_model_order(outline, kept), [], ceiling)
-  expect is_trim(Survey(outline, kept), nothing, ceiling)
+  expect is_trim(Survey(outline, kept), nothing, ceiling, proof_only(built))
 }
 
 test "trimming keeps a shortcut that's wanted" (seed: u32) {

@@ -8,6 +8,7 @@ import ./ledger { Ledger, is_jumped_over }
 import ./needs
 import ./proofs/demand { Demand }
 import ./proofs/growth { Growth, grows_branch }
+import ./proofs/needed { all_help, helps }
 import ./queue { Offer, Queue }
 import ./sizes { Extent }
 import ./traffic { Traffic, no_shortcuts }

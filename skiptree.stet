@@ -125,6 +125,13 @@ pub fn pack_with_ceiling(
   // The report is as true as the one from `pack`.
   claim if succeeds { result.packed.is_of(source, lookups, budget) }
 
+  // Without any one of the shortcuts, the samples would take more steps or some path would pass it.
+  claim if succeeds {
+    every shortcut in result.packed.shortcuts {
+      source.needs_under(ceiling, result.packed.shortcuts, shortcut, lookups)
+    }
+  }
+
   // No lookup passes my ceiling, and the worst steps that I'm told are the true worst.
   claim if succeeds {
     top = source.subtree(result.packed.shortcuts, 0)
@@ -170,7 +177,9 @@ pub fn pack_with_ceiling(
   survey = Survey(outline, plan.shortcuts)
   (worst_steps, worst_path) = (survey.worst_steps(), survey.worst_path(proof_only(source)))
   if worst_steps > ceiling { panic("the plan passes the ceiling") }
-  spec top = tree.Packing { tree: source, outline, shortcuts: plan.shortcuts }.branch(0)
+  spec packing = tree.Packing { tree: source, outline, shortcuts: plan.shortcuts }
+  spec top = packing.branch(0)
+  proof needed.each_helps(packing, lookups, ceiling, plan.shortcuts.size)
   prove every path: List<Int> { top.steps(path) <= worst_steps } by { no_path_is_worse(top, path) }
   PackedWithCeiling { packed: carry_out(plan, source, outline, extents), worst_steps, worst_path }
 }

@@ -108,6 +108,18 @@ internal spec fn Tree.needs(
   @subtree(others, 0).total_steps(lookups) > @subtree(shortcuts, 0).total_steps(lookups)
 }
 
+// The same, or else some path would pass the ceiling.
+internal spec fn Tree.needs_under(
+  self,
+  ceiling: Int,
+  shortcuts: [Shortcut],
+  dropped: Shortcut,
+  lookups: [List<Int>],
+) -> Bool {
+  others = shortcuts.filter(shortcut => shortcut != dropped)
+  @needs(shortcuts, dropped, lookups) or @subtree(others, 0).worst_steps() > ceiling
+}
+
 spec fn shortcuts_at(shortcuts: [Shortcut], id: Int) -> Shortcuts {
   Shortcuts {
     has_length: is_listed(shortcuts, id, :length),

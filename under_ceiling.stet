@@ -38,6 +38,10 @@ internal fn plan_under_ceiling(
     fails OverBudget(over) and over.price == price
   }
 
+  claim if succeeds {
+    all_help(Packing { ..plain, shortcuts: result.shortcuts }, lookups, ceiling)
+  }
+
   proof Demand { outline, lookups }.is_for(tree)
   var ledger = Ledger(outline.branches, extents)
   ledger.adopt(pinned, extents)
@@ -48,7 +52,21 @@ internal fn plan_under_ceiling(
   proof traffic.starts_plain(plain)
   traffic.adopt(pinned)
   start = Planner { ledger, traffic, budget, ceiling: Ceiling { outline, steps: ceiling, pinned } }
-  start.best_plan().into_plan(plain_steps, tree)
+  best = start.best_plan()
+  shortcuts = best.ledger.shortcuts[..]
+  used = used_shortcuts(best.traffic, shortcuts)
+  if not needs.is_trim(Survey(outline, shortcuts), used, ceiling, tree) {
+    panic("a shortcut doesn't help")
+  }
+
+  prove every b in 0..shortcuts.size {
+    packing = Packing { ..plain, shortcuts }
+    helps(packing, lookups, ceiling, b, :length) and helps(packing, lookups, ceiling, b, :table)
+  } by {
+    best.traffic.load_is(shortcuts, b)
+  }
+
+  best.into_plan(plain_steps, tree)
 }
 
 // Goes round until there's nothing to buy and nothing to take back.

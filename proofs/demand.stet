@@ -1,6 +1,6 @@
 // Where the sample lookups go, and what that costs, branch by branch. A child is named by its
 // parent's position among the branches, and its index.
-import ../format { Shortcuts }
+import ../format { ShortcutKind, Shortcuts }
 import ../tree { Outline, Tree, in_order, is_last_child, is_ordered }
 
 pub spec data Demand { outline: Outline, lookups: List<List<Int>> }
@@ -233,6 +233,15 @@ pub spec fn Demand.uses(self, b: Int, shortcuts: Shortcuts, scans: Int) -> Bool 
   is_scanned_inside = scans > 0 and not shortcuts.has_length and @count(b) > 1
   (not shortcuts.has_length or scans > 0)
     and (not shortcuts.has_table or @later(b, 0) > 0 or is_scanned_inside)
+}
+
+// The same for just one of them.
+pub spec fn Demand.uses_one(self, shortcuts: [Shortcuts], b: Int, kind: ShortcutKind) -> Bool {
+  (own, scans) = (chosen(shortcuts, b), @scans(shortcuts, b))
+  match kind {
+    :length => scans > 0
+    :table => @later(b, 0) > 0 or (scans > 0 and not own.has_length and @count(b) > 1)
+  }
 }
 
 pub spec fn Demand.uses_all(self, shortcuts: [Shortcuts]) -> Bool {

@@ -140,9 +140,7 @@ proof fn Pair.is_felt(self, c: Int) {
 proof fn Pair.is_needed(self, b: Int, kind: ShortcutKind) {
   own = chosen(@more.shortcuts, b)
 
-  require @is_valid(),
-    0 <= b < @demand.size(),
-    @demand.uses(b, own, @demand.scans(@more.shortcuts, b))
+  require @is_valid(), 0 <= b < @demand.size(), @demand.uses_one(@more.shortcuts, b, kind)
   require own.excluding(kind) != own, chosen(@fewer.shortcuts, b) == own.excluding(kind)
 
   claim @total_rise(0) > 0
@@ -165,7 +163,9 @@ proof fn Pair.is_needed(self, b: Int, kind: ShortcutKind) {
 proof fn one_is_needed(packing: Packing, lookups: [List<Int>], b: Int, dropped: Shortcut) {
   (demand, shortcuts) = (Demand { outline: packing.outline, lookups }, packing.shortcuts)
 
-  require packing.is_valid(), 0 <= b < shortcuts.size == demand.size(), demand.uses_all(shortcuts)
+  require packing.is_valid(),
+    0 <= b < shortcuts.size == demand.size(),
+    demand.uses_one(shortcuts, b, dropped.kind)
   require packing.outline.branch_id(b) == dropped.node,
     shortcuts[b].excluding(dropped.kind) != shortcuts[b]
 
@@ -206,6 +206,87 @@ pub proof fn each_is_needed(packing: Packing, lookups: [List<Int>], count: Int) 
 
       if shortcuts[count - 1].has_table {
         one_is_needed(packing, lookups, count - 1, Shortcut { node, kind: :table })
+      }
+    }
+  }
+}
+
+// Whether a branch doesn't have this shortcut, or a lookup uses it, or the ceiling needs it.
+pub spec fn helps(
+  packing: Packing,
+  lookups: [List<Int>],
+  ceiling: Int,
+  b: Int,
+  kind: ShortcutKind,
+) -> Bool {
+  own = chosen(packing.shortcuts, b)
+  own.excluding(kind) == own
+    or Demand { outline: packing.outline, lookups }.uses_one(packing.shortcuts, b, kind)
+    or packing.without(b, kind).branch(0).worst_steps() > ceiling
+}
+
+pub spec fn all_help(packing: Packing, lookups: [List<Int>], ceiling: Int) -> Bool {
+  every b in 0..packing.shortcuts.size {
+    helps(packing, lookups, ceiling, b, :length) and helps(packing, lookups, ceiling, b, :table)
+  }
+}
+
+proof fn one_helps(
+  packing: Packing,
+  lookups: [List<Int>],
+  ceiling: Int,
+  b: Int,
+  dropped: Shortcut,
+) {
+  (demand, shortcuts) = (Demand { outline: packing.outline, lookups }, packing.shortcuts)
+
+  require packing.is_valid(),
+    0 <= b < shortcuts.size == demand.size(),
+    helps(packing, lookups, ceiling, b, dropped.kind)
+  require packing.outline.branch_id(b) == dropped.node,
+    shortcuts[b].excluding(dropped.kind) != shortcuts[b]
+
+  claim packing.tree.needs_under(
+    ceiling,
+    packing.outline.listing(shortcuts, shortcuts.size),
+    dropped,
+    lookups,
+  )
+
+  if demand.uses_one(shortcuts, b, dropped.kind) {
+    one_is_needed(packing, lookups, b, dropped)
+  } else {
+    packing.is_subtree_without(b, dropped)
+  }
+}
+
+// Each shortcut of the first `count` branches is needed, by the lookups or by the ceiling.
+pub proof fn each_helps(packing: Packing, lookups: [List<Int>], ceiling: Int, count: Int) {
+  shortcuts = packing.shortcuts
+
+  require packing.is_valid(),
+    0 <= count <= shortcuts.size == packing.outline.branches.size,
+    all_help(packing, lookups, ceiling)
+  decreases count
+
+  claim every dropped in packing.outline.listing(shortcuts, count) {
+    packing.tree.needs_under(
+      ceiling,
+      packing.outline.listing(shortcuts, shortcuts.size),
+      dropped,
+      lookups,
+    )
+  }
+
+  if count > 0 {
+    each_helps(packing, lookups, ceiling, count - 1)
+    if packing.outline.branch_id(count - 1) is some(node) {
+      if shortcuts[count - 1].has_length {
+        one_helps(packing, lookups, ceiling, count - 1, Shortcut { node, kind: :length })
+      }
+
+      if shortcuts[count - 1].has_table {
+        one_helps(packing, lookups, ceiling, count - 1, Shortcut { node, kind: :table })
       }
     }
   }

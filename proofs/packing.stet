@@ -8,6 +8,11 @@ pub spec fn plain_packing(tree: Tree, outline: Outline) -> Packing {
   Packing { tree, outline, shortcuts: [] }
 }
 
+pub spec fn Packing.without(self, b: Int, kind: ShortcutKind) -> Packing {
+  own = @shortcuts.get(b) else return self
+  Packing { ..self, shortcuts: @shortcuts.with_item_at(b, own.excluding(kind)) }
+}
+
 pub spec fn Packing.is_valid(self) -> Bool { @outline.is_of(@tree) }
 
 // The node at this position, and its descendants.
