@@ -141,27 +141,15 @@ internal fn Ledger.adopt(edit self, shortcuts: [Shortcuts], extents: [Extent]) {
   make_room(@branches, shortcuts, edit grown)
   spec before = self
   spec all = Growth { ..@growth(), shortcuts }
-  prove before.is_laid_out()
   for at, own in shortcuts {
     invariant @branches == before.branches,
       @plain_extents == before.plain_extents,
       @accounts.size == shortcuts.size
-    invariant every b, account in @accounts {
-      was = before.accounts[b]
-      account.child_count == was.child_count
-        and account.is_settled == was.is_settled
-        and account.next_stop == was.next_stop
-    }
 
     invariant every b in 0..at {
       @accounts[b].slot == 0 and has_widths(all, @accounts[b].widths, b)
     }
 
-    invariant every c in 0..at {
-      not shortcuts[c].has_length or @accounts[@branches[c].parent].had_lengths_below
-    }
-
-    prove all.is_extent(grown[at], at)
     (@accounts[at].widths, @accounts[at].slot) = (grown[at].widths(), 0)
     if own.has_length { @accounts[@branches[at].parent].had_lengths_below = true }
   }
@@ -169,13 +157,6 @@ internal fn Ledger.adopt(edit self, shortcuts: [Shortcuts], extents: [Extent]) {
   @unsettled = chain_up(@branches, grown, edit @accounts)
   @shortcuts = shortcuts
   @added_bytes = grown[0].children_size - extents[0].children_size + @spent_on(0)
-  prove every b, account in @accounts {
-    account.child_count == @branches[b].child_count
-      and (account.slot != 0 or (account.is_settled and is_settled(@branches, @plain_extents, b)))
-      and has_stop(@branches, @accounts, b)
-  } by {
-    before.account_is(b)
-  }
 
   prove @is_laid_out(), @has_flags()
   prove every b in 0..@accounts.size { @is_current(all, b) }

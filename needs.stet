@@ -57,7 +57,6 @@ internal fn limits(survey: Survey, ceiling: Int) -> List<Steps> {
     for node in reverse Int(branch.first_child)..branch.children_end() {
       spec index = node - branch.first_child
 
-      invariant all.size == survey.shortcuts.size, are_limits(all, survey, ceiling)
       invariant every tree: Tree {
         if survey.is_right(tree) {
           is_split(survey.packing(tree).branch(at), index, earlier, later)
@@ -81,7 +80,6 @@ internal fn limits(survey: Survey, ceiling: Int) -> List<Steps> {
         prove every fewer: Packing {
           if is_candidate(fewer, survey, ceiling) { keeps_to(fewer.branch(below), limit) }
         } by {
-          prove keeps_to(fewer.branch(at), all[at])
           stays_between(fewer, survey, at, index, earlier, later)
         }
 
@@ -121,8 +119,6 @@ internal fn trim(survey: Survey, wanted: [Shortcuts], ceiling: Int) -> List<Shor
   var kept = copy survey.shortcuts, above = List<Level>()
   var level = enter(survey, 0, never_passed(ceiling), wanted, edit kept)
   loop {
-    invariant is_trimmed(kept, survey.shortcuts, wanted)
-
     if level.node == branches[level.at].first_child {
       steps = level.done.under(kept[level.at])
       level = above.pop() else return kept

@@ -144,11 +144,10 @@ internal fn Traffic.adopt(edit self, shortcuts: [Shortcuts]) {
   // After this, a branch's `scans` is the number of lookups that go to a later sibling.
   spec plain = self
   for at in reverse 1..@loads.size {
-    invariant @demand == plain.demand,
-      @branches == plain.branches,
-      has_costs(@demand, @loads, @costs)
     invariant @steps == @demand.lookups.size + @demand.total(@costs, bare, 0)
     invariant every b in 0..at { @scans(b) == plain.scans(b) }
+
+    // The later branches have their new costs, which their parents' sums already count.
     invariant every b in at..@loads.size { b == 0 or @has_adopted(shortcuts, b) }
 
     proof @demand.branch_is(at)
@@ -166,10 +165,7 @@ internal fn Traffic.adopt(edit self, shortcuts: [Shortcuts]) {
     if not is_last_child(@branches, at) { @loads[parent].early_cost -= fall }
     @loads[parent].passing_cost -= passes * fall
     @steps -= passes * fall
-    proof {
-      @demand.one_falls(before.costs, at, fall, bare, 0)
-      @demand.between_is_positive(before.costs, at, 0, @demand.count(at) - 1)
-    }
+    proof @demand.one_falls(before.costs, at, fall, bare, 0)
 
     prove every b, load in @loads {
       has_sums(@demand, load, @costs, b) and (b < at or @has_adopted(shortcuts, b))
@@ -181,12 +177,7 @@ internal fn Traffic.adopt(edit self, shortcuts: [Shortcuts]) {
   }
 
   spec costed = self
-  prove is_balanced(@demand, plain.loads, bare, 0, 0)
   for at, own in shortcuts {
-    invariant @demand == costed.demand,
-      @branches == costed.branches,
-      @costs == costed.costs,
-      @loads.size == shortcuts.size
     invariant every b, load in @loads {
       load
         == Load { ..costed.loads[b], scans: if 0 < b < at { load.scans } else { costed.scans(b) } }
@@ -200,18 +191,11 @@ internal fn Traffic.adopt(edit self, shortcuts: [Shortcuts]) {
       every c in 1..@loads.size { @demand.parent(c) < c }
     if own.has_table { @steps -= @loads[at].passing_cost }
     if at == 0 { continue }
-    proof @demand.branch_is(at)
-    prove costed.has_adopted(shortcuts, at)
     parent = Int(@branches[at].parent)
     if shortcuts[parent].has_table { @loads[at].scans = 0 }
     if not shortcuts[parent].has_table or is_last_child(@branches, at) {
       @loads[at].scans += @loads[parent].scans_inside(shortcuts[parent])
     }
-  }
-
-  prove has_costs(@demand, @loads, @costs)
-  prove every b in 0..@loads.size { is_current(@demand, @loads, @costs, shortcuts, b, 0) } by {
-    prove b == 0 or costed.has_adopted(shortcuts, b)
   }
 }
 
@@ -225,8 +209,6 @@ fn Traffic.cost_with(self, at: Int, own: Shortcuts) -> u32 {
   proof {
     children_are(@branches, at)
     @demand.branch_is(at)
-    @demand.child_is(at, @demand.count(at) - 1)
-    @demand.branch_is(@branches[at].branches_end - 1)
     if @demand.below(at, @demand.count(at) - 1) != 0 {
       only_the_last(@branches, @demand.below(at, @demand.count(at) - 1))
     }

@@ -123,9 +123,6 @@ fn Planner.take_back(edit self) {
   used = used_shortcuts(@traffic, @ledger.shortcuts)
   ceiling.pinned = needs.trim(Survey(ceiling.outline, @ledger.shortcuts), used, ceiling.steps)
   for at, kept in ceiling.pinned {
-    invariant @ledger.is_right(), @traffic.is_right(@ledger.shortcuts)
-    invariant @ledger.growth()
-      == Growth { ..(old self).ledger.growth(), shortcuts: @ledger.shortcuts }
     invariant every b, own in @ledger.shortcuts {
       own == if b < at { ceiling.pinned[b] } else { (old self).ledger.shortcuts[b] }
     }
@@ -179,9 +176,10 @@ fn Planner.replace_lengths(edit self, at: Int) {
     invariant @ledger.is_right(),
       @traffic.is_right(@ledger.shortcuts),
       @ledger.shortcuts[at].has_table
-    invariant ceiling.outline == @traffic.demand.outline
     invariant @ledger.growth()
       == Growth { ..(old self).ledger.growth(), shortcuts: @ledger.shortcuts }
+
+    // Nothing is added, and the children so far have lost the lengths that the table jumps over.
     invariant every b, own in @ledger.shortcuts {
       own.is_within((old self).ledger.shortcuts[b])
         and not (b < child and own.has_length and is_jumped_over(branches, at, b))

@@ -68,9 +68,6 @@ internal fn Survey.new(outline: Outline, shortcuts: [Shortcuts]) -> Survey {
 
   var survey = Survey { outline, shortcuts, children: List.filled(shortcuts.size, Children {}) }
   for at in reverse 0..shortcuts.size {
-    invariant survey.outline == outline,
-      survey.shortcuts == shortcuts,
-      survey.children.size == shortcuts.size
     invariant every tree: Tree {
       if survey.is_for(tree) { survey.is_right_from(tree, at) }
     }
@@ -131,14 +128,6 @@ internal inline fn Survey.steps_of(self, node: Int) -> Steps {
 internal fn Survey.worst_steps(self) -> Int {
   claim every tree: Tree {
     if @is_right(tree) { result == @packing(tree).branch(0).worst_steps() }
-  }
-
-  prove every tree: Tree {
-    if @is_right(tree) and @shortcuts.size > 0 {
-      @packing(tree).branch(0).shortcuts == @shortcuts[0]
-    }
-  } by {
-    @packing(tree).branch_is(0)
   }
 
   @children[0].under(@shortcuts[0]).worst
@@ -209,7 +198,6 @@ internal fn lowest_ceiling(outline: Outline, tree: ProofOnly<Tree>) -> Int {
   proof {
     tables_give_the_height(Packing { tree, outline, shortcuts: tables }, 0)
     plain_packing(tree, outline).is_subtree([])
-    plain_packing(tree, outline).node_is(0)
   }
 
   Survey(outline, tables).worst_steps()

@@ -68,8 +68,6 @@ proof fn child_takes_its_share(top: Subtree, index: Int) {
     or 1 + passing(before) + child.steps_to_pass() + worst_among(after, false) <= top.worst_steps()
 
   passing_is_no_worse(child)
-  child_is_no_worse(top, index)
-  later_is_no_worse(top, index + 1)
 }
 
 spec fn are_no_quicker(slow: [Subtree], quick: [Subtree]) -> Bool {
@@ -108,11 +106,7 @@ proof fn children_are_no_quicker(fewer: Packing, survey: Survey, b: Int) {
     survey.child_is(fewer.tree, b, k)
     fewer.node_is(survey.outline.branches[b].first_child + k)
     c = survey.outline.nodes[survey.outline.branches[b].first_child + k].branch
-    if c != 0 {
-      prove node == fewer.branch(c)
-      children_are_no_quicker(fewer, survey, c)
-      row_is_no_quicker(node.children, quick.children[k].children)
-    }
+    if c != 0 { children_are_no_quicker(fewer, survey, c) }
   }
 }
 
@@ -138,8 +132,6 @@ proof fn stays_between(
 
   fewer.branch_is(b)
   children_are_no_quicker(fewer, survey, b)
-  fewer.node_is(survey.outline.branches[b].first_child + index)
-  row_is_no_quicker(slow.children[..index], quick.children[..index])
   row_is_no_quicker(slow.children[index + 1..], quick.children[index + 1..])
 }
 

@@ -21,22 +21,13 @@ spec fn worst_from(top: Subtree, index: Int) -> Int {
   1 + top.steps_before(index) + worst_among(top.children[index..], top.shortcuts.has_table)
 }
 
-proof fn worst_splits(top: Subtree, index: Int) {
-  require 0 <= index < top.children.size
-
-  claim worst_from(top, index) == max(worst_by(top, index), worst_from(top, index + 1))
-}
-
 pub proof fn later_is_no_worse(top: Subtree, index: Int) {
   require 0 <= index <= top.children.size
   decreases index
 
   claim worst_from(top, index) <= top.worst_steps()
 
-  if index > 0 {
-    later_is_no_worse(top, index - 1)
-    worst_splits(top, index - 1)
-  }
+  if index > 0 { later_is_no_worse(top, index - 1) }
 }
 
 pub proof fn child_is_no_worse(top: Subtree, index: Int) {
@@ -44,8 +35,8 @@ pub proof fn child_is_no_worse(top: Subtree, index: Int) {
 
   claim 1 + top.steps_before(index) + top.children[index].worst_steps() <= top.worst_steps()
 
+  // The child is the first of a row whose worst steps are no more than the whole node's.
   later_is_no_worse(top, index)
-  worst_splits(top, index)
 }
 
 pub proof fn no_path_is_worse(top: Subtree, path: [Int]) {
@@ -54,7 +45,6 @@ pub proof fn no_path_is_worse(top: Subtree, path: [Int]) {
   claim top.steps(path) <= top.worst_steps()
 
   if path.size > 0 and 0 <= path[0] < top.children.size {
-    child_is_no_worse(top, path[0])
     no_path_is_worse(top.children[path[0]], path[1..])
   }
 }
@@ -64,10 +54,7 @@ pub proof fn passing_is_no_worse(top: Subtree) {
   claim top.steps_to_pass() <= top.worst_steps()
 
   last = top.children.size - 1
-  if last >= 0 {
-    child_is_no_worse(top, last)
-    passing_is_no_worse(top.children[last])
-  }
+  if last >= 0 { passing_is_no_worse(top.children[last]) }
 }
 
 // The first child from this one on that leads to the worst steps, or else the last.
@@ -89,7 +76,6 @@ pub proof fn worst_index_is(top: Subtree, index: Int) {
   claim worst_by(top, found) == top.worst_steps()
   claim every earlier in index..found { worst_by(top, earlier) < top.worst_steps() }
 
-  worst_splits(top, index)
   passing_is_no_worse(top.children[index])
   if found > index { worst_index_is(top, index + 1) }
 }

@@ -47,10 +47,8 @@ pub proof fn Survey.child_is(self, tree: Tree, b: Int, index: Int) {
       and top.children[index].shortcuts == @shortcuts[c]
   }
 
-  @outline.has_order(tree)
   @packing(tree).branch_is(b)
   @packing(tree).node_is(node)
-  @packing(tree).branch_is(@outline.nodes[node].branch)
 }
 
 spec fn has_all_tables(packing: Packing) -> Bool {
@@ -67,7 +65,6 @@ proof fn tables_give_the_height(packing: Packing, n: Int) {
   claim packing.node(n).worst_steps() == plain.node(n).height()
 
   packing.node_is(n)
-  plain.node_is(n)
   b = packing.outline.nodes[n].branch
   if n == 0 or b != 0 {
     packing.branch_is(b)
