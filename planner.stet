@@ -39,14 +39,7 @@ pub spec fn Plan.is_exact(self, plain: Packing, lookups: [List<Int>], budget: In
     and @steps == planned.total_steps(lookups)
 }
 
-type Planner {
-  ledger: Ledger,
-  traffic: Traffic,
-  budget: Int,
-  // The most that any one purchase may add.
-  highest_price: Int = Int.max_value(),
-  ceiling: Ceiling? = none,
-}
+type Planner { ledger: Ledger, traffic: Traffic, budget: Int, ceiling: Ceiling? = none }
 
 // Whether the bytes and steps are counted exactly, the budget is kept, and, unless there's a
 // ceiling, some lookup uses each shortcut.
@@ -207,7 +200,7 @@ inline fn Planner.saving(self, at: Int, kind: ShortcutKind) -> Int {
   @traffic.saving(at, @ledger.shortcuts[at], kind)
 }
 
-fn Planner.spare_bytes(self) -> Int { min(@budget - @ledger.added_bytes, @highest_price) }
+fn Planner.spare_bytes(self) -> Int { @budget - @ledger.added_bytes }
 
 // Buys until nothing that fits would save a step. Bytes that are taken back can make room for an
 // offer that was turned down, so it goes round again after any purchase.
@@ -259,15 +252,22 @@ inline fn Planner.offer(self, at: Int, kind: ShortcutKind) -> Offer? {
 
 // A purchase tends to lower the other offers' rates, so only the offer on top is priced again. If
 // its rate has held it's bought, and otherwise it goes back in the queue.
-fn Planner.buy_best_first(edit self, take offers: List<Offer>) {
+fn Planner.buy_best_first(edit self, take offers: List<Offer>, loan: Loan? = none) {
   proved require @is_right()
+  proved require if loan is some(terms) {
+    terms.before.is_right() and terms.before.ceiling is not none
+  }
+
   claim @follows(old self)
 
-  var queue = Queue(offers), stale_count = 0
+  var queue = Queue(offers), stale_count = 0, purchases = 0
   while queue.pop() is some(offer) {
     if @current_rate(offer) is some(rate_now) {
       if rate_now >= offer.rate {
+        if loan is some(terms) and not terms.before.fits(offer) { continue }
         @buy(offer.at, offer.kind)
+        purchases += 1
+        if loan?.purchases == purchases { break }
         continue
       }
 

@@ -15,6 +15,10 @@ type Ceiling {
   pinned: List<Shortcuts>,
 }
 
+// Allows some purchases beyond the budget, if each would have fitted alone before the round began.
+// Together they may widen a number, but that's undone if they're repaid.
+type Loan { before: read Planner, purchases: Int }
+
 // The shortcuts that meet a ceiling take this many bytes, which is over the budget.
 pub data OverBudget { price: Int }
 
@@ -80,17 +84,15 @@ fn Planner.spend_under_ceiling(edit self) {
 
   var loan = 0
   loop {
-    invariant @follows(old self), loan >= 0
+    invariant @follows(old self)
 
-    // The loan is for more purchases, and not for dearer ones. One that could never be repaid might
-    // otherwise spoil every round that borrows.
-    var next = Planner {
-      ..self,
-      budget: @budget.saturating_add(loan),
-      highest_price: @spare_bytes(),
+    var next = copy self
+    next.buy_best_first(@offers())
+    if loan > 0 {
+      next.budget = Int.max_value()
+      next.buy_best_first(@offers(), Loan { before: self, purchases: loan })
     }
 
-    next.buy_best_first(next.offers())
     next.take_back()
     if next.ledger.added_bytes > @budget {
       loan /= loan_ratio
@@ -98,8 +100,8 @@ fn Planner.spend_under_ceiling(edit self) {
     }
 
     if next.outcome() == @outcome() { break }
-    self = Planner { ..next, budget: @budget, highest_price: @highest_price }
-    loan = min(loan * loan_ratio + 1, @ledger.added_bytes)
+    self = Planner { ..next, budget: @budget }
+    loan = min(loan * loan_ratio + 1, @ledger.shortcuts.size)
   }
 }
 

@@ -88,11 +88,11 @@ fn pack_with_samples(work: bench.Workload, headroom: Int) {
 
 // In each long chapter, the ceiling gets a table on the inner scene. The samples then want one on
 // the chapter itself, which frees that byte for the next chapter. A short one has nothing to free.
-fn pack_chapters_that_pay_for_the_next(spare_bytes: Int, short_one_in: Int) {
+fn pack_chapters_that_pay_for_the_next(spare_bytes: Int, short_one_in: Int, preface_size: Int = 0) {
   chapters = 140_000
   var tree = Tree("")
   for number in 1..=chapters + 1 {
-    chapter = tree.add(tree.root(), "")
+    chapter = tree.add(tree.root(), List.filled(if number == 1 { preface_size } else { 0 }, u8(0)))
     tree.add(chapter, "")
     inner = tree.add(chapter, "")
     if number % short_one_in == 0 { continue }
@@ -116,6 +116,10 @@ fn main() {
   pack_chapters_that_pay_for_the_next(spare_bytes: 1, short_one_in: 1_000_000)
   pack_chapters_that_pay_for_the_next(spare_bytes: 1, short_one_in: 130_000)
   pack_chapters_that_pay_for_the_next(spare_bytes: 1000, short_one_in: 100)
+
+  // Here the chapters' offsets have just that one byte to spare before they'd need a fourth.
+  preface_size = (1 << 24) - 1_400_005
+  pack_chapters_that_pay_for_the_next(spare_bytes: 1, short_one_in: 1_000_000, preface_size)
 
   pack_with_samples(bench.story(1_000_000, 100_000), headroom: 20)
   pack_with_samples(bench.wide(1_000_000, 100_000), headroom: 20)
