@@ -74,7 +74,8 @@ fn corridor(turns: Int, way_on: fn() -> Int) -> (Tree, List<Int>) {
 fn pack_a_corridor_of_first_choices() {
   (tree, _) = corridor(100_000, () => 0)
   if named(tree, 100_000) != 100_001 { panic("the lowest ceiling is wrong") }
-  pack_in_time("first choices", tree, [], 1_000_000, 100_001)
+  capped = pack_in_time("first choices", tree, [], 1_000_000, 100_001)
+  if capped.worst_steps != 100_001 { panic("the worst steps are wrong") }
 }
 
 // The budget is just enough, then leaves a little for the samples, and then has no limit.
