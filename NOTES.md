@@ -30,15 +30,10 @@ There are none.
 - The same tree, samples, budget and ceiling always give the same bytes, or the same refusal.
 - If two shortcuts save the same steps for each byte, the one nearer the root is tried first.
 - Budget that no ceiling needs, and that can't save a sample lookup a step, is left unspent.
-- A ceiling is paid for first, even if the samples are slower for it. No shortcut that would still
-  fit, and save them a step, is left out.
-- If packing without a ceiling already meets it, I get exactly those bytes. So a budget that's below
-  the one that a refusal named can still succeed, with some samples.
-- A ceiling is too low if it's less than the number of nodes on the tree's longest path. That
-  refusal comes first, whatever the budget, and names that number.
-- A refusal for the budget names the bytes that the ceiling adds with no samples. That budget, or
-  any larger one, is enough with any samples.
-- Of the nodes that take the worst steps, I'm told the path of the first in the walk's order.
+- A ceiling comes first, even if the samples are slower for it.
+- A ceiling that's too low is refused as such, whatever the budget.
+- A budget that's below the one that a refusal named can still succeed, if the samples' own
+  shortcuts happen to meet the ceiling.
 - A negative budget is the caller's bug, and panics. A NodeId from another tree may panic, or name
   some other node.
 - A node that reaches past its length, or past where its parent's table puts the next or the last

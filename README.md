@@ -35,6 +35,7 @@ fn main() {
 |-|-|
 | `Tree(value)`, `tree.root()`, `tree.add(parent, value)`, `tree.value(node)` | Build a tree of byte values, in any order and to any depth, with up to 2^32 nodes. |
 | `pack(tree, lookups, budget)` | Returns the `bytes`, and reports the `shortcuts`, their `added_bytes`, and the samples' `steps` and `plain_steps`. A budget of 0 adds none. |
+| `pack_with_ceiling(tree, lookups, budget, ceiling)` | Also holds every lookup to `ceiling` steps. Returns that report as `packed`, with the `worst_steps` and their `worst_path`, or fails with a `Refusal`. |
 | `open(bytes)` | Returns a cursor at the root. |
 | `cursor.value()`, `cursor.child_count()` | Read the node. |
 | `cursor.child(index)`, `cursor.find(path)` | Return a new cursor, or none if there's no such node. |
@@ -44,6 +45,37 @@ fn main() {
 
 Opening or moving fails with `Damaged` if it meets bytes that can't be a tree. There's no checksum,
 so damage can also give a wrong value. demo/main.stet packs and plays a longer story.
+
+## A ceiling on every lookup
+`pack` only speeds up lookups that are like the samples. If a device has a fixed time to turn a
+page, give the most steps that any lookup from the root may take.
+
+```stet
+capped = skiptree.pack_with_ceiling(story, [[1]], budget: 2, ceiling: 4) catch refusal {
+  match refusal {
+    :too_low(lowest) => Console.print("Ask again with a ceiling of {lowest}.")
+    :over_budget(enough) => Console.print("Ask again with a budget of {enough}.")
+  }
+
+  return
+}
+
+Console.print("{capped.packed.added_bytes} bytes added")  // 2 bytes added
+Console.print("{capped.worst_steps} steps at {capped.worst_path}")  // 4 steps at [1]
+```
+
+- If `pack` would meet the ceiling, you get the same bytes. Otherwise the ceiling is paid for first,
+  and the rest of the budget goes to the samples. Without any one of the shortcuts, the samples
+  would take more steps or some path would pass the ceiling.
+- `worst_path` leads to the first node, in a walk's order, that takes the worst steps.
+- `:too_low` names the lowest ceiling that can be met, which is the number of nodes on the longest
+  path. `:over_budget` names the bytes that the ceiling adds with no samples, and that budget or any
+  larger one is enough for any samples. Each also prints as a sentence.
+
+The named budget isn't always the least possible. Against an exhaustive search of 1,500 trees of 6
+to 16 nodes, it was exactly the least at every ceiling. A large tree has too many choices to keep
+them all. On 40 trees of 500 to 2,000 nodes, that cost under 1% in all, and at worst 5% or 2 bytes.
+A very deep tree that needs only a few dozen bytes may be given twice what it needs.
 
 ## Walking a whole tree
 **Use `walk` for bytes that you don't trust.** A walk of your own, by `each_child` or `child`, can
@@ -112,11 +144,14 @@ bench/main.stet tries other shapes. Each tree has a million nodes, and packs int
 Buying a shortcut at every level of a very deep tree takes longer for each level as it gets deeper.
 That's up to about 3 s for a third of a million levels, and 45 s for two million.
 
+`pack_with_ceiling` first plans as `pack` does. If that doesn't meet the ceiling, a million nodes
+take 0.1 to 3 s in all. test/ceiling.stet tries several shapes, and its peak is about 450 MB.
+
 ## How it's checked
-The claims are on `pack`, `open`, the cursor's calls, the walk's and `Tree`'s, and in
+The claims are on the two ways to pack, `open`, the cursor's calls, the walk's and `Tree`'s, and in
 [proved.stet](proved.stet). They speak of two plain descriptions: [subtree.stet](subtree.stet) has a
-tree's bytes and steps, and [reading.stet](reading.stet) has what any bytes read as. No claim rests
-on a check of the answer at run time.
+tree's bytes and steps, and [reading.stet](reading.stet) has what any bytes read as. Only the two
+rules that are listed as checked rest on a check of the answer at run time.
 
 **Proved,** for any tree, samples and budget, whenever `pack` returns:
 - Every path gives the value that was stored, and never `Damaged`. A path that isn't in the tree
@@ -129,6 +164,22 @@ on a check of the answer at run time.
 - No lookup takes more steps than it would with no shortcuts, even if it wasn't a sample.
 - `steps` and `plain_steps` are the samples' totals, and the cursor that `find` returns has taken
   the steps that were counted for its path.
+
+**Proved,** for any tree, samples, budget and ceiling, unless `pack_with_ceiling` panics:
+- All of the above holds for its pack too, apart from the rule that the samples need each shortcut.
+- No path takes more than `worst_steps`. `worst_path` leads to a node that takes just that many, and
+  no earlier path does.
+- If `pack` meets the ceiling, it isn't refused, and gives the same bytes and report.
+- It's refused as too low exactly when the ceiling is less than the number of nodes on the longest
+  path, and names that number. No shortcuts could meet a lower one.
+- A budget that it names is more than the one that it was given. With that or any larger one, it
+  isn't refused, whatever the samples are.
+
+**Checked on every call** of `pack_with_ceiling` that needs more than `pack` gives. The checks are
+proved to mean this, and it panics rather than return a pack that fails one:
+- No lookup takes more steps than the ceiling.
+- Without any one of the shortcuts, the samples would take more steps or some path would pass the
+  ceiling.
 
 **Proved,** for any bytes, however damaged:
 - Opening them and using a cursor never panics or reads outside them. Each call ends, and no cursor
@@ -154,6 +205,9 @@ The compiler also checks that `open`, `value`, `child_count`, `child` and `find`
   `require` lines are checked at run time.
 - A `pack` that added no shortcuts would meet every claim, so how well it chooses is only tested.
   So is how long it takes, by test/deep.stet.
+- The same goes for `pack_with_ceiling`. That its two checks always pass is only tested, and so is
+  its time, by test/ceiling.stet. So is the size of a named budget: that it's what the ceiling adds
+  with no samples, and that it's near the least.
 - `each_child` is proved with a closure that lists the children. Yours may still panic or loop, and
   a walk by recursion may run out of stack on a deep tree.
 - The limit on your own walk counts nodes. Where there are no shortcuts, it can take time that's
@@ -167,8 +221,9 @@ The compiler also checks that `open`, `value`, `child_count`, `child` and `find`
 - The proofs assume std's claims, and that a parallel loop gives the result of a plain one.
 
 **Only tested:**
-- On random trees, no shortcut that would fit and help is left out. `pack` makes the same choices as
-  the planner from before tuning, which is kept in tests/. Ties have a case that's worked by hand.
+- On random trees, with or without a ceiling, no shortcut that would fit and save the samples a step
+  is left out. `pack` makes the same choices as the planner from before tuning, which is kept in
+  tests/. Ties have a case that's worked by hand.
 - The format has cases that are worked by hand, and a second plain version in model.tests.
 - On damaged bytes, cursors fail at the same offsets as the plain cursor in tests/.
 - `pack` really runs on several cores only in the scripts. test/cores.stet reads back every node of
