@@ -231,4 +231,4 @@ The compiler also checks that `open`, `value`, `child_count`, `child` and `find`
   bench/main.stet, and that their bytes haven't changed.
 
 The lemmas are in proofs/, and `stet doc FILE --code` prints a file without its proof steps. With
-no cache, `stet prove --thorough` takes about a minute and a half.
+no cache, `stet prove --thorough` takes about two minutes.
