@@ -1,13 +1,18 @@
 # Notes
 
 ## Open questions
-There are none.
+- **Should a page that only the shortcuts need count against the budget?** For now it does. The
+  story is 65 bytes, so with pages of 65 a one-byte shortcut would make my bytes 65 longer. The
+  ticket for padding doesn't mention the budget, so rule 2 stands, and that shortcut takes a budget
+  of 65. In just such cases, a page size gives fewer shortcuts and slower lookups than I'd get with
+  none, or a refusal, or a larger named budget. If the budget is meant to leave out all padding,
+  rule 2 has to say so.
 
 ## Rules that must always hold
 1. Every path gives the same value with or without shortcuts, and it's the value that I stored. A
    path that isn't in my tree gives nothing.
 2. The shortcuts never make my bytes longer by more than my budget, counting any growth in the
-   lengths and tables around them.
+   lengths and tables around them. That holds both before and after padding.
 3. Every shortcut that I pay for helps. Without any one of them, my sample lookups would take more
    steps or, if I gave a ceiling, some path would pass it.
 4. No lookup takes more steps because of a shortcut, even if it wasn't among my samples.
@@ -20,6 +25,9 @@ There are none.
 9. If I give a ceiling and get a pack, no lookup in it takes more steps than my ceiling, and the
    worst steps that I'm told are the true worst.
 10. If I ask again with the number that a refusal named, I'm not refused for that reason again.
+11. With a page size, my bytes always fill a whole number of pages, and less than a page of them is
+    padding.
+12. The padding never changes what a lookup or a walk gives, or the steps that a lookup takes.
 
 ## Other rules
 - A step is one header read, whether its node is on the path or in the way. A jump by a length or by
@@ -27,14 +35,18 @@ There are none.
 - A pack has one root. To store several stories, make them the children of an empty root.
 - A sample that leads to no node counts for the steps that it takes before it finds that out.
 - The choice of shortcuts is greedy, and needn't be the best. README.md gives its limits.
-- The same tree, samples, budget and ceiling always give the same bytes, or the same refusal.
+- The same tree, samples, budget, ceiling and page size always give the same bytes, or the same
+  refusal.
 - If two shortcuts save the same steps for each byte, the one nearer the root is tried first.
 - Budget that no ceiling needs, and that can't save a sample lookup a step, is left unspent.
 - A ceiling comes first, even if the samples are slower for it.
 - A ceiling that's too low is refused as such, whatever the budget.
 - A budget that's below the one that a refusal named can still succeed, if the samples' own
   shortcuts happen to meet the ceiling.
-- A negative budget is the caller's bug, and panics. A NodeId from another tree may panic, or name
+- `added_bytes` leaves out the padding. My bytes are as long as the tree with no shortcuts,
+  `added_bytes` and `padding` together.
+- A negative budget is the caller's bug, and panics. So is a page size that isn't from 1 to
+  1,048,576, even if the ceiling would be refused. A NodeId from another tree may panic, or name
   some other node.
 - A node that reaches past its length, or past where its parent's table puts the next or the last
   child, is `Damaged`. So is a child if a binary search of its parent's table meets entries that are
