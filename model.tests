@@ -180,12 +180,26 @@ pub fn Model.added_bytes(self, shortcuts: [Shortcuts]) -> Int {
   @bytes(shortcuts).size - @bytes(@no_shortcuts()).size
 }
 
+// The bytes, and then as many of 255 as it takes to end on a page.
+pub fn Model.padded_bytes(self, shortcuts: [Shortcuts], page_size: Int) -> List<u8> {
+  var out = @bytes(shortcuts)
+  while out.size % page_size != 0 { out.push(255) }
+  out
+}
+
+// How much longer the shortcuts make the bytes, before or after padding, whichever is more.
+pub fn Model.growth(self, shortcuts: [Shortcuts], page_size: Int) -> Int {
+  plain = @padded_bytes(@no_shortcuts(), page_size)
+  max(@added_bytes(shortcuts), @padded_bytes(shortcuts, page_size).size - plain.size)
+}
+
 // The fewest steps that the lookups could take with one more shortcut, or none, within a budget.
 pub fn Model.steps_with_one_more(
   self,
   shortcuts: [Shortcuts],
   lookups: [List<Int>],
   budget: Int,
+  page_size: Int = 1,
 ) -> Int {
   var fewest = @total_steps(shortcuts, lookups)
   for id in 0..@nodes.size {
@@ -193,7 +207,7 @@ pub fn Model.steps_with_one_more(
       var more = copy shortcuts
       more[id] = more[id].including(kind)
       steps = @total_steps(more, lookups)
-      if steps < fewest and @added_bytes(more) <= budget { fewest = steps }
+      if steps < fewest and @growth(more, page_size) <= budget { fewest = steps }
     }
   }
 

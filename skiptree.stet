@@ -8,6 +8,7 @@ pub module
 
 import ./cursor
 import ./format
+import ./pages { PageSize, Paging, largest_page_size }
 import ./planner
 import ./proofs/growth { Growth }
 import ./proofs/needed
@@ -33,17 +34,22 @@ pub data Packed {
   bytes: List<u8>,
   // Level by level, from the root.
   shortcuts: List<Shortcut>,
-  // How much longer the bytes are than they'd be with no shortcuts.
+  // How much longer the bytes are than they'd be with no shortcuts, before any padding.
   added_bytes: Int,
   // The steps that the sample lookups take together, without the shortcuts and with them.
   plain_steps: Int,
   steps: Int,
+  // How many of the bytes are only there to fill the last page.
+  padding: Int = 0,
 }
 
 // Packs a tree, adding at most `budget` bytes of shortcuts that speed up the sample lookups. Each
 // lookup is a path from the root. Repeat one to give it more weight.
-pub fn pack(source: Tree, lookups: [List<Int>], budget: Int) -> Packed {
-  require budget >= 0
+//
+// The bytes are padded with 255 to a multiple of `page_size`. A page that only the shortcuts need
+// counts against the budget in full.
+pub fn pack(source: Tree, lookups: [List<Int>], budget: Int, page_size: Int = 1) -> Packed {
+  require budget >= 0, 1 <= page_size <= largest_page_size
 
   // The bytes are those of my tree, with the shortcuts that I'm told about.
   claim result.bytes == source.subtree(result.shortcuts, 0).bytes()
@@ -57,13 +63,30 @@ pub fn pack(source: Tree, lookups: [List<Int>], budget: Int) -> Packed {
   claim result.plain_steps == source.subtree([], 0).total_steps(lookups)
 
   (outline, extents) = source.outline()
-  plan = planner.plan(outline, extents, lookups, budget, proof_only(source))
+  paging = Paging { page_size, plain_size: writer.plain_size(source, outline, extents) }
+  plan = plan_in_pages(outline, extents, lookups, budget, paging, proof_only(source))
   proof needed.each_is_needed(
     tree.Packing { tree: source, outline, shortcuts: plan.shortcuts },
     lookups,
     plan.shortcuts.size,
   )
-  carry_out(plan, source, outline, extents)
+  carry_out(plan, source, outline, extents, page_size)
+}
+
+// Plans with the whole budget first, so that a page size only changes the shortcuts if they'd add a
+// page that the budget doesn't cover.
+fn plan_in_pages(
+  outline: tree.Outline,
+  extents: [Extent],
+  lookups: [List<Int>],
+  budget: Int,
+  paging: Paging,
+  source: ProofOnly<Tree>,
+) -> planner.Plan {
+  room = paging.room(budget)
+  plan = planner.plan(outline, extents, lookups, budget, source)
+  if plan.added_bytes <= room { return plan }
+  planner.plan(outline, extents, lookups, room, source)
 }
 
 pub data PackedWithCeiling {
@@ -181,7 +204,11 @@ pub fn pack_with_ceiling(
   spec top = packing.branch(0)
   proof needed.each_helps(packing, lookups, ceiling, plan.shortcuts.size)
   prove every path: List<Int> { top.steps(path) <= worst_steps } by { no_path_is_worse(top, path) }
-  PackedWithCeiling { packed: carry_out(plan, source, outline, extents), worst_steps, worst_path }
+  PackedWithCeiling {
+    packed: carry_out(plan, source, outline, extents, 1),
+    worst_steps,
+    worst_path,
+  }
 }
 
 // The extents are those with no shortcuts.
@@ -190,6 +217,7 @@ fn carry_out(
   source: Tree,
   outline: tree.Outline,
   take extents: List<Extent>,
+  page_size: PageSize,
 ) -> Packed {
   spec plain = tree.plain_packing(source, outline)
   proved require plain.is_valid(), plain.has_extents(extents), plan.shortcuts.size == extents.size
@@ -201,7 +229,8 @@ fn carry_out(
   claim (result.added_bytes, result.plain_steps, result.steps)
     == (plan.added_bytes, plan.plain_steps, plan.steps)
 
-  bytes = writer.write(source, outline, extents, plan.shortcuts)
+  var bytes = writer.write(source, outline, extents, plan.shortcuts)
+  padding = pages.pad(edit bytes, page_size)
   shortcuts = outline.list(plan.shortcuts)
   proof {
     tree.Packing { tree: source, outline, shortcuts: plan.shortcuts }.is_subtree(shortcuts)
@@ -214,6 +243,7 @@ fn carry_out(
     added_bytes: plan.added_bytes,
     plain_steps: plan.plain_steps,
     steps: plan.steps,
+    padding,
   }
 }
 

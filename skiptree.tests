@@ -1,4 +1,6 @@
 import random
+import sim
+import tasks
 import ./format { Shortcuts }
 import ./model { Model, random_model }
 import ./tests/plain_planner
@@ -320,4 +322,108 @@ test "a refusal prints as a sentence" {
   expect "{Refusal.too_low(3)}" == "the ceiling is too low: the lowest that this tree can meet is 3"
   expect "{Refusal.over_budget(2)}"
     == "the ceiling wasn't met within the budget: a budget of 2 is enough"
+}
+
+// The same pack, with this many bytes of padding.
+fn padded(packed: Packed, padding: Int) -> Packed {
+  Packed { ..packed, bytes: packed.bytes + List.filled(padding, u8(255)), padding }
+}
+
+// Each node's depth, value and number of children, in a walk's order.
+fn walked(bytes: [u8]) -> List<(Int, List<u8>, Int)> {
+  var nodes = List<(Int, List<u8>, Int)>()
+  for visit in open(bytes).walk() { nodes.push((visit.depth, visit.value, visit.child_count)) }
+  nodes
+}
+
+// Checks a pack's pages, its budget and its report, and that it reads as if it had no padding.
+fn check_pages(model: Model, lookups: [List<Int>], budget: Int, page_size: Int, packed: Packed) {
+  shortcuts = chosen(model, packed)
+  unpadded = model.bytes(shortcuts)
+  expect packed.bytes == model.padded_bytes(shortcuts, page_size)
+  expect packed.padding == packed.bytes.size - unpadded.size < page_size
+  expect packed.added_bytes == model.added_bytes(shortcuts) <= budget
+  expect packed.bytes.size - pack(model.tree(), lookups, 0, page_size).bytes.size <= budget
+  expect packed.steps == model.total_steps(shortcuts, lookups)
+  expect packed.steps == model.steps_with_one_more(shortcuts, lookups, budget, page_size)
+
+  expect walked(packed.bytes) == walked(unpadded)
+  for node in model.nodes {
+    found = open(packed.bytes).find(node.path) else panic("a node is missing")
+    expect found.value() == node.value and found.steps == model.steps(shortcuts, node.path)
+    expect found.child(node.children.size) is none
+  }
+}
+
+// Returns a page size that's small, or that leaves the tree only a few bytes for shortcuts.
+fn random_page_size(edit rng: random.Rng, model: Model) -> Int {
+  if rng.chance(0.5) { return rng.between(1, 20) }
+  model.bytes(model.no_shortcuts()).size + rng.below(8)
+}
+
+test "every rule holds for any page size" (seed: u32) {
+  var rng = random.new(seed)
+  model = random_model(edit rng, rng.between(1, 30))
+  lookups = model.random_lookups(edit rng, rng.below(12))
+  page_size = random_page_size(edit rng, model)
+  for budget in [rng.below(6), rng.between(6, 30), Int.max_value()] {
+    packed = pack(model.tree(), lookups, budget, page_size)
+    check_pages(model, lookups, budget, page_size, packed)
+    expect model.needs_each(chosen(model, packed), lookups)
+
+    // Only a page that the budget doesn't cover changes the shortcuts.
+    usual = pack(model.tree(), lookups, budget)
+    if model.growth(chosen(model, usual), page_size) <= budget {
+      expect packed == padded(usual, packed.padding)
+    }
+  }
+}
+
+test "the story is padded to a whole number of pages" {
+  (page_size, size, padding) =
+    each((16, 80, 15), (64, 128, 63), (264, 264, 199), (1, 65, 0), (13, 65, 0), (65, 65, 0))
+  usual = pack(story().tree(), [], 0)
+  expect usual.bytes.size == 65 and usual.padding == 0
+  packed = pack(story().tree(), [], 0, page_size)
+  expect packed == padded(usual, padding) and packed.bytes.size == size
+}
+
+test "a padded story keeps its shortcuts, and reads as before" {
+  packed = pack(story().tree(), [[1], [1], [0, 2]], 100, page_size: 16)
+  expect listed(packed) == [(0, :table), (1, :table)] and packed.added_bytes == 3
+  expect packed.plain_steps == 17 and packed.steps == 7
+  expect packed.bytes.size == 80 and packed.padding == 12
+
+  home = try open(packed.bytes).find([1])
+  expect home.value() == "Go home." and home.steps == 2
+  expect open(packed.bytes).find([2]) is none
+  expect walked(packed.bytes).map(node => node.1) == story().nodes.map(node => node.value)
+}
+
+test "a lone root is padded to the largest page" {
+  packed = pack(Tree(""), [], 0, page_size: 1_048_576)
+  expect packed.bytes == [u8(0)] + List.filled(1_048_575, u8(255)) and packed.padding == 1_048_575
+}
+
+test "shortcuts only spill into a new page if the budget covers that page" {
+  (page_size, budget, added_bytes, size) = each(
+    (65, 64, 0, 65),
+    (65, 65, 3, 130),
+    (66, 65, 1, 66),
+    (66, 66, 3, 132),
+    (68, 3, 3, 68),
+    // Padding that shortcuts could replace doesn't add to the budget.
+    (68, 0, 0, 68),
+  )
+  packed = pack(story().tree(), [[1], [1], [0, 2]], budget, page_size)
+  expect packed.added_bytes == added_bytes and packed.bytes.size == size
+}
+
+test "a page size that's out of range panics" {
+  page_size = each(0, -1, 1_048_577)
+  sim.allow_panics(1)
+  expect tasks.isolated(() => pack(Tree(""), [], 0, page_size)) fails tasks.StopReport {
+    reason: :panic,
+    ..,
+  }
 }

@@ -52,6 +52,12 @@ fn tree_size(tree: Tree, outline: Outline, shortcuts: Shortcuts, extent: Extent)
   leaf_size(tree.value(tree.root()).size) + size_after_value(outline.branches[0], shortcuts, extent)
 }
 
+// The packed size of a whole tree with no shortcuts, given its extents.
+internal fn plain_size(tree: Tree, outline: Outline, extents: [Extent]) -> Size {
+  if outline.branches[0].child_count == 0 { return leaf_size(tree.value(tree.root()).size) }
+  tree_size(tree, outline, Shortcuts {}, extents[0])
+}
+
 // Grows extents that were measured with no shortcuts.
 internal fn make_room(branches: [Branch], shortcuts: [Shortcuts], edit extents: [Extent]) {
   proved require is_ordered(branches),
