@@ -43,6 +43,8 @@
 - A ceiling that's too low is refused as such, whatever the budget.
 - A budget that's below the one that a refusal named can still succeed, if the samples' own
   shortcuts happen to meet the ceiling.
+- If `pack` meets my ceiling with my page size, I get its bytes, even where I'd get other shortcuts
+  with no page size.
 - `added_bytes` leaves out the padding. My bytes are as long as the tree with no shortcuts,
   `added_bytes` and `padding` together.
 - A negative budget is the caller's bug, and panics. So is a page size that isn't from 1 to

@@ -123,14 +123,15 @@ pub Refusal is Shown {
 
 // Packs a tree so that no lookup from the root takes more steps than `ceiling`, whether or not it's
 // a sample. What's left of the budget speeds up the samples. If `pack` would meet the ceiling, this
-// gives the same bytes.
+// gives the same bytes. It pads them as `pack` does.
 pub fn pack_with_ceiling(
   source: Tree,
   lookups: [List<Int>],
   budget: Int,
   ceiling: Int,
+  page_size: Int = 1,
 ) -> PackedWithCeiling fails Refusal {
-  require budget >= 0
+  require budget >= 0, 1 <= page_size <= largest_page_size
 
   spec height = source.subtree([], 0).height()
   claim (fails :too_low(_)) == (ceiling < height), if fails :too_low(lowest) { lowest == height }
@@ -177,23 +178,23 @@ pub fn pack_with_ceiling(
   lowest = lowest_ceiling(outline, proof_only(source))
   if ceiling < lowest { fail :too_low(lowest) }
 
-  var plan = planner.plan(outline, extents, lookups, budget, proof_only(source))
+  paging = Paging { page_size, plain_size: writer.plain_size(source, outline, extents) }
+  var plan = plan_in_pages(outline, extents, lookups, budget, paging, proof_only(source))
   if Survey(outline, plan.shortcuts).worst_steps() > ceiling {
     proof {
       tree.Packing { tree: source, outline, shortcuts: plan.shortcuts }.branch_is(0)
     }
 
-    start = search.meet(outline, extents, ceiling)
-    plan = planner.plan_under_ceiling(
+    plan = plan_in_pages_under_ceiling(
       outline,
       extents,
       lookups,
       budget,
       ceiling,
-      start,
+      paging,
       proof_only(source),
     ) catch over {
-      fail :over_budget(over.price)
+      fail :over_budget(paging.budget_for(over.price))
     }
   }
 
@@ -205,10 +206,27 @@ pub fn pack_with_ceiling(
   proof needed.each_helps(packing, lookups, ceiling, plan.shortcuts.size)
   prove every path: List<Int> { top.steps(path) <= worst_steps } by { no_path_is_worse(top, path) }
   PackedWithCeiling {
-    packed: carry_out(plan, source, outline, extents, 1),
+    packed: carry_out(plan, source, outline, extents, page_size),
     worst_steps,
     worst_path,
   }
+}
+
+// Like `plan_in_pages`, but it starts from shortcuts that meet a ceiling.
+fn plan_in_pages_under_ceiling(
+  outline: tree.Outline,
+  extents: [Extent],
+  lookups: [List<Int>],
+  budget: Int,
+  ceiling: Int,
+  paging: Paging,
+  source: ProofOnly<Tree>,
+) -> planner.Plan fails planner.OverBudget {
+  room = paging.room(budget)
+  start = search.meet(outline, extents, ceiling)
+  plan = planner.plan_under_ceiling(outline, extents, lookups, budget, ceiling, start, source)
+  if plan.added_bytes <= room { return plan }
+  planner.plan_under_ceiling(outline, extents, lookups, room, ceiling, start, source)
 }
 
 // The extents are those with no shortcuts.

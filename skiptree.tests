@@ -421,9 +421,72 @@ test "shortcuts only spill into a new page if the budget covers that page" {
 
 test "a page size that's out of range panics" {
   page_size = each(0, -1, 1_048_577)
-  sim.allow_panics(1)
+  sim.allow_panics(2)
   expect tasks.isolated(() => pack(Tree(""), [], 0, page_size)) fails tasks.StopReport {
     reason: :panic,
     ..,
+  }
+
+  // A ceiling of 0 would otherwise be refused.
+  ceiling = each(0, 1)
+  expect tasks.isolated(
+    () => pack_with_ceiling(Tree(""), [], 0, ceiling, page_size)
+  ) fails tasks.StopReport { reason: :panic, .. }
+}
+
+test "a pack under a ceiling is padded too" {
+  capped = pack_with_ceiling(story().tree(), [], 100, 4, page_size: 32)
+  expect listed(capped.packed) == [(1, :table)] and worst(capped) == (4, [1])
+  expect capped.packed == padded(pack_with_ceiling(story().tree(), [], 100, 4).packed, 29)
+  expect capped.packed.bytes.size == 96
+  expect pack_with_ceiling(story().tree(), [], 100, 2, page_size: 32) fails :too_low(3)
+}
+
+test "the budget that a refusal names covers the page that the ceiling adds" {
+  (page_size, enough, size) = each((1, 2, 67), (13, 13, 78), (66, 66, 132), (67, 2, 67))
+  for budget in [0, 1, enough - 1] {
+    expect pack_with_ceiling(story().tree(), [], budget, 4, page_size) fails :over_budget(named)
+      and named == enough
+  }
+
+  expect pack_with_ceiling(story().tree(), [], enough, 4, page_size).packed.bytes.size == size
+}
+
+test "the ceiling comes before the samples in what's left of a page" {
+  capped = pack_with_ceiling(story().tree(), [[1], [1], [0, 2]], 66, 4, page_size: 67)
+  expect listed(capped.packed) == [(1, :table)] and capped.packed.bytes.size == 67
+}
+
+test "every rule holds for any ceiling and page size" (seed: u32) {
+  var rng = random.new(seed)
+  model = random_model(edit rng, rng.between(1, 30))
+  (built, lookups) = (model.tree(), model.random_lookups(edit rng, rng.below(12)))
+  page_size = random_page_size(edit rng, model)
+  ceiling = model.height() + rng.below([1, 4, 20][rng.below(3)])
+  needed = pack_with_ceiling(built, [], Int.max_value(), ceiling).packed
+  enough = model.growth(chosen(model, needed), page_size)
+  for budget in [rng.below(enough + 1), enough, enough + rng.between(1, 6), Int.max_value()] {
+    usual = pack(built, lookups, budget, page_size)
+    is_met = model.worst_steps(chosen(model, usual)) <= ceiling
+    if not is_met and budget < enough {
+      expect pack_with_ceiling(built, lookups, budget, ceiling, page_size) fails :over_budget(named)
+        and named == enough
+      continue
+    }
+
+    capped = pack_with_ceiling(built, lookups, budget, ceiling, page_size)
+    shortcuts = chosen(model, capped.packed)
+    check_pages(model, lookups, budget, page_size, capped.packed)
+    expect worst(capped) == (model.worst_steps(shortcuts), model.worst_path(shortcuts))
+    expect capped.worst_steps <= ceiling and model.needs_each(shortcuts, lookups, ceiling)
+    if is_met {
+      expect capped.packed == usual
+    } else {
+      // Only a page that the budget doesn't cover changes the shortcuts.
+      unpadded = pack_with_ceiling(built, lookups, budget, ceiling).packed
+      if model.growth(chosen(model, unpadded), page_size) <= budget {
+        expect capped.packed == padded(unpadded, capped.packed.padding)
+      }
+    }
   }
 }
