@@ -1,6 +1,7 @@
 // Laws about several calls. This file has no `pub module` line, so users can't import it.
 part proofs/stops, proofs/walks
 
+import ./pages { PageSize }
 import ./reading { Scan, Span, Spot, Stop, listed_start, pass, pass_in_two, root_of, spot_at }
 import ./proofs/needed
 import ./proofs/paths
@@ -8,15 +9,21 @@ import ./proofs/round_trip
 import ./skiptree { Cursor, Shortcut, Tree, Visit }
 import ./subtree { Subtree }
 
-// Whatever the samples and the budget are, every path gives the value that was stored, and a path
-// that isn't in the tree gives nothing.
-pub fn pack_and_look_up(tree: Tree, lookups: [List<Int>], budget: Int, path: [Int]) -> List<u8>? {
+// Whatever the samples, the budget and the page size are, every path gives the value that was
+// stored, and a path that isn't in the tree gives nothing.
+pub fn pack_and_look_up(
+  tree: Tree,
+  lookups: [List<Int>],
+  budget: Int,
+  page_size: PageSize,
+  path: [Int],
+) -> List<u8>? {
   require budget >= 0
 
   claim succeeds
     and if tree.node_at(path, 0) is some(id) { result == tree.value_of(id) } else { result is none }
 
-  packed = skiptree.pack(tree, lookups, budget)
+  packed = skiptree.pack(tree, lookups, budget, page_size)
   proof tree.path_leads_to(packed.shortcuts, path, 0)
   found = try look_up(packed.bytes, proof_only(tree.subtree(packed.shortcuts, 0)), path)
   copy found.value()
@@ -37,6 +44,7 @@ pub fn pack_with_ceiling_and_look_up(
   lookups: [List<Int>],
   budget: Int,
   ceiling: Int,
+  page_size: PageSize,
   path: [Int],
 ) -> (List<u8>, Int)? {
   require budget >= 0
@@ -50,7 +58,7 @@ pub fn pack_with_ceiling_and_look_up(
     }
   }
 
-  packed = skiptree.pack_with_ceiling(tree, lookups, budget, ceiling).packed
+  packed = skiptree.pack_with_ceiling(tree, lookups, budget, ceiling, page_size).packed
   proof tree.path_leads_to(packed.shortcuts, path, 0)
   found = try look_up(packed.bytes, proof_only(tree.subtree(packed.shortcuts, 0)), path)
   (copy found.value(), found.steps)
@@ -75,18 +83,24 @@ pub proof fn asking_again(
   lookups: [List<Int>],
   budget: Int,
   ceiling: Int,
+  page_size: PageSize,
   other_lookups: [List<Int>],
   other_budget: Int,
 ) {
   require budget >= 0, other_budget >= 0
 
-  claim if skiptree.pack_with_ceiling(tree, lookups, budget, ceiling) fails :too_low(lowest) {
-    not (skiptree.pack_with_ceiling(tree, other_lookups, other_budget, lowest) fails :too_low(_))
+  claim if skiptree.pack_with_ceiling(tree, lookups, budget, ceiling, page_size) fails :too_low(
+    lowest
+  ) {
+    not (skiptree.pack_with_ceiling(
+      tree, other_lookups, other_budget, lowest, page_size,
+    ) fails :too_low(_))
   }
 
-  claim if skiptree.pack_with_ceiling(tree, lookups, budget, ceiling) fails :over_budget(enough)
-      and other_budget >= enough {
-    not (skiptree.pack_with_ceiling(tree, other_lookups, other_budget, ceiling) fails _)
+  claim if skiptree.pack_with_ceiling(tree, lookups, budget, ceiling, page_size) fails :over_budget(
+    enough
+  ) and other_budget >= enough {
+    not (skiptree.pack_with_ceiling(tree, other_lookups, other_budget, ceiling, page_size) fails _)
   }
 }
 
@@ -183,12 +197,13 @@ spec fn are_first_of(visits: [Visit], stops: [Stop?]) -> Bool {
     and every index, visit in visits { stops[index] is some(stop) and visit.is_of(stop) }
 }
 
-// Whatever the samples and the budget are, a walk from the root gives every node that was stored,
-// once and in order.
+// Whatever the samples, the budget and the page size are, a walk from the root gives every node
+// that was stored, once and in order.
 pub fn pack_and_walk(
   tree: Tree,
   lookups: [List<Int>],
   budget: Int,
+  page_size: PageSize,
 ) -> (ProofOnly<List<Visit>>, Bool) {
   require budget >= 0
 
@@ -198,7 +213,7 @@ pub fn pack_and_walk(
     and result.0.size == stored.size
     and are_first_of(result.0, stored)
 
-  packed = skiptree.pack(tree, lookups, budget)
+  packed = skiptree.pack(tree, lookups, budget, page_size)
   proof stored_are_met(packed.bytes, tree, packed.shortcuts)
   walk_to_the_end(skiptree.open(packed.bytes))
 }
@@ -209,6 +224,7 @@ pub fn pack_with_ceiling_and_walk(
   lookups: [List<Int>],
   budget: Int,
   ceiling: Int,
+  page_size: PageSize,
 ) -> (ProofOnly<List<Visit>>, Bool) {
   require budget >= 0
 
@@ -218,7 +234,7 @@ pub fn pack_with_ceiling_and_walk(
     not result.1 and result.0.size == stored.size and are_first_of(result.0, stored)
   }
 
-  packed = skiptree.pack_with_ceiling(tree, lookups, budget, ceiling).packed
+  packed = skiptree.pack_with_ceiling(tree, lookups, budget, ceiling, page_size).packed
   proof stored_are_met(packed.bytes, tree, packed.shortcuts)
   walk_to_the_end(skiptree.open(packed.bytes))
 }

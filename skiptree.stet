@@ -8,8 +8,9 @@ pub module
 
 import ./cursor
 import ./format
-import ./pages { PageSize, Paging, largest_page_size }
+import ./pages { PageSize, Paging, is_padded, largest_page_size, lengthening, whole_pages }
 import ./planner
+import ./proofs/demand { Demand }
 import ./proofs/growth { Growth }
 import ./proofs/needed
 import ./proofs/paths { no_path_is_worse, worst_is_at_least_height }
@@ -51,9 +52,16 @@ pub data Packed {
 pub fn pack(source: Tree, lookups: [List<Int>], budget: Int, page_size: Int = 1) -> Packed {
   require budget >= 0, 1 <= page_size <= largest_page_size
 
-  // The bytes are those of my tree, with the shortcuts that I'm told about.
-  claim result.bytes == source.subtree(result.shortcuts, 0).bytes()
-  claim result.bytes.size - source.subtree([], 0).bytes().size == result.added_bytes <= budget
+  // The bytes are those of my tree, with the shortcuts that I'm told about, and then the padding.
+  spec unpadded = source.subtree(result.shortcuts, 0).bytes()
+  spec plain_size = source.subtree([], 0).bytes().size
+  claim is_padded(result.bytes, unpadded, page_size)
+  claim result.padding == result.bytes.size - unpadded.size
+  claim unpadded.size - plain_size == result.added_bytes <= budget
+
+  // They fill whole pages, and the shortcuts never cost me a page that my budget doesn't cover.
+  claim result.bytes.size % page_size == 0, 0 <= result.padding < page_size
+  claim result.bytes.size - whole_pages(plain_size, page_size) <= budget
 
   // Without any one of the shortcuts, the samples would take more steps.
   claim every shortcut in result.shortcuts { source.needs(result.shortcuts, shortcut, lookups) }
@@ -83,6 +91,11 @@ fn plan_in_pages(
   paging: Paging,
   source: ProofOnly<Tree>,
 ) -> planner.Plan {
+  spec plain = tree.plain_packing(source, outline)
+  proved require plain.is_valid(), plain.has_extents(extents), budget >= 0
+  claim result.is_exact(plain, lookups, budget), paging.covers(budget, result.added_bytes)
+  claim Demand { outline, lookups }.uses_all(result.shortcuts)
+
   room = paging.room(budget)
   plan = planner.plan(outline, extents, lookups, budget, source)
   if plan.added_bytes <= room { return plan }
@@ -97,10 +110,20 @@ pub data PackedWithCeiling {
 }
 
 // What `pack` claims of its bytes, their size and the samples' steps.
-spec fn Packed.is_of(self, source: Tree, lookups: [List<Int>], budget: Int) -> Bool {
+spec fn Packed.is_of(
+  self,
+  source: Tree,
+  lookups: [List<Int>],
+  budget: Int,
+  page_size: PageSize,
+) -> Bool {
   (top, plain) = (source.subtree(@shortcuts, 0), source.subtree([], 0))
-  @bytes == top.bytes()
-    and @bytes.size - plain.bytes().size == @added_bytes <= budget
+  is_padded(@bytes, top.bytes(), page_size)
+    and @padding == @bytes.size - top.bytes().size
+    and top.bytes().size - plain.bytes().size == @added_bytes <= budget
+    and @bytes.size % page_size == 0
+    and 0 <= @padding < page_size
+    and @bytes.size - whole_pages(plain.bytes().size, page_size) <= budget
     and @steps == top.total_steps(lookups)
     and @plain_steps == plain.total_steps(lookups)
 }
@@ -136,18 +159,19 @@ pub fn pack_with_ceiling(
   spec height = source.subtree([], 0).height()
   claim (fails :too_low(_)) == (ceiling < height), if fails :too_low(lowest) { lowest == height }
 
-  // The budget that's named depends only on the tree and the ceiling, and is enough.
+  // The budget that's named depends only on the tree, the ceiling and the page size, and is enough.
   spec outlined = source.outline()
-  spec enough = Growth {
+  spec price = Growth {
     branches: outlined.0.branches,
     extents: outlined.1,
     shortcuts: search.meet(outlined.0, outlined.1, ceiling),
   }.of(0, 1)
 
+  spec enough = lengthening(source.subtree([], 0).bytes().size, price, page_size)
   claim if fails :over_budget(named) { budget < named and named == enough }
 
   // The report is as true as the one from `pack`.
-  claim if succeeds { result.packed.is_of(source, lookups, budget) }
+  claim if succeeds { result.packed.is_of(source, lookups, budget, page_size) }
 
   // Without any one of the shortcuts, the samples would take more steps or some path would pass it.
   claim if succeeds {
@@ -165,7 +189,7 @@ pub fn pack_with_ceiling(
   }
 
   // If `pack` meets the ceiling, I get just what it gives.
-  claim if pack(source, lookups, budget) returns usual
+  claim if pack(source, lookups, budget, page_size) returns usual
       and source.subtree(usual.shortcuts, 0).worst_steps() <= ceiling {
     succeeds and result.packed == usual
   }
@@ -222,6 +246,25 @@ fn plan_in_pages_under_ceiling(
   paging: Paging,
   source: ProofOnly<Tree>,
 ) -> planner.Plan fails planner.OverBudget {
+  spec plain = tree.plain_packing(source, outline)
+  proved require plain.is_valid(), plain.has_extents(extents), budget >= 0
+  proved require outline.branches[0].child_count > 0
+  spec price = Growth {
+    branches: outline.branches,
+    extents,
+    shortcuts: search.meet(outline, extents, ceiling),
+  }.of(0, 1)
+
+  claim if fails planner.OverBudget(over) {
+    over.price == price and not paging.covers(budget, price)
+  }
+
+  claim if succeeds {
+    result.is_exact(plain, lookups, budget)
+      and paging.covers(budget, result.added_bytes)
+      and needed.all_help(tree.Packing { ..plain, shortcuts: result.shortcuts }, lookups, ceiling)
+  }
+
   room = paging.room(budget)
   start = search.meet(outline, extents, ceiling)
   plan = planner.plan_under_ceiling(outline, extents, lookups, budget, ceiling, start, source)
@@ -243,7 +286,9 @@ fn carry_out(
   claim source.subtree(result.shortcuts, 0)
     == tree.Packing { ..plain, shortcuts: plan.shortcuts }.branch(0)
   claim source.subtree([], 0) == plain.branch(0)
-  claim result.bytes == source.subtree(result.shortcuts, 0).bytes()
+  spec unpadded = source.subtree(result.shortcuts, 0).bytes()
+  claim is_padded(result.bytes, unpadded, page_size)
+  claim result.padding == result.bytes.size - unpadded.size
   claim (result.added_bytes, result.plain_steps, result.steps)
     == (plan.added_bytes, plan.plain_steps, plan.steps)
 

@@ -54,6 +54,18 @@ fn tree_size(tree: Tree, outline: Outline, shortcuts: Shortcuts, extent: Extent)
 
 // The packed size of a whole tree with no shortcuts, given its extents.
 internal fn plain_size(tree: Tree, outline: Outline, extents: [Extent]) -> Size {
+  spec plain = plain_packing(tree, outline)
+  proved require plain.is_valid(), plain.has_extents(extents)
+  claim result == tree.subtree([], 0).bytes().size
+
+  proof {
+    outline.has_order(tree)
+    plain.is_subtree([])
+    plain.node_is(0)
+    plain.branch_is(0)
+    subtree_measures(plain.branch(0))
+  }
+
   if outline.branches[0].child_count == 0 { return leaf_size(tree.value(tree.root()).size) }
   tree_size(tree, outline, Shortcuts {}, extents[0])
 }
