@@ -1,7 +1,7 @@
 // Laws about several calls. This file has no `pub module` line, so users can't import it.
 part proofs/stops, proofs/walks
 
-import ./pages { PageSize }
+import ./pages { PageSize, is_padded, lengthening }
 import ./reading { Scan, Span, Spot, Stop, listed_start, pass, pass_in_two, root_of, spot_at }
 import ./proofs/needed
 import ./proofs/paths
@@ -35,6 +35,27 @@ pub proof fn no_lookup_is_slower(tree: Tree, shortcuts: [Shortcut], path: [Int])
   claim tree.subtree(shortcuts, 0).steps(path) <= tree.subtree([], 0).steps(path)
 
   needed.no_lookup_is_slower(tree, shortcuts, 0, path)
+}
+
+// With no page size there's no padding. With one, I get the same pack and then its padding, unless
+// those shortcuts would add a page that my budget doesn't cover.
+pub proof fn a_page_size_only_pads(
+  tree: Tree,
+  lookups: [List<Int>],
+  budget: Int,
+  page_size: PageSize,
+) {
+  require budget >= 0
+
+  claim if skiptree.pack(tree, lookups, budget) returns usual {
+    usual.bytes == tree.subtree(usual.shortcuts, 0).bytes() and usual.padding == 0
+  }
+
+  claim if skiptree.pack(tree, lookups, budget) returns usual
+      and skiptree.pack(tree, lookups, budget, page_size) returns paged
+      and lengthening(tree.subtree([], 0).bytes().size, usual.added_bytes, page_size) <= budget {
+    paged.shortcuts == usual.shortcuts and is_padded(paged.bytes, usual.bytes, page_size)
+  }
 }
 
 // Under a ceiling too, every path gives the value that was stored. The cursor that finds it has
