@@ -59,9 +59,7 @@ internal fn plain_size(tree: Tree, outline: Outline, extents: [Extent]) -> Size 
   claim result == tree.subtree([], 0).bytes().size
 
   proof {
-    outline.has_order(tree)
     plain.is_subtree([])
-    plain.node_is(0)
     plain.branch_is(0)
     subtree_measures(plain.branch(0))
   }
