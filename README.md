@@ -34,8 +34,8 @@ fn main() {
 | Call | What it does |
 |-|-|
 | `Tree(value)`, `tree.root()`, `tree.add(parent, value)`, `tree.value(node)` | Build a tree of byte values, in any order and to any depth, with up to 2^32 nodes. |
-| `pack(tree, lookups, budget)` | Returns the `bytes`, and reports the `shortcuts`, their `added_bytes`, and the samples' `steps` and `plain_steps`. A budget of 0 adds none. |
-| `pack_with_ceiling(tree, lookups, budget, ceiling)` | Also holds every lookup to `ceiling` steps. Returns that report as `packed`, with the `worst_steps` and their `worst_path`, or fails with a `Refusal`. |
+| `pack(tree, lookups, budget, page_size = 1)` | Returns the `bytes`, and reports the `shortcuts`, their `added_bytes`, the `padding`, and the samples' `steps` and `plain_steps`. A budget of 0 adds no shortcuts. |
+| `pack_with_ceiling(tree, lookups, budget, ceiling, page_size = 1)` | Also holds every lookup to `ceiling` steps. Returns that report as `packed`, with the `worst_steps` and their `worst_path`, or fails with a `Refusal`. |
 | `open(bytes)` | Returns a cursor at the root. |
 | `cursor.value()`, `cursor.child_count()` | Read the node. |
 | `cursor.child(index)`, `cursor.find(path)` | Return a new cursor, or none if there's no such node. |
@@ -69,13 +69,30 @@ Console.print("{capped.worst_steps} steps at {capped.worst_path}")  // 4 steps a
   would take more steps or some path would pass the ceiling.
 - `worst_path` leads to the first node, in a walk's order, that takes the worst steps.
 - `:too_low` names the lowest ceiling that can be met, which is the number of nodes on the longest
-  path. `:over_budget` names the bytes that the ceiling adds with no samples, and that budget or any
-  larger one is enough for any samples. Each also prints as a sentence.
+  path. `:over_budget` names the bytes that the ceiling adds with no samples, or the size of the
+  pages that it adds if that's more. That budget or any larger one is enough for any samples. Each
+  refusal also prints as a sentence.
 
 The named budget isn't always the least possible. Against an exhaustive search of 1,500 trees of 6
 to 16 nodes, it was exactly the least at every ceiling. A large tree has too many choices to keep
 them all. On 40 trees of 500 to 2,000 nodes, that cost under 1% in all, and at worst 5% or 2 bytes.
 A very deep tree that needs only a few dozen bytes may be given twice what it needs.
+
+## Padding to whole pages
+If your flash is written a page at a time, give either way of packing a `page_size`, from 1 to
+1,048,576. You get the packed tree, and then the fewest bytes of 255 that fill its last page. A
+device opens them as they are, and needn't know the page size.
+
+```stet
+image = skiptree.pack(story, [[1], [1], [0, 2]], budget: 100, page_size: 16)
+Console.print("{image.bytes.size} bytes, {image.padding} of padding")  // 80 bytes, 12 of padding
+```
+
+**A page that only the shortcuts need counts against the budget in full,** so they never make the
+padded bytes longer by more than the budget. The story is 65 bytes. With pages of 66 it has room for
+one byte of shortcuts, and a second takes a budget of 66. So with a budget of less than a page, you
+can get fewer shortcuts than with no page size, or none, and a ceiling can be refused. Planning then
+runs twice. `added_bytes` counts only the shortcuts, and never the padding.
 
 ## Walking a whole tree
 **Use `walk` for bytes that you don't trust.** A walk of your own, by `each_child` or `child`, can
@@ -153,27 +170,33 @@ The claims are on the two ways to pack, `open`, the cursor's calls, the walk's a
 tree's bytes and steps, and [reading.stet](reading.stet) has what any bytes read as. Only the two
 rules that are listed as checked rest on a check of the answer at run time.
 
-**Proved,** for any tree, samples and budget, whenever `pack` returns:
+**Proved,** for any tree, samples, budget and page size, whenever `pack` returns:
 - Every path gives the value that was stored, and never `Damaged`. A path that isn't in the tree
   gives nothing. That holds with any shortcuts, and with any bytes after the tree's.
 - `walk` from the root gives every stored node, once and in order, and never `Damaged`.
-- The bytes are longer than they'd be with no shortcuts by exactly `added_bytes`, which is within
-  the budget.
+- The bytes are the tree's, and then `padding` bytes of 255. They fill a whole number of pages, and
+  less than a page of them is padding.
+- Before padding, the bytes are longer than they'd be with no shortcuts by exactly `added_bytes`,
+  which is within the budget. After padding, they're also longer by no more than the budget.
 - The bytes have just the reported shortcuts, and without any one of those the samples would take
   more steps.
 - No lookup takes more steps than it would with no shortcuts, even if it wasn't a sample.
 - `steps` and `plain_steps` are the samples' totals, and the cursor that `find` returns has taken
-  the steps that were counted for its path.
+  the steps that were counted for its path. Padding doesn't change those.
+- A page size gives the same shortcuts as no page size, unless they'd add pages that the budget
+  doesn't cover.
 
-**Proved,** for any tree, samples, budget and ceiling, unless `pack_with_ceiling` panics:
-- All of the above holds for its pack too, apart from the rule that the samples need each shortcut.
+**Proved,** for any tree, samples, budget, ceiling and page size, unless `pack_with_ceiling` panics:
+- All of the above holds for its pack too, apart from two rules: that the samples need each
+  shortcut, and that a page size gives the same shortcuts.
 - No path takes more than `worst_steps`. `worst_path` leads to a node that takes just that many, and
   no earlier path does.
-- If `pack` meets the ceiling, it isn't refused, and gives the same bytes and report.
+- If `pack` meets the ceiling with that page size, it isn't refused, and gives the same bytes and
+  report.
 - It's refused as too low exactly when the ceiling is less than the number of nodes on the longest
   path, and names that number. No shortcuts could meet a lower one.
 - A budget that it names is more than the one that it was given. With that or any larger one, it
-  isn't refused, whatever the samples are.
+  isn't refused at that page size, whatever the samples are.
 
 **Checked on every call** of `pack_with_ceiling` that needs more than `pack` gives. The checks are
 proved to mean this, and it panics rather than return a pack that fails one:
@@ -224,6 +247,8 @@ The compiler also checks that `open`, `value`, `child_count`, `child` and `find`
 - On random trees, with or without a ceiling, no shortcut that would fit and save the samples a step
   is left out. `pack` makes the same choices as the planner from before tuning, which is kept in
   tests/. Ties have a case that's worked by hand.
+- Under a ceiling that `pack` doesn't meet, a page size gives the same shortcuts as no page size,
+  unless they'd add pages that the budget doesn't cover. test/pages.stet pads a million nodes.
 - The format has cases that are worked by hand, and a second plain version in model.tests.
 - On damaged bytes, cursors fail at the same offsets as the plain cursor in tests/.
 - `pack` really runs on several cores only in the scripts. test/cores.stet reads back every node of
