@@ -176,19 +176,19 @@ rules that are listed as checked rest on a check of the answer at run time.
 - `walk` from the root gives every stored node, once and in order, and never `Damaged`.
 - The bytes are the tree's, and then `padding` bytes of 255. They fill a whole number of pages, and
   less than a page of them is padding.
-- Before padding, the bytes are longer than they'd be with no shortcuts by exactly `added_bytes`,
-  which is within the budget. After padding, they're also longer by no more than the budget.
+- The shortcuts make the unpadded bytes longer by exactly `added_bytes`, which is within the budget.
+  The padded bytes are at most the budget longer than a padded pack with no shortcuts.
 - The bytes have just the reported shortcuts, and without any one of those the samples would take
   more steps.
 - No lookup takes more steps than it would with no shortcuts, even if it wasn't a sample.
 - `steps` and `plain_steps` are the samples' totals, and the cursor that `find` returns has taken
-  the steps that were counted for its path. Padding doesn't change those.
-- A page size gives the same shortcuts as no page size, unless they'd add pages that the budget
-  doesn't cover.
+  the steps that were counted for its path. The padding itself adds no steps.
+- A page size gives the same shortcuts and steps as no page size, if the budget covers any pages
+  that those shortcuts add. If it doesn't, lookups can be slower than with no page size.
 
 **Proved,** for any tree, samples, budget, ceiling and page size, unless `pack_with_ceiling` panics:
-- All of the above holds for its pack too, apart from two rules: that the samples need each
-  shortcut, and that a page size gives the same shortcuts.
+- The rules above hold for its pack too, with two exceptions. A shortcut may be there only for the
+  ceiling, and the last rule, about a page size's shortcuts, is only tested.
 - No path takes more than `worst_steps`. `worst_path` leads to a node that takes just that many, and
   no earlier path does.
 - If `pack` meets the ceiling with that page size, it isn't refused, and gives the same bytes and
@@ -228,9 +228,14 @@ The compiler also checks that `open`, `value`, `child_count`, `child` and `find`
   `require` lines are checked at run time.
 - A `pack` that added no shortcuts would meet every claim, so how well it chooses is only tested.
   So is how long it takes, by test/deep.stet.
-- The same goes for `pack_with_ceiling`. That its two checks always pass is only tested, and so is
-  its time, by test/ceiling.stet. So is the size of a named budget: that it's what the ceiling adds
-  with no samples, and that it's near the least.
+- For `pack_with_ceiling`, these are only tested: that it returns without a panic, how well it
+  chooses, and how long it takes, by test/ceiling.stet.
+- `:over_budget` doesn't prove that your budget is too small, only that the named one is enough.
+  That it's what the ceiling adds with no samples is only tested. That it's near the least is only
+  tested too, on trees of up to 2,000 nodes. [REVIEWS.md](REVIEWS.md) has a very deep tree that's
+  given 4.5 times the bytes that it needs.
+- A ceiling limits steps, and not time. A step through a table also takes a binary search of it.
+  Lookups in damaged bytes can pass the ceiling.
 - `each_child` is proved with a closure that lists the children. Yours may still panic or loop, and
   a walk by recursion may run out of stack on a deep tree.
 - The limit on your own walk counts nodes. Where there are no shortcuts, it can take time that's
