@@ -62,3 +62,92 @@ README.md or NOTES.md names each of these, so I don't count them as bugs.
    a million times and then `0` is 2 MB, and the program that walked it peaked at 98 MB. On a small
    device that's a crash, which rule 6 rules out, unless the caller stops at some depth. Should
    `walk` take a limit on depth?
+
+## 2027-01-09, at 0e076bb
+
+The code is as it was in the review above, so its bug and its questions still stand.
+
+### What I tried
+- Trees that mix several kinds of part, with samples that favor one kind, and budgets just above
+  what the ceiling needs. Over a thousand small ones were quick. Large ones found bug 1.
+- The named budget at 340,000 ceilings, on 840 random trees of 1,000 to 20,000 nodes, against a copy
+  of the search that keeps every choice. It was at worst 22% over, which was 2 bytes. A tree that I
+  built for the purpose found bug 2.
+- Rising budgets on 44,000 random trees, and `pack` at just the budget that it spends with no limit.
+- Values on both sides of each wider number, from 1 MiB to 4 GiB, under a ceiling and with padding.
+  Sixteen packs of one tree at once, samples that are reversed or doubled, a pack stored inside
+  another, and the largest and smallest Int as an index or a ceiling. All were right.
+- README.md's three examples, in a new program that adds the package. They print what their comments
+  say, and that program proves and releases in under a second.
+
+### Bug 1: one more byte of budget makes packing under a ceiling take 100 s, and not 0.4 s
+The story has 984,703 scenes on four levels: 700 popular menus, and a book of short chapters.
+
+```stet
+var tree = Tree("scene"), samples: List<List<Int>> = [[1, 72_000]]
+hub = tree.add(tree.root(), "scene")
+for number in 0..700 {
+  menu = tree.add(hub, "scene")
+  for _ in 0..120 { tree.add(menu, "scene") }
+  for _ in 0..50 { samples.push([0, number, 119]) }
+}
+
+book = tree.add(tree.root(), "scene")
+for number in 0..360_000 {
+  chapter = tree.add(book, "scene")
+  for _ in 0..number % 4 { tree.add(chapter, "scene") }
+}
+
+capped = skiptree.pack_with_ceiling(tree, samples, budget: 111_391, ceiling: 603_000)
+```
+
+- **The right answer** is a pack within a few seconds. The ceiling's ticket (in cefe9b2) says "A
+  million nodes take a few seconds at most", and README.md says 0.1 to 3 s.
+- **The program** takes 101 s, as a release on four cores. Budgets of 111,397 and 112,001 take about
+  105 s. Budgets of 111,390 (the one that a refusal names), 111,400, 112,000 and 1,000,000 each take
+  0.4 s. The slow calls do keep to the budget and the ceiling.
+- It isn't only this story. I drew 139 calls like it, with other menus, ceilings and budgets, and
+  ran three at a time. 18 took over 10 s, and I stopped four of those at 100 s.
+
+### Bug 2: on a small, shallow story, a ceiling is given 64 times the bytes that it needs
+The story has 13,651 scenes on four levels.
+
+```stet
+var tree = Tree("scene")
+prologue = tree.add(tree.root(), "scene")
+for _ in 0..1000 { tree.add(prologue, "scene") }
+for _ in 0..5000 { tree.add(tree.root(), "scene") }
+hub = tree.add(tree.root(), "scene")
+for number in 0..47 {
+  chapter = tree.add(hub, "scene")
+  for _ in 0..(if number == 0 { 1 } else { 100 }) { tree.add(chapter, "scene") }
+}
+
+for _ in 0..3000 { tree.add(hub, "scene") }
+
+// With this sample it succeeds: 95 bytes added, and a worst of 8,050 steps.
+known = skiptree.pack_with_ceiling(tree, [[5001, 3046]], budget: 95, ceiling: 8050)
+
+// With none, it fails with :over_budget(6092).
+capped = skiptree.pack_with_ceiling(tree, [], budget: 6000, ceiling: 8050)
+```
+
+- **The right answer** is a pack that adds about 95 bytes, since the first call shows that those
+  meet the ceiling. The ticket says that the named budget "should be close" to the least.
+- **The program** refuses, and names 6,092. Given that budget or a million, it spends all 6,092.
+- It breaks the same rule as the last review's bug, but README.md warns only of very deep trees, so
+  check a fix for that one against this too. It's a narrow case: a ceiling of 8,051 is given 94
+  bytes, and with 48 chapters the program finds the cheap answer.
+
+### For the owner to decide
+README.md names both of these, so I don't count them as bugs.
+1. **One rare lookup can make the samples 90 times slower, with half of the budget unspent.** Give a
+   root three children, with 1,000, 1,000 and 3 leaves, and every node the value "scene". With the
+   samples [0, 999] and [1, 999] and a budget of 4,000, `pack` gives bytes in which those and [2, 2]
+   take 11 steps in all. Add [2, 2] to the samples, and the three take 1,008 steps, with only 2,004
+   bytes spent. README.md says that it "may save only half", which sounds milder than that. Should
+   `pack` give up a small shortcut to make room for a large table?
+2. **A larger budget can give slower lookups.** The root has 5 children, [3] has 7, [3, 6] has 9 and
+   [3, 6, 3] has 7, and every value is "scene". The samples [3, 6, 0], [3, 1] and [3, 6, 7] take 27
+   steps with a budget of 7, and 31 with 8. On a random tree of a few hundred nodes, the samples
+   took 188 steps with 70 bytes and 281 with 80. Should a larger budget never give more steps?
