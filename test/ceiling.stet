@@ -6,7 +6,7 @@ import ../bench/main as bench
 // This is about ten times what the slowest tree here takes, so that a slow machine passes too.
 const time_limit = 25s
 
-fn pack_in_time(
+pub fn pack_in_time(
   name: Str,
   tree: Tree,
   lookups: [List<Int>],
@@ -27,9 +27,11 @@ fn pack_in_time(
   capped
 }
 
-// The number that a refusal names, when there's no budget and no samples.
-fn named(tree: Tree, ceiling: Int) -> Int {
-  _ = skiptree.pack_with_ceiling(tree, [], 0, ceiling) catch refusal {
+// The number that a refusal names, when there's no budget.
+pub fn named(tree: Tree, ceiling: Int, lookups: [List<Int>] = []) -> Int {
+  start = Clock.monotonic()
+  _ = skiptree.pack_with_ceiling(tree, lookups, 0, ceiling) catch refusal {
+    if Clock.monotonic() - start > time_limit { panic("refusing took too long") }
     :too_low(number) | :over_budget(number) = refusal
     return number
   }
