@@ -28,6 +28,7 @@
 11. With a page size, my bytes always fill a whole number of pages, and less than a page of them is
     padding.
 12. The padding never changes what a lookup or a walk gives, or the steps that a lookup takes.
+13. A ceiling adds a few seconds at most to packing a million nodes, whatever my budget.
 
 ## Other rules
 - A step is one header read, whether its node is on the path or in the way. A jump by a length or by

@@ -67,6 +67,12 @@ Console.print("{capped.worst_steps} steps at {capped.worst_path}")  // 4 steps a
 - If `pack` would meet the ceiling, you get the same bytes. Otherwise the ceiling is paid for first,
   and the rest of the budget goes to the samples. Without any one of the shortcuts, the samples
   would take more steps or some path would pass the ceiling.
+- **Time comes before the last few bytes for the samples.** A shortcut for the samples can free the
+  bytes of one that the ceiling needed, so they're spent in rounds. With only a few bytes to spare,
+  that could take thousands of rounds. So it stops after the work of 40 passes over a million nodes,
+  or over the whole of a larger tree. That's 400 rounds for 100,000 nodes, and fewer if they price
+  very many shortcuts. Only then may it leave out a shortcut that would still fit and help. The work
+  is counted and not timed, so the bytes are the same on any machine.
 - `worst_path` leads to the first node, in a walk's order, that takes the worst steps.
 - `:too_low` names the lowest ceiling that can be met, which is the number of nodes on the longest
   path. `:over_budget` names the bytes that the ceiling adds with no samples, or the size of the

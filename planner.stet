@@ -252,7 +252,13 @@ inline fn Planner.offer(self, at: Int, kind: ShortcutKind) -> Offer? {
 
 // A purchase tends to lower the other offers' rates, so only the offer on top is priced again. If
 // its rate has held it's bought, and otherwise it goes back in the queue.
-fn Planner.buy_best_first(edit self, take offers: List<Offer>, loan: Loan? = none) {
+//
+// Under a ceiling, it returns how many offers took a walk up the tree to buy or to turn down.
+fn Planner.buy_best_first(
+  edit self,
+  take offers: List<Offer>,
+  loan: Loan? = none,
+) -> ignorable Int {
   proved require @is_right()
   proved require if loan is some(terms) {
     terms.before.is_right() and terms.before.ceiling is not none
@@ -260,10 +266,11 @@ fn Planner.buy_best_first(edit self, take offers: List<Offer>, loan: Loan? = non
 
   claim @follows(old self)
 
-  var queue = Queue(offers), stale_count = 0, purchases = 0
+  var queue = Queue(offers), stale_count = 0, purchases = 0, walks = 0
   while queue.pop() is some(offer) {
     if @current_rate(offer) is some(rate_now) {
       if rate_now >= offer.rate {
+        walks += 1
         if loan is some(terms) and not terms.before.fits(offer) { continue }
         @buy(offer.at, offer.kind)
         purchases += 1
@@ -272,6 +279,8 @@ fn Planner.buy_best_first(edit self, take offers: List<Offer>, loan: Loan? = non
       }
 
       queue.push(Offer { ..offer, rate: rate_now })
+    } else if @ceiling is not none and @offer(offer.at, offer.kind) is not none {
+      walks += 1
     }
 
     stale_count += 1
@@ -280,6 +289,8 @@ fn Planner.buy_best_first(edit self, take offers: List<Offer>, loan: Loan? = non
       stale_count = 0
     }
   }
+
+  walks
 }
 
 // The rate is never raised, since the old one may have come from the full price. Otherwise an offer

@@ -107,3 +107,31 @@ test "a plan keeps its ceiling, has only shortcuts that help, and leaves out non
   expect planned.steps == model.steps_with_one_more(shortcuts, lookups, budget)
   expect planned.steps <= model.steps_with_one_more(start, lookups, budget)
 }
+
+test "a plan that runs out of time still keeps its ceiling, and has only shortcuts that help" (
+  seed: u32,
+) {
+  var rng = random.new(seed)
+  model = random_model(edit rng, rng.between(2, 40))
+  lookups = model.random_lookups(edit rng, rng.below(12))
+  start = model.random_shortcuts(edit rng)
+  ceiling = model.worst_steps(start) + rng.below(3)
+  budget = model.added_bytes(start) + rng.below(6)
+  built = model.tree()
+  (outline, extents) = built.outline()
+  pinned = in_branch_order(outline, start)
+  planned = plan_under_ceiling(
+    outline,
+    extents,
+    lookups,
+    budget,
+    ceiling,
+    pinned,
+    proof_only(built),
+    most_passes: 0,
+  )
+  shortcuts = in_model_order(outline, planned.shortcuts)
+  expect model.worst_steps(shortcuts) <= ceiling and model.needs_each(shortcuts, lookups, ceiling)
+  expect planned.added_bytes == model.added_bytes(shortcuts) <= budget
+  expect planned.steps == model.total_steps(shortcuts, lookups) <= model.total_steps(start, lookups)
+}

@@ -8,9 +8,19 @@ part of planner
 // How fast a round's loan grows while it's repaid, and shrinks while it isn't.
 const loan_ratio = 4
 
+// The rounds may do as much work as this many passes over a tree of a million nodes, or over the
+// whole of a larger one. That takes up to about two seconds. It's counted, and not timed, so that
+// the same inputs always give the same bytes.
+const usual_passes = 40
+const large_tree = 1_000_000
+
+// In a deep tree, finding an offer's full price takes as long as a pass does for this many nodes.
+const nodes_for_each_walk = 32
+
 type Ceiling {
   outline: read Outline,
   steps: Int,
+  most_passes: Int,
   // Those of each branch's shortcuts that stay until the round ends. They meet the ceiling.
   pinned: List<Shortcuts>,
 }
@@ -31,6 +41,7 @@ internal fn plan_under_ceiling(
   ceiling: Int,
   take pinned: List<Shortcuts>,
   tree: ProofOnly<Tree>,
+  most_passes: Int = usual_passes,
 ) -> Plan fails OverBudget {
   spec plain = plain_packing(tree, outline)
   spec price = Growth { branches: outline.branches, extents, shortcuts: old pinned }.of(0, 1)
@@ -55,7 +66,13 @@ internal fn plan_under_ceiling(
   plain_steps = traffic.steps
   proof traffic.starts_plain(plain)
   traffic.adopt(pinned)
-  start = Planner { ledger, traffic, budget, ceiling: Ceiling { outline, steps: ceiling, pinned } }
+  start = Planner {
+    ledger,
+    traffic,
+    budget,
+    ceiling: Ceiling { outline, steps: ceiling, most_passes, pinned },
+  }
+
   best = start.best_plan()
   shortcuts = best.ledger.shortcuts[..]
   used = used_shortcuts(best.traffic, shortcuts)
@@ -73,7 +90,8 @@ internal fn plan_under_ceiling(
   best.into_plan(plain_steps, tree)
 }
 
-// Goes round until there's nothing to buy and nothing to take back.
+// Goes round until there's nothing to buy and nothing to take back, or it has done all the work
+// that it may. Each round that's kept ends with only shortcuts that help, so it can stop after any.
 //
 // If each purchase frees just the bytes for the next, that could take a round for each. So a round
 // may borrow, on the chance that it takes back enough to repay. If it does, the next one borrows
@@ -82,18 +100,23 @@ fn Planner.spend_under_ceiling(edit self) {
   proved require @is_right(), @ceiling is not none
   claim @follows(old self)
 
-  var loan = 0
+  ceiling = @ceiling else return
+  node_count = ceiling.outline.nodes.size
+  var loan = 0, work_left = ceiling.most_passes * max(node_count, large_tree)
   loop {
     invariant @follows(old self)
 
+    // The last round doesn't borrow, so that what it buys is kept.
+    is_last = work_left <= 0
     var next = copy self
-    next.buy_best_first(@offers())
-    if loan > 0 {
+    var walks = next.buy_best_first(@offers())
+    if loan > 0 and not is_last {
       next.budget = Int.max_value()
-      next.buy_best_first(@offers(), Loan { before: self, purchases: loan })
+      walks += next.buy_best_first(@offers(), Loan { before: self, purchases: loan })
     }
 
     next.take_back()
+    work_left -= node_count + walks * nodes_for_each_walk
     if next.ledger.added_bytes > @budget {
       loan /= loan_ratio
       continue
@@ -101,6 +124,7 @@ fn Planner.spend_under_ceiling(edit self) {
 
     if next.outcome() == @outcome() { break }
     self = Planner { ..next, budget: @budget }
+    if is_last { break }
     loan = min(loan * loan_ratio + 1, @ledger.shortcuts.size)
   }
 }
