@@ -24,3 +24,37 @@ pub fn story_with_menus() -> (Tree, List<List<Int>>) {
   add_chapters(edit tree, tree.add(tree.root(), "scene"))
   (tree, samples)
 }
+
+// Each turn has a side path of one to four scenes, the next turn and an ending.
+pub fn long_story(turns: Int) -> Tree {
+  var tree = Tree("scene"), here = tree.root()
+  for turn in 0..turns {
+    var side = tree.add(here, "scene")
+    next = tree.add(here, "scene")
+    tree.add(here, "scene")
+    for _ in 0..turn % 4 { side = tree.add(side, "scene") }
+    here = next
+  }
+
+  tree
+}
+
+// Has a prologue and many leaves, and then a hub. The hub's first chapter is far the shortest.
+pub fn small_story() -> Tree {
+  var tree = Tree("scene")
+  add_fan(edit tree, tree.root(), 1000)
+  for _ in 0..5000 { tree.add(tree.root(), "scene") }
+  hub = tree.add(tree.root(), "scene")
+  for number in 0..47 {
+    add_fan(edit tree, hub, if number == 0 { 1 } else { 100 })
+  }
+
+  for _ in 0..3000 { tree.add(hub, "scene") }
+  tree
+}
+
+pub fn book() -> Tree {
+  var tree = Tree("scene")
+  add_chapters(edit tree, tree.root())
+  tree
+}

@@ -27,10 +27,10 @@ pub fn pack_in_time(
   capped
 }
 
-// The number that a refusal names, when there's no budget.
-pub fn named(tree: Tree, ceiling: Int, lookups: [List<Int>] = []) -> Int {
+// The number that a refusal names.
+pub fn named(tree: Tree, ceiling: Int, lookups: [List<Int>] = [], budget: Int = 0) -> Int {
   start = Clock.monotonic()
-  _ = skiptree.pack_with_ceiling(tree, lookups, 0, ceiling) catch refusal {
+  _ = skiptree.pack_with_ceiling(tree, lookups, budget, ceiling) catch refusal {
     if Clock.monotonic() - start > time_limit { panic("refusing took too long") }
     :too_low(number) | :over_budget(number) = refusal
     return number
