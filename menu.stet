@@ -7,7 +7,8 @@ pub data Choice {
   bytes: Int = 0,
   // For a branch, the width of its table's entries, or 0 if it has none.
   table_width: u8 = 0,
-  // For a row, the steps to pass the branch that it starts with. It's 1 if that has a length.
+  // The steps to pass the first branch in a row, or among a branch's children if it has no table.
+  // It's 1 if that one has a length.
   first_to_pass: u32 = 0,
 }
 
@@ -68,7 +69,7 @@ pub fn tidy(edit menu: List<Choice>, bounds: Bounds) {
     choice.steps.worst = max(choice.steps.worst, bounds.least_room)
   }
 
-  menu.sort_by(choice => (choice.steps.worst, choice.bytes, choice.steps.to_pass))
+  menu.sort_by_int(choice => choice.steps.worst)
   drop_beaten(edit menu, bounds.length_price)
 
   // Paying more to pass a part sooner saves a byte or two at best.
@@ -79,24 +80,37 @@ pub fn tidy(edit menu: List<Choice>, bounds: Bounds) {
 fn drop_beaten(edit menu: List<Choice>, length_price: Int) {
   var kept = 0
   for at in 0..menu.size {
-    if is_beaten(menu[at], menu[..kept], length_price) { continue }
-    menu[kept] = menu[at]
+    choice = menu[at]
+    if is_beaten(choice, menu[..kept], length_price) { continue }
+
+    // Choices that take the same room are in no order, so it may beat some that were kept.
+    for other in reverse 0..kept {
+      if menu[other].steps.worst < choice.steps.worst { break }
+      if not choice.beats(menu[other], length_price) { continue }
+      kept -= 1
+      menu[other] = menu[kept]
+    }
+
+    menu[kept] = choice
     kept += 1
   }
 
   menu.truncate(kept)
 }
 
-// Whether one of some tidy choices, which take no more room, is as good with or without a length.
+// Whether it's as good as a choice that takes no less room, with or without a length.
+fn Choice.beats(self, other: Choice, length_price: Int) -> Bool {
+  saved = other.bytes - @bytes
+  saved >= length_price or (saved >= 0 and @steps.to_pass <= other.steps.to_pass)
+}
+
+// The others are tidy, and take no more room.
 fn is_beaten(choice: Choice, others: [Choice], length_price: Int) -> Bool {
   for other in reverse others {
-    saved = choice.bytes - other.bytes
-    if saved >= length_price or (saved >= 0 and other.steps.to_pass <= choice.steps.to_pass) {
-      return true
-    }
+    if other.beats(choice, length_price) { return true }
 
     // Any earlier one that was as cheap as `choice` would have beaten this one.
-    if saved <= -length_price { break }
+    if other.bytes - choice.bytes >= length_price { break }
   }
 
   false

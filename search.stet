@@ -33,6 +33,7 @@ type Search {
   choices: List<Choice> = [],
   // A branch's own menu leaves out its length, which is its row's to choose.
   own_menus: List<Place>,
+  // The row that starts with a branch's first branch has none, since it's part of the branch's own.
   row_menus: List<Place>,
 }
 
@@ -102,12 +103,13 @@ fn Search.without_table(edit self, at: Int, bounds: Bounds) -> List<Choice> {
     node = Int(@branches[child].node)
     delay(edit row, row_start - node - 1)
     row = in_a_row(@as_first(child), row)
+    row_start = node
+    if child == branch.first_branch { break }
 
     // Each earlier sibling takes at least a step.
     most_room = @most_room[child] - (node - branch.first_child)
     tidy(edit row, Bounds { ..bounds, least_room: @least_room[child], most_room })
     @row_menus[child] = @store(row)
-    row_start = node
   }
 
   delay(edit row, 1 + row_start - branch.first_child)
@@ -116,15 +118,17 @@ fn Search.without_table(edit self, at: Int, bounds: Bounds) -> List<Choice> {
 
 // A branch's choices, with and without a length.
 fn Search.as_first(self, at: Int) -> List<Choice> {
-  var menu = List<Choice>()
-  for own in @menu(@own_menus[at]) {
-    length = @widths(at, own.bytes - @table_size(at, own.table_width)).length
+  own_menu = @menu(@own_menus[at])
+  var menu = List<Choice>(), least_with_length = Int.max_value()
+  menu.reserve(2 * own_menu.size)
+  for own in own_menu {
     menu.push(Choice { steps: own.steps, bytes: own.bytes, first_to_pass: u32(own.steps.to_pass) })
-    menu.push(Choice {
-      steps: Steps { ..own.steps, to_pass: 1 },
-      bytes: own.bytes + length,
-      first_to_pass: 1,
-    })
+
+    // With a length they're all as quick to pass, so one that takes more room has to be cheaper.
+    bytes = own.bytes + @widths(at, own.bytes - @table_size(at, own.table_width)).length
+    if bytes >= least_with_length { continue }
+    least_with_length = bytes
+    menu.push(Choice { steps: Steps { ..own.steps, to_pass: 1 }, bytes, first_to_pass: 1 })
   }
 
   menu
@@ -178,7 +182,7 @@ fn Search.choose(self, ceiling: Int) -> List<Shortcuts> {
     own = cheapest(@menu(@own_menus[at]), limit)
     shortcuts.push(Shortcuts { has_length, has_table: own.table_width > 0 })
     if own.table_width == 0 {
-      @hand_along_row(branch, limit.less(1), edit handed)
+      @hand_along_row(branch, own, limit.less(1), edit handed)
       continue
     }
 
@@ -192,12 +196,13 @@ fn Search.choose(self, ceiling: Int) -> List<Shortcuts> {
 }
 
 // Shares a limit among the children of a branch that has no table.
-fn Search.hand_along_row(self, branch: Branch, limit: Steps, edit handed: [Steps]) {
+fn Search.hand_along_row(self, branch: Branch, own: Choice, limit: Steps, edit handed: [Steps]) {
   var left = limit, row_start = Int(branch.first_child)
   for child in branch.first_branch..branch.branches_end {
     node = Int(@branches[child].node)
     left = left.less(node - row_start)
-    to_pass = Int(cheapest(@menu(@row_menus[child]), left).first_to_pass)
+    row = if child == branch.first_branch { own } else { cheapest(@menu(@row_menus[child]), left) }
+    to_pass = Int(row.first_to_pass)
     handed[child] = Steps { ..left, to_pass }
     left = left.less(to_pass)
     row_start = node + 1
