@@ -1,5 +1,7 @@
 // A menu lists the ways to give shortcuts to a part of the tree, which is either a branch or a row
 // of siblings. They trade bytes against the part's worst steps, and against the steps to pass it.
+part thinning
+
 import ./worst { Steps }
 
 pub data Choice {
@@ -17,9 +19,11 @@ pub data Bounds {
   // The limit on its worst steps is somewhere in this range.
   least_room: Int,
   most_room: Int,
+  // Where in that range it's likeliest to be.
+  expected_room: Int,
   // This many bytes buy a length that passes all of it.
   length_price: Int,
-  // How many choices there's time and memory for. It's at least 2.
+  // About how many choices there's time and memory for.
   most_choices: Int,
 }
 
@@ -61,7 +65,7 @@ pub fn delay(edit menu: [Choice], headers: Int) {
 }
 
 // Puts a menu in order of worst steps, and drops each choice that can never be the best. If too
-// many are left, it drops those that would be missed least. It never drops the one with the fewest
+// many are left, it drops those that would be missed least. It always keeps one with the fewest
 // worst steps, so a ceiling that could be met still can be.
 pub fn tidy(edit menu: List<Choice>, bounds: Bounds) {
   menu.retain(choice => choice.steps.worst <= bounds.most_room)
@@ -71,10 +75,7 @@ pub fn tidy(edit menu: List<Choice>, bounds: Bounds) {
 
   menu.sort_by_int(choice => choice.steps.worst)
   drop_beaten(edit menu, bounds.length_price)
-
-  // Paying more to pass a part sooner saves a byte or two at best.
-  if menu.size > bounds.most_choices { drop_beaten(edit menu, length_price: 1) }
-  while menu.size > bounds.most_choices { thin(edit menu, menu.size - bounds.most_choices) }
+  if menu.size > bounds.most_choices { thin(edit menu, bounds) }
 }
 
 fn drop_beaten(edit menu: List<Choice>, length_price: Int) {
@@ -114,31 +115,4 @@ fn is_beaten(choice: Choice, others: [Choice], length_price: Int) -> Bool {
   }
 
   false
-}
-
-// Drops up to `excess` choices, and at least one, from a menu in which none is dearer than the one
-// before. A choice's loss supposes that its neighbors stay, so no two neighbors go at once.
-fn thin(edit menu: List<Choice>, excess: Int) {
-  losses = List.filled_by(menu.size - 2, at => loss(menu[at], menu[at + 1], menu[at + 2]))
-  cutoff = losses.sorted()[excess - 1]
-  var kept = 1, left = excess, has_dropped = false
-  for at in 1..menu.size {
-    has_dropped =
-      not has_dropped and left > 0 and losses.get(at - 1) is some(lost) and lost <= cutoff
-    if has_dropped {
-      left -= 1
-    } else {
-      menu[kept] = menu[at]
-      kept += 1
-    }
-  }
-
-  menu.truncate(kept)
-}
-
-// Without a choice, each room up to the next one's falls back on the one before. This is the share
-// of the price that's lost, over all those rooms. Being quicker to pass counts as half a byte.
-fn loss(before: Choice, choice: Choice, next: Choice) -> F64 {
-  dearer = max(F64(before.bytes - choice.bytes), 0.5)
-  dearer / F64(before.bytes + 1) * F64(next.steps.worst - choice.steps.worst)
 }

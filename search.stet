@@ -10,13 +10,13 @@ import ./sizes { Extent, Widths }
 import ./tree { Branch, Outline, is_last_child }
 import ./worst { Steps, Survey, leaf, never_passed, tables_everywhere }
 
-// The menus share memory for this many choices, and for a few more each. What the short menus near
-// the leaves don't use is left for those above them.
-const shared_choices = 1 << 21
-const choices_for_each_menu = 4
-
 // Joining two menus takes the product of their sizes, and longer ones save only a percent or so.
 const usual_longest_menu = 48
+
+// A tree has about as many long menus as branches. They share this many choices, but too few in a
+// menu would lose track of the best, so each has at least the other number.
+const shared_choices = 8_000_000
+const shortest_share = 16
 
 // Where a menu is among the choices.
 type Place { start: Int = 0, end: Int = 0 }
@@ -53,7 +53,7 @@ internal fn meet(
     extents,
     least_room: rooms(outline, bare, ceiling),
     most_room: rooms(outline, tables_everywhere(outline), ceiling),
-    longest_menu,
+    longest_menu: min(longest_menu, max(shared_choices / bare.size, shortest_share)),
     own_menus: List.filled(bare.size, Place {}),
     row_menus: List.filled(bare.size, Place {}),
   }
@@ -84,15 +84,12 @@ fn Search.add_menus(edit self, at: Int) {
 }
 
 fn Search.bounds(self, at: Int) -> Bounds {
-  // Each branch up to this one has its own menu to come, and each up to its last child has its
-  // row's. None takes more than an even share of what's unused, so the share never falls.
-  menus_left = at + Int(@branches[at].branches_end)
-  unused = shared_choices + choices_for_each_menu * (2 * @branches.size - 1) - @choices.size
   Bounds {
     least_room: @least_room[at],
     most_room: @most_room[at],
+    expected_room: @least_room[at],
     length_price: @extents[at].widths().length,
-    most_choices: min(unused / menus_left, @longest_menu),
+    most_choices: @longest_menu,
   }
 }
 
@@ -108,7 +105,13 @@ fn Search.without_table(edit self, at: Int, bounds: Bounds) -> List<Choice> {
 
     // Each earlier sibling takes at least a step.
     most_room = @most_room[child] - (node - branch.first_child)
-    tidy(edit row, Bounds { ..bounds, least_room: @least_room[child], most_room })
+    tidy(edit row, Bounds {
+      ..bounds,
+      least_room: @least_room[child],
+      most_room,
+      expected_room: @least_room[child],
+    })
+
     @row_menus[child] = @store(row)
   }
 
@@ -147,7 +150,11 @@ fn Search.with_table(self, at: Int, bounds: Bounds) -> List<Choice> {
     jumped = @menu(@own_menus[child])
       .map(own => Choice { ..own, steps: Steps { ..own.steps, to_pass: 0 } })
     early = in_a_row(jumped, early)
-    tidy(edit early, Bounds { ..bounds, least_room: bounds.least_room - 1 })
+    tidy(edit early, Bounds {
+      ..bounds,
+      least_room: bounds.least_room - 1,
+      expected_room: bounds.expected_room - 1,
+    })
   }
 
   for edit choice in early {
