@@ -21,6 +21,8 @@ pub data Bounds {
   most_room: Int,
   // Where in that range it's likeliest to be.
   expected_room: Int,
+  // What an earlier search paid for the whole tree. If there was one, it gave the expected room.
+  known_price: Int?,
   // This many bytes buy a length that passes all of it.
   length_price: Int,
   // About how many choices there's time and memory for.
@@ -73,9 +75,16 @@ pub fn tidy(edit menu: List<Choice>, bounds: Bounds) {
     choice.steps.worst = max(choice.steps.worst, bounds.least_room)
   }
 
+  if bounds.known_price is some(price) { drop_dearer(edit menu, price) }
   menu.sort_by_int(choice => choice.steps.worst)
   drop_beaten(edit menu, bounds.length_price)
   if menu.size > bounds.most_choices { thin(edit menu, bounds) }
+}
+
+fn drop_dearer(edit menu: List<Choice>, price: Int) {
+  var fewest = Int.max_value()
+  for choice in menu { fewest = min(fewest, choice.steps.worst) }
+  menu.retain(choice => choice.bytes <= price or choice.steps.worst == fewest)
 }
 
 fn drop_beaten(edit menu: List<Choice>, length_price: Int) {

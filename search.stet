@@ -3,6 +3,9 @@
 // It goes up from the leaves, and makes a menu for each branch, and for each row of siblings that
 // starts with a branch and runs to the last. Then it goes down from the root, and gives each of
 // those the cheapest choice that's within its limit.
+//
+// A menu can't keep every choice, and on the way up it doesn't know which will be wanted. So the
+// search is made again, keeping more of the choices that are near its last answer.
 import ./format { Shortcuts }
 import ./menu { Bounds, Choice, cheapest, delay, in_a_row, nothing, tidy }
 import ./needs { limits, trim }
@@ -18,6 +21,10 @@ const usual_longest_menu = 48
 const shared_choices = 8_000_000
 const shortest_share = 16
 
+// A third search is only made if the second saved more than one byte in this many.
+const most_searches = 3
+const worthwhile_share = 50
+
 // Where a menu is among the choices.
 type Place { start: Int = 0, end: Int = 0 }
 
@@ -29,6 +36,9 @@ type Search {
   // The room that a branch would have with no shortcuts in the tree, and with tables everywhere.
   least_room: List<Int>,
   most_room: List<Int>,
+  // The room that it had in the last search's answer, and about what that cost.
+  expected_room: List<Int>,
+  known_price: Int? = none,
   longest_menu: Int,
   choices: List<Choice> = [],
   // A branch's own menu leaves out its length, which is its row's to choose.
@@ -48,19 +58,31 @@ internal fn meet(
   claim result.size == outline.branches.size
 
   bare = List.filled(outline.branches.size, Shortcuts {})
+  least_room = rooms(outline, bare, ceiling)
   var search = Search {
     branches: outline.branches,
     extents,
-    least_room: rooms(outline, bare, ceiling),
+    expected_room: copy least_room,
+    least_room,
     most_room: rooms(outline, tables_everywhere(outline), ceiling),
     longest_menu: min(longest_menu, max(shared_choices / bare.size, shortest_share)),
     own_menus: List.filled(bare.size, Place {}),
     row_menus: List.filled(bare.size, Place {}),
   }
 
-  for at in reverse 0..bare.size { search.add_menus(at) }
-  chosen = search.choose(ceiling)
-  trim(Survey(outline, chosen), bare, ceiling)
+  var best = copy bare
+  for _ in 0..most_searches {
+    invariant search.branches == outline.branches, best.size == bare.size
+
+    price = search.make_menus(ceiling)
+    known = search.known_price else Int.max_value()
+    if price >= known { break }
+    best = trim(Survey(outline, search.choose(ceiling)), bare, ceiling)
+    if known - price <= known / worthwhile_share { break }
+    (search.expected_room, search.known_price) = (rooms(outline, best, ceiling), price)
+  }
+
+  best
 }
 
 fn rooms(outline: Outline, shortcuts: [Shortcuts], ceiling: Int) -> List<Int> {
@@ -72,6 +94,13 @@ fn Search.menu(self, place: Place) -> [Choice] { @choices[place.start..place.end
 fn Search.store(edit self, menu: [Choice]) -> Place {
   @choices.extend(menu)
   Place { start: @choices.size - menu.size, end: @choices.size }
+}
+
+// Returns the price of the root's cheapest choice that meets the ceiling.
+fn Search.make_menus(edit self, ceiling: Int) -> Int {
+  @choices.clear()
+  for at in reverse 0..@branches.size { @add_menus(at) }
+  cheapest(@menu(@own_menus[0]), never_passed(ceiling)).bytes
 }
 
 // Makes a branch's menu, and those of the rows among its children.
@@ -87,7 +116,8 @@ fn Search.bounds(self, at: Int) -> Bounds {
   Bounds {
     least_room: @least_room[at],
     most_room: @most_room[at],
-    expected_room: @least_room[at],
+    expected_room: @expected_room[at],
+    known_price: @known_price,
     length_price: @extents[at].widths().length,
     most_choices: @longest_menu,
   }
@@ -109,7 +139,7 @@ fn Search.without_table(edit self, at: Int, bounds: Bounds) -> List<Choice> {
       ..bounds,
       least_room: @least_room[child],
       most_room,
-      expected_room: @least_room[child],
+      expected_room: @expected_room[child],
     })
 
     @row_menus[child] = @store(row)

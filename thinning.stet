@@ -10,6 +10,9 @@ part of menu
 // The places that aren't given to bands. They're for the two ends, and for the expected room.
 const reserved_places = 4
 
+// A choice is near a price if it's within about one part in this many.
+const near_share = 32
+
 // A choice as a point on the curve of bytes against worst steps.
 type Point { at: Int, worst: F64, bytes: F64 }
 
@@ -24,7 +27,10 @@ fn thin(edit menu: List<Choice>, bounds: Bounds) {
   points = List.filled_by(menu.size, at => point(at, menu[at], bounds.length_price))
   hull = lower_hull(points)
   keep_corners(hull, edit is_kept)
-  keep_bargains(points, hull, bands(menu, bounds), edit is_kept)
+
+  // A first search can only guess at the room, so it covers cheap and dear choices alike.
+  center = if bounds.known_price is none { 0 } else { menu[max(fitting - 1, 0)].bytes }
+  keep_bargains(points, hull, bands(menu, center, bounds), edit is_kept)
   keep_nearest(fitting, bounds.most_choices, edit is_kept)
 
   var kept = 0
@@ -92,18 +98,24 @@ fn keep_corners(hull: [Point], edit is_kept: [Bool]) {
   }
 }
 
-// Numbers the choices by their bytes, in falling order. Each band is wider than the one below it by
-// the same ratio.
-fn bands(menu: [Choice], bounds: Bounds) -> List<Int> {
-  var bytes = menu[0].bytes
-  top = rough_log(1.0 + F64(bytes))
-  bottom = rough_log(1.0 + F64(min(bytes, menu[menu.size - 1].bytes)))
+// Numbers the choices by their bytes, in falling order. The bands are narrowest at `center`, and
+// each is wider than the one before it by the same ratio.
+fn bands(menu: [Choice], center: Int, bounds: Bounds) -> List<Int> {
+  var bytes = min(menu[0].bytes, bounds.known_price else Int.max_value())
+  top = spread(bytes, center)
+  bottom = spread(min(bytes, menu[menu.size - 1].bytes), center)
   width = (top - bottom) / max(bounds.most_choices - reserved_places, 1) + 1
   menu.map(choice => {
     // One that's dearer than an earlier one is only quicker to pass, so it stays in that band.
     bytes = min(bytes, choice.bytes)
-    (rough_log(1.0 + F64(bytes)) - bottom) / width
+    (spread(bytes, center) - bottom) / width
   })
+}
+
+// Where some bytes are, on a scale that's even near the center and logarithmic further out.
+fn spread(bytes: Int, center: Int) -> Int {
+  distance = F64((bytes - center).abs()) / F64(1 + center / near_share)
+  (bytes - center).sign() * rough_log(1.0 + distance)
 }
 
 const log_fraction_bits = 20

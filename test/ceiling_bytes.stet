@@ -1,6 +1,7 @@
 // On these stories, a ceiling must cost at most a fifth more than bytes that are known to be
 // enough.
 import skiptree { Tree }
+import ../bench/drawn { Story }
 import ../bench/stories
 import ./ceiling { named, pack_in_time }
 
@@ -63,4 +64,7 @@ fn main() {
   if named_at_most(90_700, "book", stories.book(), 660_001) < 80_000 {
     panic("no fewer than 80,000 bytes are enough")
   }
+
+  // A single search gives this one 28,541 bytes, and 17,472 are enough.
+  named_at_most(20_966, "mixed", Story(220, :mixed, :falling, 1_000_000).tree, 317_041)
 }
