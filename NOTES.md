@@ -1,13 +1,5 @@
 # Notes
 
-## Open questions
-- **Should a page that only the shortcuts need count against the budget?** For now it does. The
-  story is 65 bytes, so with pages of 65 a one-byte shortcut would make my bytes 65 longer. The
-  ticket for padding doesn't mention the budget, so rule 2 stands, and that shortcut takes a budget
-  of 65. In just such cases, a page size gives fewer shortcuts and slower lookups than I'd get with
-  none, or a refusal, or a larger named budget. If the budget is meant to leave out all padding,
-  rule 2 has to say so.
-
 ## Rules that must always hold
 1. Every path gives the same value with or without shortcuts, and it's the value that I stored. A
    path that isn't in my tree gives nothing.
@@ -29,13 +21,17 @@
     padding.
 12. The padding never changes what a lookup or a walk gives, or the steps that a lookup takes.
 13. A ceiling adds a few seconds at most to packing a million nodes, whatever my budget.
+14. On long stories, books and hubs like those in bench/, a ceiling is never refused, or paid for, at
+    much more than the bytes that it needs. That means at most a fifth more than bytes that are
+    known to be enough. It isn't a promise about every tree.
 
 ## Other rules
 - A step is one header read, whether its node is on the path or in the way. A jump by a length or by
   a table adds no step of its own.
 - A pack has one root. To store several stories, make them the children of an empty root.
 - A sample that leads to no node counts for the steps that it takes before it finds that out.
-- The choice of shortcuts is greedy, and needn't be the best. README.md gives its limits.
+- The choice of shortcuts is greedy, and needn't be the best. A larger budget may give more steps.
+  README.md gives its limits.
 - The same tree, samples, budget, ceiling and page size always give the same bytes, or the same
   refusal.
 - If two shortcuts save the same steps for each byte, the one nearer the root is tried first.
@@ -46,11 +42,14 @@
   shortcuts happen to meet the ceiling.
 - If `pack` meets my ceiling with my page size, I get its bytes, even where I'd get other shortcuts
   with no page size.
+- A page that only the shortcuts need counts against my budget in full. So a page size can give
+  fewer shortcuts and slower lookups than I'd get with none, or a refusal, or a larger named budget.
 - `added_bytes` leaves out the padding. My bytes are as long as the tree with no shortcuts,
   `added_bytes` and `padding` together.
 - A negative budget is the caller's bug, and panics. So is a page size that isn't from 1 to
-  1,048,576, even if the ceiling would be refused. A NodeId from another tree may panic, or name
-  some other node.
+  1,048,576, even if the ceiling would be refused. So is a NodeId from another tree, which may
+  panic, or name some other node.
+- There's no checksum, and a walk has no limit on depth but my own.
 - A node that reaches past its length, or past where its parent's table puts the next or the last
   child, is `Damaged`. So is a child if a binary search of its parent's table meets entries that are
   out of order, and so one bad entry can cost many children.

@@ -129,8 +129,12 @@ Without them, a small leaf takes one byte more than its value, and a small branc
 which enclosing lengths and tables would grow. It takes back any that a later one makes useless. The
 choice isn't always the best possible. Against an exhaustive search of 1,500 small trees, it was the
 best for 98% of them, saved 99.9% of the possible steps in all, and saved 75% at worst. Other trees
-can do worse: where two large tables would just fit, it may save only half of what they would. A
-larger budget now and then gives more steps, so compare `steps` if you try several.
+can do far worse: **one more sample can leave the samples 90 times slower, with half of the budget
+unspent.** Give a root three children, with 1,000, 1,000 and 3 leaves, and a budget of 4,000. The
+samples [0, 999] and [1, 999] get two large tables that just fit, and with those bytes they and
+[2, 2] take 11 steps in all. Make [2, 2] a sample too, and a small shortcut leaves no room for the
+second table, so the three take 1,008 steps. A budget of 4,002 brings that down to 9. A larger
+budget can also give more steps, so compare `steps` if you try several.
 
 ## Speed
 `pack` uses several cores for a large tree, and gives the same bytes on any number of them. Cursors

@@ -127,6 +127,24 @@ test "nothing is spent if no lookup scans" {
   expect pack_and_check(Model(""), [[], [0]], 99).bytes == [0]
 }
 
+test "one more sample can crowd out a large table, and leave half of the budget unspent" {
+  var built = Tree("scene")
+  for leaves in [1000, 1000, 3] {
+    fan = built.add(built.root(), "scene")
+    for _ in 0..leaves { built.add(fan, "scene") }
+  }
+
+  two = pack(built, [[0, 999], [1, 999]], 4000)
+  expect two.steps == 6
+    and two.added_bytes == 4000
+    and (try open(two.bytes).find([2, 2])).steps == 5
+
+  lookups: List<List<Int>> = [[0, 999], [1, 999], [2, 2]]
+  three = pack(built, lookups, 4000)
+  expect three.steps == 1008 and three.added_bytes == 2004
+  expect pack(built, lookups, 4002).steps == 9
+}
+
 test "a table takes over the bytes of the lengths that it replaces" {
   var model = Model("")
   fans = [add_fan(edit model, 0, 9), add_fan(edit model, 0, 9)]
