@@ -21,8 +21,8 @@
     padding.
 12. The padding never changes what a lookup or a walk gives, or the steps that a lookup takes.
 13. A ceiling adds a few seconds at most to packing a million nodes, whatever my budget.
-14. On long stories, books and hubs like those in bench/, a ceiling is never refused, or paid for, at
-    much more than the bytes that it needs. That means at most a fifth more than bytes that are
+14. On long stories, books and hubs like those in bench/, a ceiling is never refused, or paid for,
+    at much more than the bytes that it needs. That means at most a fifth more than bytes that are
     known to be enough. It isn't a promise about every tree.
 
 ## Other rules

@@ -81,8 +81,17 @@ Console.print("{capped.worst_steps} steps at {capped.worst_path}")  // 4 steps a
 
 The named budget isn't always the least possible. Against an exhaustive search of 1,500 trees of 6
 to 16 nodes, it was exactly the least at every ceiling. A large tree has too many choices to keep
-them all. On 40 trees of 500 to 2,000 nodes, that cost under 1% in all, and at worst 5% or 2 bytes.
-A very deep tree that needs only a few dozen bytes may be given twice what it needs.
+them all, so it was measured at 12,192 ceilings, on drawn stories of 10,000 to a million nodes:
+deep, wide, bushy and mixed. Each was compared with the fewest bytes that any of several other
+searches found, most of them with longer lists of choices. 99.8% were within 5% of those.
+
+| Bytes known to be enough | The worst that was measured |
+|-|-|
+| 50 or more | 9% more: 35,155 for 32,169 |
+| 10 to 49 | 17% more: 14 for 12 |
+| Under 10 | 33% more: 8 for 6. Three were over a fifth more, by 1 or 2 bytes |
+
+**That's no guarantee.** Another tree may do worse.
 
 ## Padding to whole pages
 If your flash is written a page at a time, give either way of packing a `page_size`, from 1 to
@@ -172,7 +181,8 @@ Buying a shortcut at every level of a very deep tree takes longer for each level
 That's up to about 3 s for a third of a million levels, and 45 s for two million.
 
 `pack_with_ceiling` first plans as `pack` does. If that doesn't meet the ceiling, a million nodes
-take 0.1 to 3 s in all. test/ceiling.stet tries several shapes, and its peak is about 450 MB.
+take 0.1 to 4 s in all, whatever the budget, and up to about 600 MB. A deep story of nine million
+took 14 s and 3.3 GB. test/ceiling.stet tries several shapes.
 
 ## How it's checked
 The claims are on the two ways to pack, `open`, the cursor's calls, the walk's and `Tree`'s, and in
@@ -239,11 +249,12 @@ The compiler also checks that `open`, `value`, `child_count`, `child` and `find`
 - A `pack` that added no shortcuts would meet every claim, so how well it chooses is only tested.
   So is how long it takes, by test/deep.stet.
 - For `pack_with_ceiling`, these are only tested: that it returns without a panic, how well it
-  chooses, and how long it takes, by test/ceiling.stet.
+  chooses, and how long it takes. test/ceiling.stet and the scripts beside it that share its name
+  do that, and two of them try budgets with only a few bytes to spare.
 - `:over_budget` doesn't prove that your budget is too small, only that the named one is enough.
   That it's what the ceiling adds with no samples is only tested. That it's near the least is only
-  tested too, on trees of up to 2,000 nodes. [REVIEWS.md](REVIEWS.md) has a very deep tree that's
-  given 4.5 times the bytes that it needs.
+  tested too. test/ceiling_close.stet holds 210 drawn stories, of up to a million nodes, to a fifth
+  more than bytes that `pack` shows to be enough.
 - A ceiling limits steps, and not time. A step through a table also takes a binary search of it.
   Lookups in damaged bytes can pass the ceiling.
 - `each_child` is proved with a closure that lists the children. Yours may still panic or loop, and
@@ -259,9 +270,9 @@ The compiler also checks that `open`, `value`, `child_count`, `child` and `find`
 - The proofs assume std's claims, and that a parallel loop gives the result of a plain one.
 
 **Only tested:**
-- On random trees, with or without a ceiling, no shortcut that would fit and save the samples a step
-  is left out. `pack` makes the same choices as the planner from before tuning, which is kept in
-  tests/. Ties have a case that's worked by hand.
+- On small random trees, with or without a ceiling, no shortcut that would fit and save the samples
+  a step is left out. `pack` makes the same choices as the planner from before tuning, which is kept
+  in tests/. Ties have a case that's worked by hand.
 - Under a ceiling that `pack` doesn't meet, a page size gives the same shortcuts as no page size,
   unless they'd add pages that the budget doesn't cover. test/pages.stet pads a million nodes.
 - The format has cases that are worked by hand, and a second plain version in model.tests.

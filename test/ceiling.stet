@@ -3,7 +3,7 @@ import random
 import skiptree { Cursor, NodeId, PackedWithCeiling, Tree }
 import ../bench/main as bench
 
-// This is about ten times what the slowest tree here takes, so that a slow machine passes too.
+// This is about seven times what the slowest tree here takes, so that a slow machine passes too.
 const time_limit = 25s
 
 pub fn pack_in_time(
