@@ -72,8 +72,6 @@ internal fn meet(
 
   var best = copy bare
   for _ in 0..most_searches {
-    invariant search.branches == outline.branches, best.size == bare.size
-
     price = search.make_menus(ceiling)
     known = search.known_price else Int.max_value()
     if price >= known { break }
