@@ -81,13 +81,14 @@ Console.print("{capped.worst_steps} steps at {capped.worst_path}")  // 4 steps a
 
 The named budget isn't always the least possible. Against an exhaustive search of 1,500 trees of 6
 to 16 nodes, it was exactly the least at every ceiling. A large tree has too many choices to keep
-them all, so it was measured at 12,192 ceilings, on drawn stories of 10,000 to a million nodes:
-deep, wide, bushy and mixed. Each was compared with the fewest bytes that any of several other
-searches found, most of them with longer lists of choices. 99.8% were within 5% of those.
+them all, so it was measured at about 15,000 ceilings, on drawn stories of 10,000 to a million
+nodes: deep, wide, bushy and mixed. Each was compared with the fewest bytes that were known, either
+from slower searches or, for plain long stories and books, from their shape. 99.5% were within 5% of
+those.
 
 | Bytes known to be enough | The worst that was measured |
 |-|-|
-| 50 or more | 9% more: 35,155 for 32,169 |
+| 50 or more | 12% more: 132,875 for 118,850 |
 | 10 to 49 | 17% more: 14 for 12 |
 | Under 10 | 33% more: 8 for 6. Three were over a fifth more, by 1 or 2 bytes |
 
