@@ -127,6 +127,54 @@ test "nothing is spent if no lookup scans" {
   expect pack_and_check(Model(""), [[], [0]], 99).bytes == [0]
 }
 
+test "a sample that leads to no node counts the steps that it takes to find that out" {
+  lookups: List<List<Int>> = [[1, 0], [0, 3], [2]]
+  expect lookups.map(path => pack(story().tree(), [path], 0).steps) == [6, 2, 1]
+
+  all = pack_and_check(story(), lookups, 100)
+  expect listed(all) == [(0, :table)] and all.added_bytes == 1
+  expect all.plain_steps == 9 and all.steps == 5
+
+  others = pack_and_check(story(), lookups[1..], 100)
+  expect others.shortcuts.is_empty() and others.added_bytes == 0
+  expect others.plain_steps == 3 and others.steps == 3
+}
+
+test "a node can get both shortcuts, and its length is listed first" {
+  var model = Model("")
+  first = add_fan(edit model, 0, 3)
+  for _ in 0..9 { model.add(0, "") }
+  packed = pack_and_check(model, [[0, 2], [1]], 3)
+  expect listed(packed) == [(first, :length), (first, :table)] and packed.added_bytes == 3
+  expect packed.plain_steps == 11 and packed.steps == 6
+  expect packed.bytes == [u8(1), 144, 1, 1, 35, 3, 1, 2] + List.filled(12, u8(0))
+}
+
+test "a larger budget can give more steps" {
+  var model = Model("scene"), parent = 0
+  for (child_count, way_on) in [(5, 3), (7, 6), (9, 3), (7, 0)] {
+    children = List.filled_by(child_count, _ => model.add(parent, "scene"))
+    parent = children[way_on]
+  }
+
+  (budget, added_bytes, steps) = each((7, 7, 27), (8, 5, 31), (11, 11, 18))
+  packed = pack_and_check(model, [[3, 6, 0], [3, 1], [3, 6, 7]], budget)
+  expect packed.plain_steps == 47 and packed.added_bytes == added_bytes and packed.steps == steps
+}
+
+test "a negative budget panics" {
+  built = story().tree()
+  sim.allow_panics(2)
+  expect tasks.isolated(() => pack(built, [], -1)) fails tasks.StopReport { reason: :panic, .. }
+
+  // A ceiling of 0 would otherwise be refused.
+  ceiling = each(4, 0)
+  expect tasks.isolated(() => pack_with_ceiling(built, [], -1, ceiling)) fails tasks.StopReport {
+    reason: :panic,
+    ..,
+  }
+}
+
 test "one more sample can crowd out a large table, and leave half of the budget unspent" {
   var built = Tree("scene")
   for leaves in [1000, 1000, 3] {
@@ -423,6 +471,16 @@ test "a lone root is padded to the largest page" {
   expect packed.bytes == [u8(0)] + List.filled(1_048_575, u8(255)) and packed.padding == 1_048_575
 }
 
+test "there's no checksum, so a last page that's left erased can read as a wrong value" {
+  var bytes = pack(story().tree(), [], 0, page_size: 16).bytes
+  for edit byte in bytes[64..] { byte = 255 }
+  expect bytes.size == 80 and walked(bytes).size == 6
+
+  home = try open(bytes).find([1])
+  expect home.value() == concat(["Go home", [255]]) and home.steps == 6
+  expect open(List.filled(80, u8(255))) fails Damaged { .. }
+}
+
 test "shortcuts only spill into a new page if the budget covers that page" {
   (page_size, budget, added_bytes, size) = each(
     (65, 64, 0, 65),
@@ -473,6 +531,19 @@ test "the budget that a refusal names covers the page that the ceiling adds" {
 test "the ceiling comes before the samples in what's left of a page" {
   capped = pack_with_ceiling(story().tree(), [[1], [1], [0, 2]], 66, 4, page_size: 67)
   expect listed(capped.packed) == [(1, :table)] and capped.packed.bytes.size == 67
+}
+
+test "if `pack` meets the ceiling in its pages, that's the answer, though others would be quicker" {
+  lookups: List<List<Int>> = [[1], [1], [0, 2]]
+  unpadded = cap_and_check(story(), lookups, 65, 5)
+  expect listed(unpadded.packed) == [(0, :table), (1, :table)]
+  expect unpadded.packed.steps == 7 and worst(unpadded) == (3, [0, 0])
+
+  paged = pack_with_ceiling(story().tree(), lookups, 65, 5, page_size: 66)
+  expect paged.packed == pack(story().tree(), lookups, 65, page_size: 66)
+  expect listed(paged.packed) == [(0, :table)] and paged.packed.bytes.size == 66
+  expect paged.packed.steps == 9 and worst(paged) == (5, [0, 2])
+  expect pack_with_ceiling(story().tree(), lookups, 65, 4, page_size: 66) fails :over_budget(66)
 }
 
 test "every rule holds for any ceiling and page size" (seed: u32) {
