@@ -18,6 +18,15 @@ pub fn Model.add(edit self, parent: Int, value: [u8]) -> ignorable Int {
   @nodes.size - 1
 }
 
+// The story in README.md. The cave is node 1.
+pub fn story() -> Model {
+  var model = Model("The road forks.")
+  cave = model.add(0, "Enter the cave.")
+  for ending in ["Bats.", "Gold.", "A dragon."] { model.add(cave, ending) }
+  model.add(0, "Go home.")
+  model
+}
+
 // Returns a tree that may be deep or wide, with enough long values that its lengths and offsets
 // often lie near the points where they need another byte.
 pub fn random_model(edit rng: random.Rng, node_count: Int) -> Model {

@@ -2,7 +2,7 @@ import random
 import sim
 import tasks
 import ./format { Shortcuts }
-import ./model { Model, random_model }
+import ./model { Model, random_model, story }
 import ./tests/plain_planner
 
 fn chosen(model: Model, packed: Packed) -> List<Shortcuts> {
@@ -35,15 +35,35 @@ fn pack_and_compare(model: Model, lookups: [List<Int>], budget: Int) -> ignorabl
   packed
 }
 
-// Packs the model's tree, and checks the result against each rule in NOTES.md.
-fn pack_and_check(model: Model, lookups: [List<Int>], budget: Int) -> ignorable Packed {
-  packed = pack_and_compare(model, lookups, budget)
-  plain = pack(model.tree(), lookups, 0)
-  shortcuts = chosen(model, packed)
-  expect plain.bytes == model.bytes(model.no_shortcuts())
-  expect packed.added_bytes == packed.bytes.size - plain.bytes.size
-  expect packed.added_bytes <= budget
+// Each node's depth, value and number of children, in a walk's order.
+fn walked(bytes: [u8]) -> List<(Int, List<u8>, Int)> {
+  var nodes = List<(Int, List<u8>, Int)>()
+  for visit in open(bytes).walk() { nodes.push((visit.depth, visit.value, visit.child_count)) }
+  nodes
+}
 
+fn worst(capped: PackedWithCeiling) -> (Int, List<Int>) { (capped.worst_steps, capped.worst_path) }
+
+// Checks a pack's bytes and report against the model's, and reads every node back. Each of its
+// shortcuts has to help, and none that would fit and help may be left out.
+fn check_pack(
+  packed: Packed,
+  model: Model,
+  lookups: [List<Int>],
+  budget: Int,
+  page_size: Int,
+  ceiling: Int? = none,
+) {
+  shortcuts = chosen(model, packed)
+  unpadded = model.bytes(shortcuts)
+  plain = pack(model.tree(), lookups, 0, page_size)
+  expect packed.bytes == model.padded_bytes(shortcuts, page_size)
+  expect plain.bytes == model.padded_bytes(model.no_shortcuts(), page_size)
+  expect packed.padding == packed.bytes.size - unpadded.size < page_size
+  expect packed.added_bytes == model.added_bytes(shortcuts) <= budget
+  expect packed.bytes.size - plain.bytes.size <= budget
+
+  expect walked(packed.bytes) == walked(unpadded)
   for node in model.nodes {
     fast = open(packed.bytes).find(node.path) else panic("a node is missing")
     slow = open(plain.bytes).find(node.path) else panic("a node is missing")
@@ -54,8 +74,30 @@ fn pack_and_check(model: Model, lookups: [List<Int>], budget: Int) -> ignorable 
 
   expect packed.plain_steps == model.total_steps(model.no_shortcuts(), lookups)
   expect packed.steps == model.total_steps(shortcuts, lookups)
-  expect model.needs_each(shortcuts, lookups)
+  expect packed.steps == model.steps_with_one_more(shortcuts, lookups, budget, page_size)
+  expect model.needs_each(shortcuts, lookups, ceiling)
+}
+
+fn pack_and_check(model: Model, lookups: [List<Int>], budget: Int) -> ignorable Packed {
+  packed = pack_and_compare(model, lookups, budget)
+  check_pack(packed, model, lookups, budget, page_size: 1)
   packed
+}
+
+// Packs the model's tree under a ceiling, and checks the pack and its worst steps.
+fn cap_and_check(
+  model: Model,
+  lookups: [List<Int>],
+  budget: Int,
+  ceiling: Int,
+  page_size: Int = 1,
+) -> ignorable PackedWithCeiling {
+  capped = pack_with_ceiling(model.tree(), lookups, budget, ceiling, page_size)
+  check_pack(capped.packed, model, lookups, budget, page_size, ceiling)
+  shortcuts = chosen(model, capped.packed)
+  expect capped.worst_steps == model.worst_steps(shortcuts) <= ceiling
+  expect capped.worst_path == model.worst_path(shortcuts)
+  capped
 }
 
 test "every rule holds for any tree, lookups and budget" (seed: u32) {
@@ -78,22 +120,12 @@ test "larger trees get the plain planner's shortcuts" (seed: u32) {
   }
 }
 
+// A small budget has to choose among the shortcuts.
 test "no shortcut that would fit and help is left out" (seed: u32) {
   var rng = random.new(seed)
   model = random_model(edit rng, rng.between(1, 30))
   lookups = model.random_lookups(edit rng, rng.below(12))
-  budget = rng.below(16)
-  packed = pack(model.tree(), lookups, budget)
-  size_limit = model.bytes(model.no_shortcuts()).size + budget
-  for id in 0..model.nodes.size {
-    for kind in ShortcutKind.all {
-      var more = chosen(model, packed)
-      more[id] = more[id].including(kind)
-      if model.total_steps(more, lookups) < packed.steps {
-        expect model.bytes(more).size > size_limit
-      }
-    }
-  }
+  pack_and_check(model, lookups, budget: rng.below(16))
 }
 
 test "a byte goes where the lookups waste the most steps" {
@@ -254,34 +286,6 @@ test "long corridors near a wider number get the plain planner's shortcuts" (see
   pack_and_compare(model, lookups, [rng.below(2500), Int.max_value()][rng.below(2)])
 }
 
-// Packs the model's tree under a ceiling, and checks the result against each rule in NOTES.md.
-fn cap_and_check(
-  model: Model,
-  lookups: [List<Int>],
-  budget: Int,
-  ceiling: Int,
-) -> ignorable PackedWithCeiling {
-  capped = pack_with_ceiling(model.tree(), lookups, budget, ceiling)
-  packed = capped.packed
-  shortcuts = chosen(model, packed)
-  expect packed.bytes == model.bytes(shortcuts)
-  expect packed.added_bytes == model.added_bytes(shortcuts) <= budget
-  for node in model.nodes {
-    found = open(packed.bytes).find(node.path) else panic("a node is missing")
-    expect found.value() == node.value and found.steps == model.steps(shortcuts, node.path)
-  }
-
-  expect capped.worst_steps == model.worst_steps(shortcuts) <= ceiling
-  expect capped.worst_path == model.worst_path(shortcuts)
-  expect packed.plain_steps == model.total_steps(model.no_shortcuts(), lookups)
-  expect packed.steps == model.total_steps(shortcuts, lookups)
-  expect packed.steps == model.steps_with_one_more(shortcuts, lookups, budget)
-  expect model.needs_each(shortcuts, lookups, ceiling)
-  capped
-}
-
-fn worst(capped: PackedWithCeiling) -> (Int, List<Int>) { (capped.worst_steps, capped.worst_path) }
-
 test "every rule holds for any tree, lookups, budget and ceiling" (seed: u32) {
   var rng = random.new(seed)
   model = random_model(edit rng, rng.between(1, 40))
@@ -303,15 +307,6 @@ test "every rule holds for any tree, lookups, budget and ceiling" (seed: u32) {
       cap_and_check(model, lookups, budget, ceiling)
     }
   }
-}
-
-// The story in README.md. The cave is node 1.
-fn story() -> Model {
-  var model = Model("The road forks.")
-  cave = model.add(0, "Enter the cave.")
-  for ending in ["Bats.", "Gold.", "A dragon."] { model.add(cave, ending) }
-  model.add(0, "Go home.")
-  model
 }
 
 test "a lower ceiling takes more shortcuts" {
@@ -395,32 +390,6 @@ fn padded(packed: Packed, padding: Int) -> Packed {
   Packed { ..packed, bytes: packed.bytes + List.filled(padding, u8(255)), padding }
 }
 
-// Each node's depth, value and number of children, in a walk's order.
-fn walked(bytes: [u8]) -> List<(Int, List<u8>, Int)> {
-  var nodes = List<(Int, List<u8>, Int)>()
-  for visit in open(bytes).walk() { nodes.push((visit.depth, visit.value, visit.child_count)) }
-  nodes
-}
-
-// Checks a pack's pages, its budget and its report, and that it reads as if it had no padding.
-fn check_pages(model: Model, lookups: [List<Int>], budget: Int, page_size: Int, packed: Packed) {
-  shortcuts = chosen(model, packed)
-  unpadded = model.bytes(shortcuts)
-  expect packed.bytes == model.padded_bytes(shortcuts, page_size)
-  expect packed.padding == packed.bytes.size - unpadded.size < page_size
-  expect packed.added_bytes == model.added_bytes(shortcuts) <= budget
-  expect packed.bytes.size - pack(model.tree(), lookups, 0, page_size).bytes.size <= budget
-  expect packed.steps == model.total_steps(shortcuts, lookups)
-  expect packed.steps == model.steps_with_one_more(shortcuts, lookups, budget, page_size)
-
-  expect walked(packed.bytes) == walked(unpadded)
-  for node in model.nodes {
-    found = open(packed.bytes).find(node.path) else panic("a node is missing")
-    expect found.value() == node.value and found.steps == model.steps(shortcuts, node.path)
-    expect found.child(node.children.size) is none
-  }
-}
-
 // Returns a page size that's small, or that leaves the tree only a few bytes for shortcuts.
 fn random_page_size(edit rng: random.Rng, model: Model) -> Int {
   if rng.chance(0.5) { return rng.between(1, 20) }
@@ -434,8 +403,7 @@ test "every rule holds for any page size" (seed: u32) {
   page_size = random_page_size(edit rng, model)
   for budget in [rng.below(6), rng.between(6, 30), Int.max_value()] {
     packed = pack(model.tree(), lookups, budget, page_size)
-    check_pages(model, lookups, budget, page_size, packed)
-    expect model.needs_each(chosen(model, packed), lookups)
+    check_pack(packed, model, lookups, budget, page_size)
 
     // Only a page that the budget doesn't cover changes the shortcuts.
     usual = pack(model.tree(), lookups, budget)
@@ -539,7 +507,7 @@ test "if `pack` meets the ceiling in its pages, that's the answer, though others
   expect listed(unpadded.packed) == [(0, :table), (1, :table)]
   expect unpadded.packed.steps == 7 and worst(unpadded) == (3, [0, 0])
 
-  paged = pack_with_ceiling(story().tree(), lookups, 65, 5, page_size: 66)
+  paged = cap_and_check(story(), lookups, 65, 5, page_size: 66)
   expect paged.packed == pack(story().tree(), lookups, 65, page_size: 66)
   expect listed(paged.packed) == [(0, :table)] and paged.packed.bytes.size == 66
   expect paged.packed.steps == 9 and worst(paged) == (5, [0, 2])
@@ -563,11 +531,7 @@ test "every rule holds for any ceiling and page size" (seed: u32) {
       continue
     }
 
-    capped = pack_with_ceiling(built, lookups, budget, ceiling, page_size)
-    shortcuts = chosen(model, capped.packed)
-    check_pages(model, lookups, budget, page_size, capped.packed)
-    expect worst(capped) == (model.worst_steps(shortcuts), model.worst_path(shortcuts))
-    expect capped.worst_steps <= ceiling and model.needs_each(shortcuts, lookups, ceiling)
+    capped = cap_and_check(model, lookups, budget, ceiling, page_size)
     if is_met {
       expect capped.packed == usual
     } else {

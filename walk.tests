@@ -1,5 +1,5 @@
 import random
-import ./model { random_model }
+import ./model { random_model, story }
 import ./skiptree { Tree }
 
 // A node's depth, value and number of children.
@@ -26,11 +26,7 @@ fn route_from(start: Cursor) -> Route {
 }
 
 fn packed_story(budget: Int) -> List<u8> {
-  var story = Tree("The road forks.")
-  cave = story.add(story.root(), "Enter the cave.")
-  for ending in ["Bats.", "Gold.", "A dragon."] { story.add(cave, ending) }
-  story.add(story.root(), "Go home.")
-  skiptree.pack(story, [[1], [1], [0, 2]], budget).bytes
+  skiptree.pack(story().tree(), [[1], [1], [0, 2]], budget).bytes
 }
 
 fn whole_story() -> List<Met> {

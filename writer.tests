@@ -1,12 +1,11 @@
 import random
 import ./cursor
-import ./model { Model, random_model }
+import ./model { Model, in_branch_order, random_model }
 
 fn written(model: Model, shortcuts: [Shortcuts], part_size: Int = usual_part_size) -> List<u8> {
   built = model.tree()
   (outline, extents) = built.outline()
-  chosen = List.filled_by(outline.branches.size, at => shortcuts[Int(outline.id_of(at))])
-  write(built, outline, extents, chosen, part_size)
+  write(built, outline, extents, in_branch_order(outline, shortcuts), part_size)
 }
 
 test "the format, worked by hand" {
