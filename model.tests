@@ -18,6 +18,13 @@ pub fn Model.add(edit self, parent: Int, value: [u8]) -> ignorable Int {
   @nodes.size - 1
 }
 
+// Adds a node that has some empty leaves, and returns it.
+pub fn Model.add_fan(edit self, parent: Int, leaves: Int) -> ignorable Int {
+  fan = @add(parent, "")
+  for _ in 0..leaves { @add(fan, "") }
+  fan
+}
+
 // The story in README.md. The cave is node 1.
 pub fn story() -> Model {
   var model = Model("The road forks.")
