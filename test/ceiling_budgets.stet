@@ -2,8 +2,9 @@
 // budgets leave just a few bytes over, since each purchase then has to free the bytes for the next.
 import random
 import skiptree { Tree }
-import ../bench/drawn { Shape, Story }
-import ./ceiling { named, pack_in_time }
+import ./support/drawn { Shape, Story }
+import ./support/stories { menus_ceiling }
+import ./support/timed { named_budget, pack_in_time }
 
 fn pack_a_drawn_story(seed: Int, shape: Shape) {
   story = Story(seed, shape, :equal, 1_000_000)
@@ -11,7 +12,7 @@ fn pack_a_drawn_story(seed: Int, shape: Shape) {
   plain_worst = skiptree.pack_with_ceiling(story.tree, [], 0, Int.max_value()).worst_steps
   most_steps = plain_worst * rng.between(55, 80) / 100
   samples = List.filled_by(rng.between(1, 2), _ => story.random_path(edit rng))
-  enough = named(story.tree, most_steps)
+  enough = named_budget(story.tree, most_steps)
   for spare in [rng.between(1, 2), rng.between(3, 12)] {
     pack_in_time("{shape} {seed}", story.tree, samples, enough + spare, most_steps)
   }
@@ -37,7 +38,13 @@ fn pack_beside_a_corridor_that_has_no_room() {
 
   var samples = List.filled(9, [0] + List.filled(turns, 1))
   samples.push(List.filled(75_000, 1))
-  pack_in_time("no room", tree, samples, named(tree, 400_000) + 1, 400_000)
+  pack_in_time("no room", tree, samples, named_budget(tree, 400_000) + 1, 400_000)
+}
+
+fn pack_the_story_with_menus() {
+  (tree, samples) = stories.story_with_menus()
+  enough = named_budget(tree, menus_ceiling, samples)
+  for budget in enough..=enough + 12 { pack_in_time("menus", tree, samples, budget, menus_ceiling) }
 }
 
 fn main() {
@@ -45,4 +52,5 @@ fn main() {
   pack_a_drawn_story(10, :book)
   pack_a_drawn_story(11, :mixed)
   pack_beside_a_corridor_that_has_no_room()
+  pack_the_story_with_menus()
 }

@@ -1,8 +1,10 @@
-// Packs the benchmark's largest trees, and checks the budget, the values and the steps. Each digest
-// is of the bytes that the package wrote before it was tuned.
+// Packs the benchmark's largest trees, and checks the budget, the values and the steps. The digests
+// guard the exact bytes, since these trees are too large for the plain planner and the model. A
+// change that's only for speed must leave them as they are.
 import skiptree
 import ../bench/main as bench
 import ../bench/story/main as story
+import ./support/samples
 
 fn check(work: bench.Workload, budget: Size, digest: u64) {
   plain = skiptree.pack(work.tree, [], 0)
@@ -10,11 +12,9 @@ fn check(work: bench.Workload, budget: Size, digest: u64) {
   if packed.bytes.size > plain.bytes.size + budget { panic("over the budget") }
   if story.digest_of(packed.bytes) != digest { panic("the bytes have changed") }
 
-  var steps = 0
-  for sample in 0..work.lookups.size { steps += bench.look_up(work, packed.bytes, sample) }
-  if steps != packed.steps { panic("the steps aren't the ones that were reported") }
-  if steps >= packed.plain_steps { panic("no steps were saved") }
-  Console.print("{work.name}: {packed.plain_steps} steps fell to {steps}")
+  samples.replay(work, packed)
+  if packed.steps >= packed.plain_steps { panic("no steps were saved") }
+  Console.print("{work.name}: {packed.plain_steps} steps fell to {packed.steps}")
 }
 
 fn main() {

@@ -1,6 +1,7 @@
 // Pads packs of a million nodes to the largest pages, and reads them back.
 import skiptree { Packed }
 import ../bench/main as bench
+import ./support/samples
 
 const largest_page = 1_048_576
 
@@ -13,9 +14,7 @@ fn check(work: bench.Workload, packed: Packed, budget: Int, page_size: Int) {
   plain = skiptree.pack(work.tree, [], 0, page_size)
   if packed.bytes.size - plain.bytes.size > budget { panic("over the budget") }
 
-  var steps = 0
-  for sample in 0..work.lookups.size { steps += bench.look_up(work, packed.bytes, sample) }
-  if steps != packed.steps { panic("the steps aren't the ones that were reported") }
+  samples.replay(work, packed)
   if node_count(packed.bytes) != node_count(plain.bytes[..plain.bytes.size - plain.padding]) {
     panic("the walk has changed")
   }

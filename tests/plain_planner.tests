@@ -1,5 +1,5 @@
-// The planner as it was before it was tuned, with an account and a load for every node, and one
-// heap. The tuned one has to choose the same shortcuts.
+// A slow, plain planner, with an account and a load for every node, and one heap. It guards the
+// bookkeeping that makes planner.stet fast, which has to choose the same shortcuts.
 import ../format { ShortcutKind, Shortcuts, Width }
 import ../model { Model }
 

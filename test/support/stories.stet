@@ -12,6 +12,9 @@ fn add_chapters(edit tree: Tree, parent: NodeId) {
   for number in 0..360_000 { add_fan(edit tree, parent, number % 4) }
 }
 
+// Packing the story with menus under this ceiling takes many rounds.
+pub const menus_ceiling = 603_000
+
 // Has 700 popular menus, and then a book of short chapters. Returns its samples too.
 pub fn story_with_menus() -> (Tree, List<List<Int>>) {
   var tree = Tree("scene"), samples: List<List<Int>> = [[1, 72_000]]
@@ -56,5 +59,13 @@ pub fn small_story() -> Tree {
 pub fn book() -> Tree {
   var tree = Tree("scene")
   add_chapters(edit tree, tree.root())
+  tree
+}
+
+// Each scene but those on the last level has three choices.
+pub fn full_tree(levels: Int) -> Tree {
+  value = List.filled(20, u8(0))
+  var tree = Tree(value), nodes = List.filled(1, tree.root())
+  for at in 1..(3.pow(levels) - 1) / 2 { nodes.push(tree.add(nodes[(at - 1) / 3], value)) }
   tree
 }
