@@ -15,10 +15,6 @@ import ./traffic { Traffic, no_shortcuts }
 import ./tree { Outline, Packing, Tree, is_last_child, plain_packing }
 import ./worst { Survey }
 
-// One shortcut can make thousands of offers stale. Pricing the whole queue again costs about as
-// much as popping one offer in this many.
-const sweep_ratio = 32
-
 // With fewer branches, a plan takes less time than handing it to another core.
 const branches_worth_a_core = 1000
 
@@ -266,7 +262,7 @@ fn Planner.buy_best_first(
 
   claim @follows(old self)
 
-  var queue = Queue(offers), stale_count = 0, purchases = 0, walks = 0
+  var queue = Queue(offers), purchases = 0, walks = 0
   while queue.pop() is some(offer) {
     if @current_rate(offer) is some(rate_now) {
       if rate_now >= offer.rate {
@@ -283,11 +279,7 @@ fn Planner.buy_best_first(
       walks += 1
     }
 
-    stale_count += 1
-    if stale_count > queue.size() / sweep_ratio {
-      queue.reprice(waiting => @refreshed(waiting))
-      stale_count = 0
-    }
+    queue.count_stale(waiting => @refreshed(waiting))
   }
 
   walks

@@ -9,11 +9,21 @@ const heap_share = 20
 // How many offers are looked at, to guess where that share ends.
 const sample_size = 200
 
+// One shortcut can make thousands of offers stale. Pricing the whole queue again costs about as
+// much as popping one offer in this many.
+const sweep_ratio = 32
+
 // A shortcut that could be bought, and the steps that it saved for each byte when last priced.
 pub data Offer { rate: F64, at: u32, kind: ShortcutKind }
 
 // Every offer in `best` is better than `cutoff`, and none in `waiting` is.
-pub type Queue { best: Heap<Offer> = Heap(), waiting: List<Offer>, cutoff: Offer = unbeatable }
+pub type Queue {
+  best: Heap<Offer> = Heap(),
+  waiting: List<Offer>,
+  cutoff: Offer = unbeatable,
+  // How many offers have been found stale since they were all last priced.
+  stale_count: Int = 0,
+}
 
 const unbeatable = Offer { rate: F64.infinity(), at: 0, kind: :length }
 const worthless = Offer { rate: -F64.infinity(), at: 0, kind: :length }
@@ -36,11 +46,18 @@ pub fn Queue.pop(edit self) -> Offer? {
   @best.pop(is_better)
 }
 
+// Notes that an offer that was popped had gone stale. Once enough have, it reprices the rest.
+pub inline fn Queue.count_stale(edit self, fresh: fn(Offer) -> Offer?) {
+  @stale_count += 1
+  if @stale_count > @size() / sweep_ratio { @reprice(fresh) }
+}
+
 // Replaces each offer with what `fresh` returns for it, or drops it if that's none.
-pub inline fn Queue.reprice(edit self, fresh: fn(Offer) -> Offer?) {
+inline fn Queue.reprice(edit self, fresh: fn(Offer) -> Offer?) {
   @waiting.extend(@best.unordered())
   @best.clear()
   @cutoff = unbeatable
+  @stale_count = 0
 
   var kept = 0
   for at in 0..@waiting.size {
