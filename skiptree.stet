@@ -18,6 +18,7 @@ import ./reading { root_of }
 import ./search
 import ./sizes { Extent }
 import ./tree
+import ./under_ceiling
 import ./worst { Survey, lowest_ceiling }
 import ./writer
 
@@ -245,7 +246,7 @@ fn plan_in_pages_under_ceiling(
   ceiling: Int,
   paging: Paging,
   source: ProofOnly<Tree>,
-) -> planner.Plan fails planner.OverBudget {
+) -> planner.Plan fails under_ceiling.OverBudget {
   spec plain = tree.plain_packing(source, outline)
   proved require plain.is_valid(), plain.has_extents(extents), budget >= 0
   proved require outline.branches[0].child_count > 0
@@ -255,7 +256,7 @@ fn plan_in_pages_under_ceiling(
     shortcuts: search.meet(outline, extents, ceiling),
   }.of(0, 1)
 
-  claim if fails planner.OverBudget(over) {
+  claim if fails under_ceiling.OverBudget(over) {
     over.price == price and not paging.covers(budget, price)
   }
 
@@ -267,9 +268,9 @@ fn plan_in_pages_under_ceiling(
 
   room = paging.room(budget)
   start = search.meet(outline, extents, ceiling)
-  plan = planner.plan_under_ceiling(outline, extents, lookups, budget, ceiling, start, source)
+  plan = under_ceiling.plan(outline, extents, lookups, budget, ceiling, start, source)
   if plan.added_bytes <= room { return plan }
-  planner.plan_under_ceiling(outline, extents, lookups, room, ceiling, start, source)
+  under_ceiling.plan(outline, extents, lookups, room, ceiling, start, source)
 }
 
 // The extents are those with no shortcuts.

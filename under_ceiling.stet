@@ -1,12 +1,26 @@
-// Spends what's left of a budget on the samples, once some shortcuts meet a ceiling.
+// Spends what's left of a budget on the samples, once some shortcuts meet a ceiling. It prices and
+// picks its offers as planner.stet does, and adds three things:
 //
-// A purchase can leave a shortcut that the ceiling needed with nothing to do, but it takes a pass
-// over the whole tree to find out. So this goes in rounds. Each buys what it can, keeping all that
-// it started with, and then takes back whatever neither the samples nor the ceiling need.
-part of planner
+// - Pins. The ceiling may need a shortcut that no sample uses, so a purchase can't take that back.
+// - Rounds. It takes a pass over the whole tree to find out which pins are still needed. So each
+//   round buys what it can, and only then takes back whatever doesn't help.
+// - A limit on the rounds' work, since there could be thousands of them.
+import ./format { Shortcuts }
+import ./ledger { Ledger, is_jumped_over }
+import ./needs
+import ./planner { Plan, Planner, best_plan }
+import ./proofs/demand { Demand }
+import ./proofs/growth { Growth }
+import ./proofs/needed { all_help, helps }
+import ./queue { Offer, Queue }
+import ./sizes { Extent }
+import ./traffic { Traffic }
+import ./tree { Outline, Packing, Tree, is_last_child, plain_packing }
+import ./worst { Survey }
 
-// How fast a round's loan grows while it's repaid, and shrinks while it isn't.
-const loan_ratio = 4
+// How fast the number of extra purchases in a round grows while they work out, and shrinks while
+// they don't.
+const extra_purchases_ratio = 4
 
 // The rounds may do as much work as this many passes over a tree of a million nodes, or over the
 // whole of a larger one. That takes up to about two seconds. It's counted, and not timed, so that
@@ -17,23 +31,33 @@ const large_tree = 1_000_000
 // In a deep tree, finding an offer's full price takes as long as a pass does for this many nodes.
 const nodes_for_each_walk = 32
 
-type Ceiling {
+type CeilingPlanner {
+  planner: Planner,
   outline: read Outline,
-  steps: Int,
-  most_passes: Int,
+  budget: Int,
+  ceiling: Int,
   // Those of each branch's shortcuts that stay until the round ends. They meet the ceiling.
   pinned: List<Shortcuts>,
 }
 
-// Allows some purchases beyond the budget, if each would have fitted alone before the round began.
-// Together they may widen a number, but that's undone if they're repaid.
-type Loan { before: read Planner, purchases: Int }
+// Whether it counts exactly, and is still working on the same problem.
+spec fn CeilingPlanner.follows(self, before: CeilingPlanner) -> Bool {
+  @planner.follows(before.planner) and @outline == before.outline and @budget == before.budget
+}
+
+spec fn CeilingPlanner.counts_exactly(self) -> Bool {
+  @planner.counts_exactly() and @outline == @planner.traffic.demand.outline
+}
+
+spec fn CeilingPlanner.is_right(self) -> Bool {
+  @counts_exactly() and @planner.ledger.added_bytes <= @budget
+}
 
 // The shortcuts that meet a ceiling take this many bytes, which is over the budget.
 pub data OverBudget { price: Int }
 
-// Like `plan`, but it starts from shortcuts that meet a ceiling, and goes on meeting it.
-internal fn plan_under_ceiling(
+// Like `planner.plan`, but it starts from shortcuts that meet a ceiling, and goes on meeting it.
+internal fn plan(
   outline: Outline,
   extents: [Extent],
   lookups: [List<Int>],
@@ -66,17 +90,18 @@ internal fn plan_under_ceiling(
   plain_steps = traffic.steps
   proof traffic.starts_plain(plain)
   traffic.adopt(pinned)
-  start = Planner {
-    ledger,
-    traffic,
-    budget,
-    ceiling: Ceiling { outline, steps: ceiling, most_passes, pinned },
-  }
+  start = CeilingPlanner { planner: Planner { ledger, traffic }, outline, budget, ceiling, pinned }
+  most_work = most_passes * max(outline.nodes.size, large_tree)
+  best = best_plan(
+    start,
+    outline.branches.size,
+    spend_largest_first: (edit capped) => capped.spend_largest_first(most_work),
+    spend: (edit capped) => capped.spend(most_work),
+    outcome: capped => capped.planner.outcome(),
+  ).planner
 
-  best = start.best_plan()
   shortcuts = best.ledger.shortcuts[..]
-  used = used_shortcuts(best.traffic, shortcuts)
-  if not needs.is_trim(Survey(outline, shortcuts), used, ceiling, tree) {
+  if not needs.is_trim(Survey(outline, shortcuts), used_shortcuts(best), ceiling, tree) {
     panic("a shortcut doesn't help")
   }
 
@@ -90,135 +115,174 @@ internal fn plan_under_ceiling(
   best.into_plan(plain_steps, tree)
 }
 
+fn CeilingPlanner.spend_largest_first(edit self, most_work: Int) {
+  proved require @is_right()
+  claim @is_right(), @follows(old self)
+
+  if @planner.largest_saving(@budget) is some(offer) { @buy(offer) }
+  @spend(most_work)
+}
+
 // Goes round until there's nothing to buy and nothing to take back, or it has done all the work
 // that it may. Each round that's kept ends with only shortcuts that help, so it can stop after any.
 //
 // If each purchase frees just the bytes for the next, that could take a round for each. So a round
-// may borrow, on the chance that it takes back enough to repay. If it does, the next one borrows
-// more, and otherwise it's undone and tried with less.
-fn Planner.spend_under_ceiling(edit self) {
-  proved require @is_right(), @ceiling is not none
-  claim @follows(old self)
+// may make extra purchases beyond the budget, on the chance that it takes back enough bytes. If it
+// does, the next one makes more, and otherwise it's undone and tried with fewer.
+fn CeilingPlanner.spend(edit self, most_work: Int) {
+  proved require @is_right()
+  claim @is_right(), @follows(old self)
 
-  ceiling = @ceiling else return
-  node_count = ceiling.outline.nodes.size
-  var loan = 0, work_left = ceiling.most_passes * max(node_count, large_tree)
+  var extra_purchases = 0, work = 0
   loop {
-    invariant @follows(old self)
+    invariant @is_right(), @follows(old self)
 
-    // The last round doesn't borrow, so that what it buys is kept.
-    is_last = work_left <= 0
+    // The last round stays within the budget, so that what it buys is kept.
+    is_last = work >= most_work
     var next = copy self
-    var walks = next.buy_best_first(@offers())
-    if loan > 0 and not is_last {
-      next.budget = Int.max_value()
-      walks += next.buy_best_first(@offers(), Loan { before: self, purchases: loan })
+    next.buy_within_budget(edit work)
+    if extra_purchases > 0 and not is_last {
+      next.buy_beyond_budget(extra_purchases, @planner, edit work)
     }
 
     next.take_back()
-    work_left -= node_count + walks * nodes_for_each_walk
-    if next.ledger.added_bytes > @budget {
-      loan /= loan_ratio
+    work += @outline.nodes.size
+    if next.planner.ledger.added_bytes > @budget {
+      extra_purchases /= extra_purchases_ratio
       continue
     }
 
-    if next.outcome() == @outcome() { break }
-    self = Planner { ..next, budget: @budget }
+    if next.planner.outcome() == @planner.outcome() { break }
+    self = next
     if is_last { break }
-    loan = min(loan * loan_ratio + 1, @ledger.shortcuts.size)
+    extra_purchases = min(extra_purchases * extra_purchases_ratio + 1, @outline.branches.size)
   }
 }
 
-// Whether all that has changed is the pins, and that some shortcuts which no sample used are gone.
-spec fn Planner.has_dropped_some(self, before: Planner) -> Bool {
-  @counts_exactly()
-    and identical(@traffic, before.traffic)
-    and @budget == before.budget
-    and (@ceiling is none) == (before.ceiling is none)
-    and @ledger.plain_extents == before.ledger.plain_extents
-    and @ledger.shortcuts.size == before.ledger.shortcuts.size
-    and every b, own in @ledger.shortcuts { own.is_within(before.ledger.shortcuts[b]) }
+fn CeilingPlanner.buy_within_budget(edit self, edit work: Int) {
+  proved require @counts_exactly()
+  claim @follows(old self)
+
+  var queue = @planner.offers(@budget)
+  while next_best(@planner, @budget, edit queue, edit work) is some(offer) { @buy(offer) }
 }
 
-// Drops each shortcut that doesn't help, and pins the rest.
-fn Planner.take_back(edit self) {
-  proved require @counts_exactly()
-  claim @has_dropped_some(old self)
+// Makes up to this many purchases, whatever they come to in all. Each has to be one that would have
+// fitted alone when the round began. Together they may widen a number, but taking back undoes that.
+fn CeilingPlanner.buy_beyond_budget(edit self, count: Int, at_start: Planner, edit work: Int) {
+  proved require @counts_exactly(), at_start.counts_exactly()
+  claim @follows(old self)
 
-  edit ceiling = @ceiling else return
-  used = used_shortcuts(@traffic, @ledger.shortcuts)
-  ceiling.pinned = needs.trim(Survey(ceiling.outline, @ledger.shortcuts), used, ceiling.steps)
-  for at, kept in ceiling.pinned {
-    invariant every b, own in @ledger.shortcuts {
-      own == if b < at { ceiling.pinned[b] } else { (old self).ledger.shortcuts[b] }
+  any_price = Int.max_value()
+  var queue = at_start.offers(@budget), bought = 0
+  while bought < count and next_best(@planner, any_price, edit queue, edit work) is some(offer) {
+    if not at_start.fits(offer, @budget) { continue }
+    @buy(offer)
+    bought += 1
+  }
+}
+
+// Returns the best offer in the queue that fits. It counts the work of a walk up the tree for that
+// one, and for each that only its full price rules out.
+inline fn next_best(planner: Planner, budget: Int, edit queue: Queue, edit work: Int) -> Offer? {
+  proved require planner.counts_exactly()
+  claim if result is some(offer) { planner.may_buy(offer, budget) }
+
+  while queue.pop() is some(offer) {
+    verdict = planner.reconsider(offer, budget, edit queue)
+    is_charged = match verdict {
+      :still_best => true
+      :put_back => false
+      :dropped => planner.offer(offer.at, offer.kind, budget) is not none
     }
 
-    proof @traffic.drops_unused(@ledger.shortcuts, at, kept)
-    if kept != @ledger.shortcuts[at] { @ledger.set(at, kept) }
+    if is_charged { work += nodes_for_each_walk }
+    if verdict == :still_best { return offer }
   }
+
+  none
 }
 
-fn used_shortcuts(traffic: Traffic, shortcuts: [Shortcuts]) -> List<Shortcuts> {
-  proved require traffic.is_right(shortcuts)
-  claim result.size == shortcuts.size,
-    every at, used in result { used == traffic.used(at, shortcuts[at]) }
+// Adds a shortcut, and takes back those that are no longer either used or pinned.
+fn CeilingPlanner.buy(edit self, offer: Offer) {
+  proved require @counts_exactly(), @planner.would_save(offer.at, offer.kind)
+  claim @follows(old self), @planner.ledger.added_bytes <= (old @planner).bytes_with(offer)
 
-  var used = List<Shortcuts>()
-  for at, own in shortcuts {
-    proof traffic.load_is(shortcuts, at)
-    used.push(traffic.still_useful(at, own))
+  all_affected = @planner.add(offer)
+  if offer.kind == :table { @replace_lengths(offer.at) }
+  spec bought = self
+  for affected in all_affected {
+    invariant @follows(bought), @planner.has_dropped_some(bought.planner)
+
+    @planner.keep_only(affected, @worth_keeping(affected))
   }
 
-  used
+  proof @planner.pays_no_more(old @planner, offer)
 }
 
 // Those of a branch's shortcuts that are used or pinned.
-inline fn Planner.worth_keeping(self, at: Int) -> Shortcuts {
-  claim 0 <= at < @ledger.shortcuts.size
+inline fn CeilingPlanner.worth_keeping(self, at: Int) -> Shortcuts {
+  proved require @counts_exactly()
+  claim @planner.may_keep_only(at, result)
 
-  own = @ledger.shortcuts[at]
-  used = @traffic.still_useful(at, own)
-  ceiling = @ceiling else return used
+  (own, used) = (@planner.ledger.shortcuts[at], @planner.used(at))
   Shortcuts {
-    has_length: used.has_length or (own.has_length and ceiling.pinned[at].has_length),
-    has_table: used.has_table or (own.has_table and ceiling.pinned[at].has_table),
+    has_length: used.has_length or (own.has_length and @pinned[at].has_length),
+    has_table: used.has_table or (own.has_table and @pinned[at].has_table),
   }
 }
 
 // A new table's price counts on taking back the lengths that it jumps over. No lookup can miss them
 // while it stays, so it's pinned in their place.
-fn Planner.replace_lengths(edit self, at: Int) {
+fn CeilingPlanner.replace_lengths(edit self, at: Int) {
   proved require @counts_exactly(),
-    @ceiling is not none,
-    @ledger.shortcuts.get(at) is some(bought) and bought.has_table
-  claim @has_dropped_some(old self)
-  claim every b, own in @ledger.shortcuts {
-    not (own.has_length and is_jumped_over(@ledger.growth().branches, at, b))
-  }
+    @planner.ledger.shortcuts.get(at) is some(bought) and bought.has_table
+  claim @follows(old self), @planner.has_dropped_some(old @planner)
+  claim @planner.has_no_length_under_table(at)
 
-  edit ceiling = @ceiling else return
-  branches = ceiling.outline.branches[..]
+  branches = @outline.branches[..]
   for child in branches[at].first_branch..branches[at].branches_end {
-    invariant @ledger.is_right(),
-      @traffic.is_right(@ledger.shortcuts),
-      @ledger.shortcuts[at].has_table
-    invariant @ledger.growth()
-      == Growth { ..(old self).ledger.growth(), shortcuts: @ledger.shortcuts }
+    invariant @follows(old self),
+      @planner.has_dropped_some(old @planner),
+      @planner.ledger.shortcuts[at].has_table
 
-    // Nothing is added, and the children so far have lost the lengths that the table jumps over.
-    invariant every b, own in @ledger.shortcuts {
-      own.is_within((old self).ledger.shortcuts[b])
-        and not (b < child and own.has_length and is_jumped_over(branches, at, b))
+    // The children so far have lost the lengths that the table jumps over.
+    invariant every b, own in @planner.ledger.shortcuts {
+      not (b < child and own.has_length and is_jumped_over(branches, at, b))
     }
 
-    own = @ledger.shortcuts[child]
+    own = @planner.ledger.shortcuts[child]
     if not own.has_length or is_last_child(branches, child) { continue }
-    proof {
-      @traffic.is_jumped_over(@ledger.shortcuts, child)
-      @traffic.drops_unused(@ledger.shortcuts, child, Shortcuts { ..own, has_length: false })
+    proof @planner.traffic.is_jumped_over(@planner.ledger.shortcuts, child)
+    @planner.keep_only(child, Shortcuts { ..own, has_length: false })
+    if replace(edit @pinned[child].has_length, false) { @pinned[at].has_table = true }
+  }
+}
+
+// Drops each shortcut that doesn't help, and pins the rest.
+fn CeilingPlanner.take_back(edit self) {
+  proved require @counts_exactly()
+  claim @follows(old self), @planner.has_dropped_some(old @planner)
+
+  used = used_shortcuts(@planner)
+  @pinned = needs.trim(Survey(@outline, @planner.ledger.shortcuts), used, @ceiling)
+  for at, kept in @pinned {
+    invariant @follows(old self), @planner.has_dropped_some(old @planner)
+    invariant every b, own in @planner.ledger.shortcuts {
+      b < at or own == (old @planner).ledger.shortcuts[b]
     }
 
-    @ledger.set(child, Shortcuts { ..own, has_length: false })
-    if replace(edit ceiling.pinned[child].has_length, false) { ceiling.pinned[at].has_table = true }
+    @planner.keep_only(at, kept)
   }
+}
+
+fn used_shortcuts(planner: Planner) -> List<Shortcuts> {
+  spec shortcuts = planner.ledger.shortcuts
+  proved require planner.counts_exactly()
+  claim result.size == shortcuts.size,
+    every at, used in result { used == planner.traffic.used(at, shortcuts[at]) }
+
+  var used = List<Shortcuts>()
+  for at in 0..planner.ledger.shortcuts.size { used.push(planner.used(at)) }
+  used
 }

@@ -133,16 +133,3 @@ pub proof fn Change.child_gains(self, c: Int) {
   @keeps_extent(c)
   @rise_splits(first, c, c + 1)
 }
-
-// With no other shortcuts, there's nothing above the change to grow.
-pub proof fn Change.is_the_first(self, c: Int) {
-  require @is_valid(), 0 <= c, @reaches(c), every own in @before.shortcuts { own == Shortcuts {} }
-  decreases c
-
-  claim @rise(0, 1) == @rise(c, c + 1)
-
-  if c > 0 {
-    @goes_up(c)
-    @is_the_first(@parent(c))
-  }
-}
