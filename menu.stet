@@ -17,11 +17,11 @@ pub data Choice {
 // What a part's place in the tree says about the choices that are worth keeping.
 pub data Bounds {
   // The limit on its worst steps is somewhere in this range.
-  least_room: Int,
-  most_room: Int,
+  lowest_limit: Int,
+  highest_limit: Int,
   // Where in that range it's likeliest to be.
-  expected_room: Int,
-  // What an earlier search paid for the whole tree. If there was one, it gave the expected room.
+  expected_limit: Int,
+  // What an earlier search paid for the whole tree. If there was one, it gave the expected limit.
   known_price: Int?,
   // This many bytes buy a length that passes all of it.
   length_price: Int,
@@ -70,9 +70,9 @@ pub fn delay(edit menu: [Choice], headers: Int) {
 // many are left, it drops those that would be missed least. It always keeps one with the fewest
 // worst steps, so a ceiling that could be met still can be.
 pub fn tidy(edit menu: List<Choice>, bounds: Bounds) {
-  menu.retain(choice => choice.steps.worst <= bounds.most_room)
+  menu.retain(choice => choice.steps.worst <= bounds.highest_limit)
   for edit choice in menu {
-    choice.steps.worst = max(choice.steps.worst, bounds.least_room)
+    choice.steps.worst = max(choice.steps.worst, bounds.lowest_limit)
   }
 
   if bounds.known_price is some(price) { drop_dearer(edit menu, price) }
@@ -93,7 +93,7 @@ fn drop_beaten(edit menu: List<Choice>, length_price: Int) {
     choice = menu[at]
     if is_beaten(choice, menu[..kept], length_price) { continue }
 
-    // Choices that take the same room are in no order, so it may beat some that were kept.
+    // Choices with the same worst steps are in no order, so it may beat some that were kept.
     for other in reverse 0..kept {
       if menu[other].steps.worst < choice.steps.worst { break }
       if not choice.beats(menu[other], length_price) { continue }
@@ -108,13 +108,13 @@ fn drop_beaten(edit menu: List<Choice>, length_price: Int) {
   menu.truncate(kept)
 }
 
-// Whether it's as good as a choice that takes no less room, with or without a length.
+// Whether it's as good as a choice that has no fewer worst steps, with or without a length.
 fn Choice.beats(self, other: Choice, length_price: Int) -> Bool {
   saved = other.bytes - @bytes
   saved >= length_price or (saved >= 0 and @steps.to_pass <= other.steps.to_pass)
 }
 
-// The others are tidy, and take no more room.
+// The others are tidy, and have no more worst steps.
 fn is_beaten(choice: Choice, others: [Choice], length_price: Int) -> Bool {
   for other in reverse others {
     if other.beats(choice, length_price) { return true }

@@ -33,11 +33,11 @@ type Search {
   branches: [Branch],
   // With no shortcuts.
   extents: [Extent],
-  // The room that a branch would have with no shortcuts in the tree, and with tables everywhere.
-  least_room: List<Int>,
-  most_room: List<Int>,
-  // The room that it had in the last search's answer, and about what that cost.
-  expected_room: List<Int>,
+  // The limit on a branch's worst steps with no shortcuts in the tree, and with tables everywhere.
+  lowest_limit: List<Int>,
+  highest_limit: List<Int>,
+  // Its limit in the last search's answer, and about what that cost, if there's been a search.
+  expected_limit: List<Int>,
   known_price: Int? = none,
   longest_menu: Int,
   choices: List<Choice> = [],
@@ -58,13 +58,13 @@ internal fn meet(
   claim result.size == outline.branches.size
 
   bare = List.filled(outline.branches.size, Shortcuts {})
-  least_room = rooms(outline, bare, ceiling)
+  lowest_limit = worst_limits(outline, bare, ceiling)
   var search = Search {
     branches: outline.branches,
     extents,
-    expected_room: copy least_room,
-    least_room,
-    most_room: rooms(outline, tables_everywhere(outline), ceiling),
+    expected_limit: copy lowest_limit,
+    lowest_limit,
+    highest_limit: worst_limits(outline, tables_everywhere(outline), ceiling),
     longest_menu: min(longest_menu, max(shared_choices / bare.size, shortest_share)),
     own_menus: List.filled(bare.size, Place {}),
     row_menus: List.filled(bare.size, Place {}),
@@ -73,17 +73,19 @@ internal fn meet(
   var best = copy bare
   for _ in 0..most_searches {
     price = search.make_menus(ceiling)
-    known = search.known_price else Int.max_value()
-    if price >= known { break }
+
+    // The first search has no price to beat, so it's always kept, and always followed by a second.
+    if search.known_price is some(known) and price >= known { break }
     best = trim(Survey(outline, search.choose(ceiling)), bare, ceiling)
-    if known - price <= known / worthwhile_share { break }
-    (search.expected_room, search.known_price) = (rooms(outline, best, ceiling), price)
+    if search.known_price is some(known) and known - price <= known / worthwhile_share { break }
+    (search.expected_limit, search.known_price) = (worst_limits(outline, best, ceiling), price)
   }
 
   best
 }
 
-fn rooms(outline: Outline, shortcuts: [Shortcuts], ceiling: Int) -> List<Int> {
+// The limit on each branch's worst steps, if the tree has these shortcuts.
+fn worst_limits(outline: Outline, shortcuts: [Shortcuts], ceiling: Int) -> List<Int> {
   limits(Survey(outline, shortcuts), ceiling).map(limit => limit.worst)
 }
 
@@ -104,7 +106,7 @@ fn Search.make_menus(edit self, ceiling: Int) -> Int {
 // Makes a branch's menu, and those of the rows among its children.
 fn Search.add_menus(edit self, at: Int) {
   bounds = @bounds(at)
-  var menu = @without_table(at, bounds)
+  var menu = @add_row_menus(at, bounds)
   if @branches[at].child_count > 1 { menu.append(@with_table(at, bounds)) }
   tidy(edit menu, bounds)
   @own_menus[at] = @store(menu)
@@ -112,16 +114,18 @@ fn Search.add_menus(edit self, at: Int) {
 
 fn Search.bounds(self, at: Int) -> Bounds {
   Bounds {
-    least_room: @least_room[at],
-    most_room: @most_room[at],
-    expected_room: @expected_room[at],
+    lowest_limit: @lowest_limit[at],
+    highest_limit: @highest_limit[at],
+    expected_limit: @expected_limit[at],
     known_price: @known_price,
     length_price: @extents[at].widths().length,
     most_choices: @longest_menu,
   }
 }
 
-fn Search.without_table(edit self, at: Int, bounds: Bounds) -> List<Choice> {
+// Builds up the row of a branch's children from the last to the first, and stores the menu of each
+// shorter row on the way. The whole row gives the branch's choices with no table, which it returns.
+fn Search.add_row_menus(edit self, at: Int, bounds: Bounds) -> List<Choice> {
   branch = @branches[at]
   var row = nothing(), row_start = branch.children_end()
   for child in reverse Int(branch.first_branch)..Int(branch.branches_end) {
@@ -132,12 +136,12 @@ fn Search.without_table(edit self, at: Int, bounds: Bounds) -> List<Choice> {
     if child == branch.first_branch { break }
 
     // Each earlier sibling takes at least a step.
-    most_room = @most_room[child] - (node - branch.first_child)
+    highest_limit = @highest_limit[child] - (node - branch.first_child)
     tidy(edit row, Bounds {
       ..bounds,
-      least_room: @least_room[child],
-      most_room,
-      expected_room: @expected_room[child],
+      lowest_limit: @lowest_limit[child],
+      highest_limit,
+      expected_limit: @expected_limit[child],
     })
 
     @row_menus[child] = @store(row)
@@ -155,7 +159,7 @@ fn Search.as_first(self, at: Int) -> List<Choice> {
   for own in own_menu {
     menu.push(Choice { steps: own.steps, bytes: own.bytes, first_to_pass: u32(own.steps.to_pass) })
 
-    // With a length they're all as quick to pass, so one that takes more room has to be cheaper.
+    // With a length they're all as quick to pass, so one with more worst steps has to be cheaper.
     bytes = own.bytes + @widths(at, own.bytes - @table_size(at, own.table_width)).length
     if bytes >= least_with_length { continue }
     least_with_length = bytes
@@ -165,7 +169,8 @@ fn Search.as_first(self, at: Int) -> List<Choice> {
   menu
 }
 
-// With a table, the children before the last are like a row that takes no steps to pass.
+// A branch's choices with a table. The children before the last are then like a row that takes no
+// steps to pass.
 fn Search.with_table(self, at: Int, bounds: Bounds) -> List<Choice> {
   branch = @branches[at]
   var early = nothing(), last: List<Choice> = [Choice { steps: leaf }]
@@ -180,8 +185,8 @@ fn Search.with_table(self, at: Int, bounds: Bounds) -> List<Choice> {
     early = in_a_row(jumped, early)
     tidy(edit early, Bounds {
       ..bounds,
-      least_room: bounds.least_room - 1,
-      expected_room: bounds.expected_room - 1,
+      lowest_limit: bounds.lowest_limit - 1,
+      expected_limit: bounds.expected_limit - 1,
     })
   }
 

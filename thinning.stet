@@ -7,7 +7,7 @@
 // same kind.
 part of menu
 
-// The places that aren't given to bands. They're for the two ends, and for the expected room.
+// The places that aren't given to bands. They're for the two ends, and for the expected limit.
 const reserved_places = 4
 
 // A choice is near a price if it's within about one part in this many.
@@ -21,14 +21,14 @@ type Point { at: Int, worst: F64, bytes: F64 }
 fn thin(edit menu: List<Choice>, bounds: Bounds) {
   var is_kept = List.filled(menu.size, false)
   (is_kept[0], is_kept[menu.size - 1]) = (true, true)
-  fitting = menu.partition_point(choice => choice.steps.worst <= bounds.expected_room)
+  fitting = menu.partition_point(choice => choice.steps.worst <= bounds.expected_limit)
   keep_cheapest(menu[..fitting], bounds.length_price, edit is_kept)
 
   points = List.filled_by(menu.size, at => point(at, menu[at], bounds.length_price))
   hull = lower_hull(points)
   keep_corners(hull, edit is_kept)
 
-  // A first search can only guess at the room, so it covers cheap and dear choices alike.
+  // A first search can only guess at the limit, so it covers cheap and dear choices alike.
   center = if bounds.known_price is none { 0 } else { menu[max(fitting - 1, 0)].bytes }
   keep_bargains(points, hull, bands(menu, center, bounds), edit is_kept)
   keep_nearest(fitting, bounds.most_choices, edit is_kept)
