@@ -65,39 +65,29 @@ internal fn plan(
   start = Planner { ledger: Ledger(outline.branches, extents), traffic: Traffic(outline, lookups) }
   plain_steps = start.traffic.steps
   proof start.traffic.starts_plain(plain)
-  best = best_plan(
-    start,
-    outline.branches.size,
-    spend_largest_first: (edit planner) => planner.spend_largest_first(budget),
-    spend: (edit planner) => planner.spend(budget),
-    outcome: planner => planner.outcome(),
-  )
-
+  best = start.best_plan(budget)
   proof best.traffic.uses_all(best.ledger.shortcuts)
   best.into_plan(plain_steps, tree)
 }
 
 // Going by rate alone, one cheap shortcut can leave no room for a table that saves far more. So a
-// second plan starts with the largest saving that fits, and the one with the lower outcome is kept.
-internal inline fn best_plan<P: Copy>(
-  take start: P,
-  branch_count: Int,
-  spend_largest_first: pure fn(edit P),
-  spend: pure fn(edit P),
-  outcome: fn(P) -> (Int, Int),
-) -> P {
-  var largest_first = copy start, by_rate = start
-  if branch_count < branches_worth_a_core {
-    spend_largest_first(edit largest_first)
-    spend(edit by_rate)
-  } else {
+// second plan starts with the largest saving that fits.
+fn Planner.best_plan(take self, budget: Int) -> Planner {
+  proved require @is_right(budget)
+  claim result.is_right(budget), result.follows(self)
+
+  var largest_first = copy self, by_rate = self
+  if by_rate.is_worth_two_cores() {
     _ = parallel.both_complete(
-      () => spend_largest_first(edit largest_first),
-      () => spend(edit by_rate),
+      () => largest_first.spend_largest_first(budget),
+      () => by_rate.spend(budget),
     )
+  } else {
+    largest_first.spend_largest_first(budget)
+    by_rate.spend(budget)
   }
 
-  if outcome(largest_first) < outcome(by_rate) { largest_first } else { by_rate }
+  better_of(by_rate, largest_first)
 }
 
 fn Planner.spend_largest_first(edit self, budget: Int) {
@@ -153,6 +143,15 @@ fn Planner.buy(edit self, offer: Offer) {
   }
 
   proof @pays_no_more(old self, offer)
+}
+
+internal fn Planner.is_worth_two_cores(self) -> Bool {
+  @ledger.shortcuts.size >= branches_worth_a_core
+}
+
+// A tie goes to the first.
+internal fn better_of(take first: Planner, take second: Planner) -> Planner {
+  if second.outcome() < first.outcome() { second } else { first }
 }
 
 // The lower the better.

@@ -5,10 +5,11 @@
 // - Rounds. It takes a pass over the whole tree to find out which pins are still needed. So each
 //   round buys what it can, and only then takes back whatever doesn't help.
 // - A limit on the rounds' work, since there could be thousands of them.
+import parallel
 import ./format { Shortcuts }
 import ./ledger { Ledger, is_jumped_over }
 import ./needs
-import ./planner { Plan, Planner, best_plan }
+import ./planner { Plan, Planner, better_of }
 import ./proofs/demand { Demand }
 import ./proofs/growth { Growth }
 import ./proofs/needed { all_help, helps }
@@ -91,15 +92,7 @@ internal fn plan(
   proof traffic.starts_plain(plain)
   traffic.adopt(pinned)
   start = CeilingPlanner { planner: Planner { ledger, traffic }, outline, budget, ceiling, pinned }
-  most_work = most_passes * max(outline.nodes.size, large_tree)
-  best = best_plan(
-    start,
-    outline.branches.size,
-    spend_largest_first: (edit capped) => capped.spend_largest_first(most_work),
-    spend: (edit capped) => capped.spend(most_work),
-    outcome: capped => capped.planner.outcome(),
-  ).planner
-
+  best = start.best_plan(most_work: most_passes * max(outline.nodes.size, large_tree))
   shortcuts = best.ledger.shortcuts[..]
   if not needs.is_trim(Survey(outline, shortcuts), used_shortcuts(best), ceiling, tree) {
     panic("a shortcut doesn't help")
@@ -113,6 +106,25 @@ internal fn plan(
   }
 
   best.into_plan(plain_steps, tree)
+}
+
+// Tries the same two starts as with no ceiling.
+fn CeilingPlanner.best_plan(take self, most_work: Int) -> Planner {
+  proved require @is_right()
+  claim result.follows(@planner), result.ledger.added_bytes <= @budget
+
+  var largest_first = copy self, by_rate = self
+  if by_rate.planner.is_worth_two_cores() {
+    _ = parallel.both_complete(
+      () => largest_first.spend_largest_first(most_work),
+      () => by_rate.spend(most_work),
+    )
+  } else {
+    largest_first.spend_largest_first(most_work)
+    by_rate.spend(most_work)
+  }
+
+  better_of(by_rate.planner, largest_first.planner)
 }
 
 fn CeilingPlanner.spend_largest_first(edit self, most_work: Int) {
