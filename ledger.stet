@@ -63,12 +63,7 @@ internal fn Ledger.new(branches: [Branch], extents: [Extent]) -> Ledger {
   var growths = List.filled(branches.size, Extent {})
   every_shortcut = Shortcuts { has_length: true, has_table: true }
   spec most = with_everything(branches, extents)
-  spec fresh = accounts
   for at in reverse 0..branches.size {
-    invariant every b, account in accounts {
-      account == Account { ..fresh[b], is_settled: account.is_settled }
-    }
-
     invariant every b in at..branches.size {
       not accounts[b].is_settled or is_settled(branches, extents, b)
     }
@@ -108,12 +103,7 @@ internal fn Ledger.new(branches: [Branch], extents: [Extent]) -> Ledger {
     around.grow(growth.children_size + own_growth, is_last_child(branches, at))
   }
 
-  spec placed = accounts
   for at in 1..branches.size {
-    invariant every b, account in accounts {
-      account == Account { ..placed[b], next_stop: account.next_stop }
-    }
-
     // A parent comes before its children, so its stop is already known.
     invariant every b in 0..at { has_stop(branches, accounts, b) }
 

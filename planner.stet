@@ -129,7 +129,6 @@ fn Planner.buy(edit self, offer: Offer) {
   all_affected = @add(offer)
   spec bought = self
   for done, affected in all_affected {
-    invariant @has_dropped_some(bought)
     invariant every b, own in @ledger.shortcuts {
       @traffic.uses(b, own) or all_affected[done..].has(b)
     }

@@ -302,7 +302,6 @@ internal fn Traffic.add(
     :table => {
       if not shortcuts[at].has_length { @lower_scan_costs(shortcuts, at, load.early_cost, after) }
       for child in @branches[at].first_branch..@branches[at].branches_end {
-        invariant are_below(runs, at, @loads.size)
         invariant every c in 0..@loads.size {
           owed(runs, c)
             == if @branches[at].first_branch <= c < child and not @demand.is_last(c) {
@@ -322,13 +321,9 @@ internal fn Traffic.add(
   }
 
   var affected: List<Int> = [at]
-  prove @steps == @demand.lookups.size + @demand.total(@costs, with_it, 0)
 
   // The runs hold just the scans that the new shortcut takes off this branch's children.
-  prove every c in 0..@loads.size { is_balanced(@demand, @loads, with_it, c, owed(runs, c)) } by {
-    prove is_balanced(@demand, old @loads, shortcuts, c, 0)
-    if c > 0 { @demand.branch_is(c) }
-  }
+  prove every c in 0..@loads.size { is_balanced(@demand, @loads, with_it, c, owed(runs, c)) }
 
   @lower_scans(shortcuts, runs, edit affected, after)
   affected

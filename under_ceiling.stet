@@ -147,8 +147,6 @@ fn CeilingPlanner.spend(edit self, most_work: Int) {
 
   var extra_purchases = 0, work = 0
   loop {
-    invariant @is_right(), @follows(old self)
-
     // The last round stays within the budget, so that what it buys is kept.
     is_last = work >= most_work
     var next = copy self
@@ -224,6 +222,7 @@ fn CeilingPlanner.buy(edit self, offer: Offer) {
   if offer.kind == :table { @replace_lengths(offer.at) }
   spec bought = self
   for affected in all_affected {
+    // From here on shortcuts only go, so the bytes can only fall.
     invariant @follows(bought), @planner.has_dropped_some(bought.planner)
 
     @planner.keep_only(affected, @worth_keeping(affected))
@@ -279,7 +278,6 @@ fn CeilingPlanner.take_back(edit self) {
   used = used_shortcuts(@planner)
   @pinned = needs.trim(Survey(@outline, @planner.ledger.shortcuts), used, @ceiling)
   for at, kept in @pinned {
-    invariant @follows(old self), @planner.has_dropped_some(old @planner)
     invariant every b, own in @planner.ledger.shortcuts {
       b < at or own == (old @planner).ledger.shortcuts[b]
     }

@@ -53,7 +53,6 @@ proof fn Change.leaves_alone(self, start: Int, end: Int) {
     @keeps_extent(start)
     @leaves_alone(start + 1, end)
     @after().of_one(start)
-    @before.split(start, start + 1, end)
   }
 }
 
@@ -116,7 +115,6 @@ pub proof fn Change.goes_up(self, c: Int) {
   @leaves_alone(c + 1, early)
   @rise_splits(first, c, end)
   if c < early { @rise_splits(first, c, early) }
-  @before.of_one(parent)
   @after().of_one(parent)
 }
 

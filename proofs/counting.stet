@@ -109,8 +109,6 @@ proof fn child_is_ready(demand: Demand, loads: [Load], costs: [Int], b: Int, k: 
   c = demand.below(b, k)
   claim c == 0
     or (loads[c].scan_cost == costs[c] and loads[c].scans == demand.later(c, -1) <= loads[b].scans)
-
-  demand.child_is(b, k)
 }
 
 // Whether the branch's children from this one on have been given their passes.

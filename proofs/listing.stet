@@ -115,7 +115,6 @@ proof fn Packing.listing_agrees(self, n: Int, count: Int) {
 
   if count > 0 {
     @listing_agrees(n, count - 1)
-    @node_is(n)
     @branch_is(count - 1)
     @ids_differ(@outline.nodes[n].branch, count - 1)
   }
@@ -137,7 +136,6 @@ proof fn Packing.node_is_subtree(self, listed: [Shortcut], n: Int) {
       child == @tree.subtree(listed, id).children[k]
     } by {
       @node_is_subtree(listed, first + k)
-      @child_is(b, first + k)
     }
   }
 }

@@ -179,7 +179,6 @@ proof fn one_is_needed(packing: Packing, lookups: [List<Int>], b: Int, dropped: 
   demand.is_for(packing.tree)
   Pair { demand, more: packing, fewer }.is_needed(b, dropped.kind)
   steps_add_up(demand, packing)
-  steps_add_up(demand, fewer)
   packing.is_subtree(packing.outline.listing(shortcuts, shortcuts.size))
   packing.is_subtree_without(b, dropped)
 }

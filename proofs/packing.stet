@@ -140,7 +140,6 @@ proof fn Packing.offset_is(self, b: Int, count: Int, end: Int) {
     n = branches[b].first_child + count - 1
     c = @outline.nodes[n].branch
     @node_is(n)
-    child_layout(@branch(b), count - 1)
 
     // Each child adds its head and value.
     prove @heads(b, count) == @heads(b, count - 1) + head_size(@node(n).value.size) by {
@@ -148,8 +147,6 @@ proof fn Packing.offset_is(self, b: Int, count: Int, end: Int) {
     }
 
     if c == 0 {
-      subtree_measures(@node(n))
-
       // A leaf adds nothing more.
       prove @branch(b).offset(count)
         == @branch(b).offset(count - 1) + head_size(@node(n).value.size)

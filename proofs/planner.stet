@@ -86,6 +86,5 @@ internal proof fn Planner.pays_no_more(self, before: Planner, offer: Offer) {
   claim @ledger.added_bytes <= before.bytes_with(offer)
 
   priced = before.ledger.purchase(offer.at, offer.kind).after()
-  prove every b, own in @ledger.shortcuts { own.is_within(priced.shortcuts[b]) }
   @ledger.growth().is_no_more(priced, 0, 1)
 }

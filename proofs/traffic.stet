@@ -116,7 +116,6 @@ pub proof fn Traffic.load_is(self, shortcuts: [Shortcuts], b: Int) {
   }
 
   prove has_sums(@demand, load, @costs, b), is_current(@demand, @loads, @costs, shortcuts, b, 0)
-  @demand.passing_is_positive(@costs, b, 0)
   @demand.between_is_positive(@costs, b, 0, @demand.count(b) - 1)
 }
 
@@ -137,8 +136,6 @@ pub proof fn Traffic.drops_unused(self, shortcuts: [Shortcuts], at: Int, kept: S
   claim @is_right(after), if kept == @used(at, shortcuts[at]) { @uses(at, kept) }
 
   @load_is(shortcuts, at)
-  @demand.one_is_set(@costs, shortcuts, at, kept, 0)
-  prove has_sums(@demand, @loads[at], @costs, at)
   prove every c in 0..@loads.size { is_balanced(@demand, @loads, after, c, 0) } by {
     prove is_balanced(@demand, @loads, shortcuts, c, 0)
   }
