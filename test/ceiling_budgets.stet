@@ -3,7 +3,6 @@
 import random
 import skiptree { Tree }
 import ./support/drawn { Shape, Story }
-import ./support/stories { menus_ceiling }
 import ./support/timed { named_budget, pack_in_time }
 
 fn pack_a_drawn_story(seed: Int, shape: Shape) {
@@ -41,16 +40,9 @@ fn pack_beside_a_corridor_that_has_no_room() {
   pack_in_time("no room", tree, samples, named_budget(tree, 400_000) + 1, 400_000)
 }
 
-fn pack_the_story_with_menus() {
-  (tree, samples) = stories.story_with_menus()
-  enough = named_budget(tree, menus_ceiling, samples)
-  for budget in enough..=enough + 12 { pack_in_time("menus", tree, samples, budget, menus_ceiling) }
-}
-
 fn main() {
   for seed in [0, 3, 9] { pack_a_drawn_story(seed, :long) }
   pack_a_drawn_story(10, :book)
   pack_a_drawn_story(11, :mixed)
   pack_beside_a_corridor_that_has_no_room()
-  pack_the_story_with_menus()
 }

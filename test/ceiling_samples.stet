@@ -29,6 +29,13 @@ fn pack_chapters_that_pay_for_the_next(spare_bytes: Int, short_one_in: Int, pref
 fn pack_the_story_with_menus() {
   (tree, samples) = stories.story_with_menus()
 
+  // The samples can use any one more byte.
+  enough = named_budget(tree, menus_ceiling, samples)
+  for budget in enough..=enough + 12 {
+    packed = pack_in_time("menus", tree, samples, budget, menus_ceiling).packed
+    if packed.added_bytes < budget { panic("a spare byte wasn't spent") }
+  }
+
   // Each budget is known to allow these steps, given enough rounds. They guard against a limit on
   // the rounds' work that costs the samples over 1% more.
   for (budget, steps) in [
